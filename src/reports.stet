@@ -1,0 +1,82 @@
+// What devices send, and the checks that a line has to pass before it can change a history.
+import format
+import json { Json }
+import ./catalog { Catalog }
+import ./ids { Id }
+import ./spans { Point }
+
+// A report from further in the future would outrank all real viewing until that time came.
+const max_clock_lead = 5m
+
+pub type State = playing | paused | stopped
+
+// The playback speed as a percentage. Common players go up to 16 times the normal speed.
+pub type Speed = Int where 1 <= it <= 1600
+
+// Where one player was at one moment. A session numbers its reports from 0, in `seq`.
+pub data Sample {
+  seq: u32,
+  at: Moment,
+  position_ms: Point,
+  state: State,
+  speed_percent: Speed = 100,
+}
+
+pub data Playback {
+  viewer: Id,
+  title: Id,
+  episode: Id,
+  device: Id,
+  session: Id,
+  sample: format.Flat<Sample>,
+}
+
+// The viewer took the title off their list.
+pub data Removal { viewer: Id, title: Id, at: Moment }
+
+pub type Report = playback(Playback) | remove(Removal)
+
+pub Report is Json { tag = :member("type") }
+
+// A viewer's history of one title is the unit that's combined and saved.
+pub data Key { viewer: Id, title: Id }
+
+pub fn Report.key(self) -> Key {
+  match self {
+    :playback(playback) => Key { viewer: playback.viewer, title: playback.title }
+    :remove(removal) => Key { viewer: removal.viewer, title: removal.title }
+  }
+}
+
+fn Report.at(self) -> Moment {
+  match self {
+    :playback(playback) => playback.sample.value.at
+    :remove(removal) => removal.at
+  }
+}
+
+pub table Refusal | message: LogLine {
+  unknown_title   | "the title isn't in the catalog"
+  unknown_episode | "the episode isn't in the catalog"
+  past_the_end    | "the position is past the end of the episode"
+  in_the_future   | "the time is more than 5 minutes in the future"
+}
+
+Refusal is Shown {
+  fn text(self) -> LogLine { @message }
+}
+
+pub fn parse(line: [u8], titles: Catalog, now: Moment) -> Report {
+  claim if succeeds { result.at() <= now + 5m }
+
+  report = json.decode<Report>(line)
+  if report.at() > now + max_clock_lead { fail Refusal.in_the_future }
+
+  title = titles.title(report.key().title) else fail Refusal.unknown_title
+  if report is :playback(playback) {
+    episode = title.episode(playback.episode) else fail Refusal.unknown_episode
+    if playback.sample.value.position_ms > episode.length_ms { fail Refusal.past_the_end }
+  }
+
+  report
+}

@@ -1,0 +1,48 @@
+import time
+
+const playing = `{"type":"playback","viewer":"ann","title":"harbor","episode":"e1","device":"tv",`
+  + `"session":"s","seq":3,"at":"2026-03-01T20:00:00Z","position_ms":100,"state":"playing"}`
+
+fn evening() -> Moment {
+  time.parse("2026-03-01T20:00:00Z") else panic("it's a valid time")
+}
+
+fn parse_at(line: Str, now: Moment = evening()) -> Report {
+  listing = `{"titles":[{"id":"harbor","episodes":[{"id":"e1","length_ms":100,"credits_ms":90}]}]}`
+  parse(line, catalog.parse(listing), now)
+}
+
+test "a playback report is read, at normal speed unless it says otherwise" {
+  :playback(playback) = parse_at(playing) else panic("it's a playback report")
+  expect playback.sample.value
+    == Sample { seq: 3, at: evening(), position_ms: 100, state: :playing, speed_percent: 100 }
+}
+
+test "a removal is read" {
+  expect parse_at(`{"type":"remove","viewer":"ann","title":"harbor","at":"2026-03-01T20:00:00Z"}`)
+    == :remove(Removal { viewer: "ann", title: "harbor", at: evening() })
+}
+
+test "a report has to fit the catalog" {
+  expect parse_at(playing.replace("harbor", "other")) fails Refusal.unknown_title
+  expect parse_at(playing.replace("e1", "e2")) fails Refusal.unknown_episode
+  expect parse_at(playing.replace(":100", ":101")) fails Refusal.past_the_end
+}
+
+test "a report may be any amount late, but only five minutes early" {
+  expect parse_at(playing, evening() + 9000h).key().viewer == "ann"
+  expect parse_at(playing, evening() - 5m).key().viewer == "ann"
+  expect parse_at(playing, evening() - 5m - 1ms) fails Refusal.in_the_future
+}
+
+test "a value that's out of range is refused" {
+  (good, bad) = each((":100", ":-1"), (":3", ":-1"), ("ann", "../bob"), ("playing", "dancing"))
+  expect parse_at(playing.replace(good, bad)) fails json.Error { .. }
+}
+
+test "a damaged line is refused, or still fits the catalog" (position: u16, byte: u8) {
+  var line = copy playing.bytes
+  line[Int(position) % line.size] = byte
+  report = parse_at(line.utf8_lossy()) catch _ { return }
+  expect report.key().title == "harbor"
+}
