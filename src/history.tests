@@ -1,0 +1,81 @@
+import ./helpers { in_seconds, report }
+import ./reports { State }
+
+fn history_of(playbacks: [Playback]) -> History {
+  var history = History()
+  for playback in playbacks { _ = history.play(playback) }
+  history
+}
+
+fn History.watched(self) -> List<(Int, Int)> { in_seconds(@episodes["e1"].watched) }
+
+fn History.position(self) -> Int? { @resume.map(resume => resume.position_ms / 1000) }
+
+test "a skip leaves a hole, and a rewind adds nothing twice" {
+  history = history_of([
+    report(0, 0, 0),
+    report(1, 10, 10),
+    report(2, 15, 50),
+    report(3, 25, 60),
+    report(4, 30, 55),
+    report(5, 40, 65, :stopped),
+  ])
+  expect history.watched() == [(0, 10), (50, 65)] and history.position() == 65
+}
+
+test "a gap isn't counted until the missing report shows what happened in it" {
+  around = [report(0, 0, 0), report(2, 20, 20)]
+  expect history_of(around).watched() == []
+  expect history_of([around[0], around[1], report(1, 10, 10)]).watched() == [(0, 20)]
+  expect history_of([around[0], around[1], report(1, 10, 80)]).watched() == []
+}
+
+test "late viewing from an offline phone is counted, but leaves the resume point alone" {
+  history = history_of([
+    report(0, 9000, 10),
+    report(1, 9010, 20, :stopped),
+    report(0, 0, 60, device: "phone"),
+    report(1, 10, 70, :stopped, "phone"),
+  ])
+  expect history.watched() == [(10, 20), (60, 70)] and history.position() == 20
+}
+
+test "a television that's left paused or frozen doesn't undo viewing on a phone" {
+  state = each(State.paused, State.playing)
+  history = history_of([
+    report(0, 0, 0),
+    report(1, 10, 10, state),
+    report(0, 20, 10, device: "phone"),
+    report(1, 50, 40, :stopped, "phone"),
+    report(2, 60, 10, state),
+    report(3, 70, 10, state),
+    report(4, 80, 10, :stopped),
+  ])
+  expect history.position() == 40
+}
+
+test "a stop that's sent when a device wakes up doesn't undo viewing on a phone" {
+  history = history_of([
+    report(0, 0, 0),
+    report(0, 20, 10, device: "phone"),
+    report(1, 50, 40, :stopped, "phone"),
+    report(1, 9000, 3, :stopped),
+  ])
+  expect history.position() == 40
+}
+
+test "two devices that tie agree on a winner, whichever is heard first" {
+  (tv, phone) = (report(0, 0, 10), report(0, 0, 20, device: "phone"))
+  expect history_of([tv, phone]) == history_of([phone, tv])
+}
+
+test "each episode keeps its own resume point" {
+  history = history_of([report(0, 0, 30), report(0, 50, 70, episode: "e2")])
+  expect history.resume?.episode == "e2" and history.episodes["e1"].resume?.position_ms == 30_000
+}
+
+test "a repeat changes nothing, even if it has been altered" {
+  var history = history_of([report(0, 0, 0), report(1, 10, 10)])
+  before = history
+  expect not history.play(report(each(u32(0), u32(1)), 99, 99)) and history == before
+}
