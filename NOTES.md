@@ -4,7 +4,7 @@
 - **What is the store?** The spec names none. Here it's a folder with a file for each viewer and title, and its throttle is a number of writes per second that the operator gives.
 - **What does a device send?** Here it numbers the reports of each playback session from 0. Without numbers, nobody could tell a missing report from a quiet spell, and a seek could hide in the gap.
 - **When is an episode finished?** Here, when the viewer has watched as far as its credits, and has watched three quarters of what comes before them.
-- **Does a television that's still playing bring back a title that was just removed on a phone?** Here it does, since the title is being played after the removal. One that's paused, stalled or stopping doesn't.
+- **Does a television that's still playing bring back a title that was just removed on a phone?** Here it doesn't. "Play it again" is taken to mean pressing play after the removal: starting a session, or going on from a pause.
 - **Whose clock says which viewing is newer?** The devices', since the order of arrival says nothing. Two devices whose clocks differ by a minute can have their order wrong within that minute.
 
 ## Rules that must always hold

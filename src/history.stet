@@ -20,6 +20,8 @@ pub type Viewing {
 
 pub type History {
   pub readonly resume: Resume? = none,
+  pressed_play_at: Moment? = none,
+  removed_at: Moment? = none,
   pub readonly episodes: Map<Text, Viewing> = Map(),
 }
 
@@ -45,6 +47,12 @@ fn resume_at(playback: Playback, sample: Sample, at: Moment) -> Resume {
   }
 }
 
+fn starts_playing(sample: Sample) -> Bool { sample.seq == 0 and sample.state is :playing }
+
+fn resumes_playing(step: Step) -> Bool {
+  step.before.state is not :playing and step.after.state is :playing
+}
+
 // Returns the last time in the step at which someone is known to have been viewing. A player that
 // was left paused or frozen has none, so it can't undo newer viewing on another device.
 fn viewed_at(step: Step) -> Moment? {
@@ -63,6 +71,10 @@ fn viewed_at(step: Step) -> Moment? {
 
 // Adds a report, and returns the steps that it completes.
 fn Viewing.add(edit self, playback: Playback) -> List<Step> {
+  claim every step in result {
+    step.before == playback.sample.value or step.after == playback.sample.value
+  }
+
   // Exactly the milliseconds that were played at the clock's pace become watched.
   claim every ms: Int {
     covers(@watched.spans, ms)
@@ -74,7 +86,7 @@ fn Viewing.add(edit self, playback: Playback) -> List<Step> {
 
   sample = playback.sample.value
   steps = @sessions.get_or_insert(session_name(playback), Session()).add(sample)
-  if sample.seq == 0 and sample.state is :playing {
+  if starts_playing(sample) {
     @resume = latest(@resume, resume_at(playback, sample, sample.at))
   }
 
@@ -94,15 +106,53 @@ fn History.has(self, playback: Playback) -> Bool {
   session.has(playback.sample.value.seq)
 }
 
-// Returns false for a repeat, which changes nothing.
-pub fn History.play(edit self, playback: Playback) -> Bool {
+// Only pressing play brings a title back. A player that carries on through the removal doesn't.
+pub fn History.is_removed(self) -> Bool {
+  removed_at = @removed_at else return false
+  pressed_play_at = @pressed_play_at else return true
+  pressed_play_at <= removed_at
+}
+
+spec fn shows_play_after(sample: Sample, steps: [Step], time: Moment) -> Bool {
+  (sample.seq == 0 and sample.state is :playing and sample.at > time) or any step in steps {
+    step.before.state is not :playing and step.after.state is :playing and step.after.at > time
+  }
+}
+
+// Returns the steps that the report completes, or none for a repeat, which changes nothing.
+pub fn History.play(edit self, playback: Playback) -> List<Step>? {
   // The resume point is never lost, and never replaced by one from earlier viewing.
   claim if old @resume is some(was) { @resume is some(now) and now.at >= was.at }
 
-  if @has(playback) { return false }
+  // A removed title comes back exactly when a player went into playing after the removal.
+  claim @removed_at == old @removed_at
+  claim if (old self).is_removed() and @removed_at is some(removed_at) {
+    @is_removed()
+      != (result is some(steps) and shows_play_after(playback.sample.value, steps, removed_at))
+  }
+
+  if @has(playback) { return none }
 
   edit viewing = @episodes.get_or_insert(playback.episode, Viewing {})
-  _ = viewing.add(playback)
+  steps = viewing.add(playback)
   if viewing.resume is some(resume) { @resume = latest(@resume, resume) }
+
+  sample = playback.sample.value
+  if starts_playing(sample) { @pressed_play_at = latest(@pressed_play_at, sample.at) }
+  for step in steps {
+    if resumes_playing(step) { @pressed_play_at = latest(@pressed_play_at, step.after.at) }
+  }
+
+  steps
+}
+
+// Returns false if this removal or a later one is already known. What was watched is kept.
+pub fn History.remove(edit self, at: Moment) -> Bool {
+  claim @is_removed()
+    == ((old self).is_removed() or not (@pressed_play_at is some(played) and played > at))
+  claim identical(self, History { ..old self, removed_at: @removed_at })
+
+  if @removed_at is some(known) and known >= at { return false }
+  @removed_at = at
   true
 }

@@ -77,5 +77,34 @@ test "each episode keeps its own resume point" {
 test "a repeat changes nothing, even if it has been altered" {
   var history = history_of([report(0, 0, 0), report(1, 10, 10)])
   before = history
-  expect not history.play(report(each(u32(0), u32(1)), 99, 99)) and history == before
+  expect history.play(report(each(u32(0), u32(1)), 99, 99)) is none and history == before
+}
+
+// Says whether a title that was removed at 100 s is still gone after these reports.
+fn is_gone_after(playbacks: [Playback]) -> Bool {
+  var history = History()
+  _ = history.remove(Moment.from_seconds(100))
+  for playback in playbacks { _ = history.play(playback) }
+  history.is_removed()
+}
+
+test "late reports of viewing up to the removal don't bring a title back" {
+  expect is_gone_after([report(0, each(0, 100), 0)])
+}
+
+test "a player that carries on, pauses or stops doesn't bring a title back" {
+  state = each(State.all)
+  expect is_gone_after([report(0, 90, 0), report(1, 110, 20), report(2, 120, 30, state)])
+}
+
+test "pressing play brings a title back" {
+  expect not is_gone_after([report(0, 101, 0)])
+  expect not is_gone_after([report(8, 110, 0), report(7, 90, 0, :paused)])
+}
+
+test "a late or repeated removal doesn't hide a title that was played since" {
+  var history = history_of([report(0, 200, 0)])
+  expect history.remove(Moment.from_seconds(100)) and not history.remove(Moment.from_seconds(100))
+  expect not history.is_removed()
+  expect history.remove(Moment.from_seconds(300)) and history.is_removed()
 }
