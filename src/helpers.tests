@@ -1,5 +1,7 @@
 // Short ways to write reports in tests. Times and positions are in seconds here.
 import format
+import ./catalog { Episode, Title }
+import ./history { History }
 import ./reports { Playback, Sample, State }
 import ./spans { Spans }
 
@@ -24,4 +26,16 @@ pub fn report(
 
 pub fn in_seconds(set: Spans) -> List<(Int, Int)> {
   set.spans.map(span => (span.from / 1000, span.to / 1000))
+}
+
+// Two episodes of 100 s, whose credits start at 80 s.
+pub fn harbor() -> Title {
+  episodes = ["e1", "e2"].map(id => Episode { id, length_ms: 100_000, credits_ms: 80_000 })
+  Title { id: "harbor", episodes }
+}
+
+pub fn history_of(playbacks: [Playback]) -> History {
+  var folded = History()
+  for playback in playbacks { _ = folded.play(playback) }
+  folded
 }

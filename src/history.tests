@@ -1,11 +1,5 @@
-import ./helpers { in_seconds, report }
+import ./helpers { history_of, in_seconds, report }
 import ./reports { State }
-
-fn history_of(playbacks: [Playback]) -> History {
-  var history = History()
-  for playback in playbacks { _ = history.play(playback) }
-  history
-}
 
 fn History.watched(self) -> List<(Int, Int)> { in_seconds(@episodes["e1"].watched) }
 

@@ -1,0 +1,69 @@
+// What a viewer sees of a title. It's worked out from the history each time, so an episode that's
+// added to the catalog shows up for those who had caught up.
+import json { Json }
+import ./catalog { Episode, Title }
+import ./history { History, Viewing }
+import ./ids { Id }
+import ./spans { Point, covers }
+
+pub data Place { episode: Id, position_ms: Point }
+
+pub type Card =
+  | resume(Place)  // They stopped partway through this episode.
+  | next(Place)    // They finished the episode before this one.
+  | caught_up      // They finished the last episode.
+  | removed
+  | no_place  // They haven't been seen viewing, or their episode has left the catalog.
+
+pub Card is Json { tag = :member("status") }
+
+// Skipping the opening titles doesn't keep an episode from being finished, but a look at its
+// ending doesn't finish it.
+pub fn is_finished(viewing: Viewing, episode: Episode) -> Bool {
+  spec watched = viewing.watched.spans
+  claim result
+    == ((any span in watched { span.to >= episode.credits_ms })
+      and range_list(0, episode.credits_ms).count(ms => covers(watched, ms)) * 4
+        >= episode.credits_ms * 3)
+
+  viewing.watched.spans.any(span => span.to >= episode.credits_ms)
+    and viewing.watched.count_below(episode.credits_ms) * 4 >= episode.credits_ms * 3
+}
+
+pub fn has_finished(history: History, episode: Episode) -> Bool {
+  history.episodes.get(episode.id) is some(viewing) and is_finished(viewing, episode)
+}
+
+// An episode starts where it was left, unless that was in its credits.
+fn start_of(history: History, episode: Episode) -> Point {
+  viewing = history.episodes.get(episode.id) else return 0
+  resume = viewing.resume else return 0
+  if resume.position_ms < episode.credits_ms { resume.position_ms } else { 0 }
+}
+
+pub fn card(history: History, title: Title) -> Card {
+  claim (result is :removed) == history.is_removed()
+  claim if result is :resume(place) {
+    history.resume is some(resume)
+      and place.episode == resume.episode
+      and place.position_ms == resume.position_ms
+  }
+
+  // Nobody is moved on from an episode that they haven't finished.
+  claim if result is :next(_) | :caught_up {
+    history.resume is some(resume)
+      and title.episode(resume.episode) is some(episode)
+      and has_finished(history, episode)
+  }
+
+  if history.is_removed() { return :removed }
+
+  resume = history.resume else return :no_place
+  episode = title.episode(resume.episode) else return :no_place
+  if resume.position_ms < episode.credits_ms or not has_finished(history, episode) {
+    return :resume(Place { episode: episode.id, position_ms: resume.position_ms })
+  }
+
+  next = title.episode_after(episode.id) else return :caught_up
+  :next(Place { episode: next.id, position_ms: start_of(history, next) })
+}

@@ -1,0 +1,52 @@
+import ./helpers { harbor, history_of, report }
+import ./reports
+
+// Watches each stretch in turn, in a session of its own.
+fn after_watching(stretches: [(Str, Int, Int)]) -> History {
+  var playbacks = List<reports.Playback>()
+  for i, (episode, from, to) in stretches {
+    playbacks.push(report(0, i * 1000, from, :playing, "d{i}", episode))
+    playbacks.push(report(1, i * 1000 + to - from, to, :stopped, "d{i}", episode))
+  }
+
+  history_of(playbacks)
+}
+
+fn card_after(stretches: [(Str, Int, Int)]) -> Card { card(after_watching(stretches), harbor()) }
+
+fn place(episode: Str, seconds: Int) -> Place { Place { episode, position_ms: seconds * 1000 } }
+
+test "an episode is finished at its credits, and the next one comes up" {
+  expect card_after([]) == :no_place
+  expect card_after([("e1", 0, 79)]) == :resume(place("e1", 79))
+  expect card_after([("e1", 0, 80)]) == :next(place("e2", 0))
+  expect card_after([("e2", 0, 100)]) == :caught_up
+}
+
+test "a quarter of an episode may be skipped, and credits don't make up for more" {
+  expect card_after([("e1", 20, 80)]) == :next(place("e2", 0))
+  expect card_after([("e1", 21, 100)]) == :resume(place("e1", 100))
+}
+
+test "watching the ending over and over doesn't finish an episode" {
+  expect card_after([("e1", 50, 80), ("e1", 50, 80), ("e1", 50, 80)]) == :resume(place("e1", 80))
+}
+
+test "stretches from several devices add up" {
+  expect card_after([("e1", 0, 40), ("e1", 40, 85)]) == :next(place("e2", 0))
+}
+
+test "a finished episode can be resumed when it's watched again" {
+  expect card_after([("e1", 0, 100), ("e1", 0, 30)]) == :resume(place("e1", 30))
+}
+
+test "the next episode starts where it was left, unless that was in its credits" {
+  expect card_after([("e2", 0, 30), ("e1", 0, 90)]) == :next(place("e2", 30))
+  expect card_after([("e2", 0, 80), ("e1", 0, 90)]) == :next(place("e2", 0))
+}
+
+test "the card follows the catalog as episodes come and go" {
+  watched = after_watching([("e1", 0, 90)])
+  expect card(watched, Title { ..harbor(), episodes: [harbor().episodes[0]] }) == :caught_up
+  expect card(watched, Title { ..harbor(), episodes: [] }) == :no_place
+}
