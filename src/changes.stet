@@ -1,0 +1,49 @@
+// Applies a report to a history, and says how soon the change has to be saved.
+import json { Json }
+import ./cards
+import ./catalog { Title }
+import ./history { History }
+import ./reports { Playback, Report }
+
+// An urgent change is one that the viewer would notice on another device's list.
+pub type Priority = urgent | routine
+
+pub Priority is Json
+
+// Returns none if the report changed nothing.
+pub fn apply(edit history: History, report: Report, title: Title) -> Priority? {
+  // A stop is never routine, and nor is a title's going or coming back.
+  claim if report is :playback(playback) and playback.sample.value.state is :stopped {
+    result != :routine
+  }
+
+  claim if history.is_removed() != (old history).is_removed() { result == :urgent }
+
+  match report {
+    :playback(playback) => play(edit history, playback, title)
+    :remove(removal) => if history.remove(removal.at) { :urgent } else { none }
+  }
+}
+
+fn play(edit history: History, playback: Playback, title: Title) -> Priority? {
+  episode = title.episode(playback.episode) else panic("the report was checked against the catalog")
+  was_removed = history.is_removed()
+  was_finished = cards.has_finished(history, episode)
+  was_at_end = is_at_end(history, title)
+
+  steps = try history.play(playback)
+
+  // If a stop arrives before the report that precedes it, it's that report that completes it.
+  is_stop =
+    playback.sample.value.state is :stopped or steps.any(step => step.after.state is :stopped)
+
+  // An episode that's being rewatched was finished already, but reaching its end is still news.
+  finishes = (not was_finished and cards.has_finished(history, episode))
+    or (not was_at_end and is_at_end(history, title))
+
+  if is_stop or finishes or history.is_removed() != was_removed { :urgent } else { :routine }
+}
+
+fn is_at_end(history: History, title: Title) -> Bool {
+  cards.card(history, title) is :next(_) | :caught_up
+}

@@ -1,0 +1,38 @@
+import ./helpers { harbor, history_of, report }
+import ./reports { Removal }
+
+fn priority_of(last: Playback, after: [Playback]) -> Priority? {
+  var folded = history_of(after)
+  apply(edit folded, :playback(last), harbor())
+}
+
+test "progress and pauses are routine, and a repeat needs no write" {
+  expect priority_of(report(1, 10, 10), [report(0, 0, 0)]) == :routine
+  expect priority_of(report(1, 10, 10, :paused), [report(0, 0, 0)]) == :routine
+  expect priority_of(report(1, 10, 10, :stopped), [report(1, 10, 10, :stopped)]) is none
+}
+
+test "a stop is urgent, and so is the late report that completes it" {
+  expect priority_of(report(1, 10, 10, :stopped), [report(0, 0, 0)]) == :urgent
+  expect priority_of(report(0, 0, 0), [report(1, 10, 10, :stopped)]) == :urgent
+}
+
+test "finishing is urgent, and the credits that follow are routine" {
+  expect priority_of(report(1, 80, 80), [report(0, 0, 0)]) == :urgent
+  expect priority_of(report(2, 90, 90), [report(0, 0, 0), report(1, 80, 80)]) == :routine
+}
+
+test "finishing is urgent when it's reported late, and when it's a rewatch" {
+  expect priority_of(report(1, 80, 80), [report(0, 500, 5, device: "phone"), report(0, 0, 0)])
+    == :urgent
+  rewinding = [report(0, 0, 0), report(1, 80, 80), report(2, 90, 70)]
+  expect priority_of(report(3, 100, 80), rewinding) == :urgent
+}
+
+test "a title's going and coming back are urgent" {
+  var folded = History()
+  removal = Report.remove(Removal { viewer: "ann", title: "harbor", at: Moment.from_seconds(5) })
+  expect apply(edit folded, removal, harbor()) == :urgent
+  expect apply(edit folded, removal, harbor()) is none
+  expect apply(edit folded, :playback(report(0, 10, 0)), harbor()) == :urgent
+}
