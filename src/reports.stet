@@ -41,6 +41,10 @@ pub Report is Json { tag = :member("type") }
 // A viewer's history of one title is the unit that's combined and saved.
 pub data Key { viewer: Id, title: Id }
 
+Key is Shown {
+  fn text(self) -> LogLine { "the history of {@title} for {@viewer}" }
+}
+
 pub fn Report.key(self) -> Key {
   match self {
     :playback(playback) => Key { viewer: playback.viewer, title: playback.title }

@@ -1,0 +1,47 @@
+// The lines of JSON that the commands print about a history.
+import json { Json }
+import ./cards { Card }
+import ./catalog { Title }
+import ./history { History }
+import ./spans { Span }
+
+data ListLine is Json { title: Text, card: Card, viewed_at: Moment }
+
+// The viewer's Continue Watching list, with the most recently viewed title first.
+pub fn list_lines(histories: [(Title, History)]) -> List<Text> {
+  var lines = List<ListLine>()
+  for (title, history) in histories {
+    card = cards.card(history, title)
+    if card is :resume(_) | :next(_) {
+      resume = history.resume else panic("a card with a place comes from a resume point")
+      lines.push(ListLine { title: title.id, card, viewed_at: resume.at })
+    }
+  }
+
+  lines.sort_with((a, b) => a.viewed_at > b.viewed_at)
+  lines.map(line => json.encode(line))
+}
+
+data EpisodeLine is Json {
+  episode: Text,
+  finished: Bool,
+  position_ms: Int?,
+  watched_ms: Int,
+  stretches: List<Span>,
+}
+
+// A line for each episode that has had a report, in the catalog's order.
+pub fn episode_lines(title: Title, history: History) -> List<Text> {
+  title.episodes.filter_map(episode => {
+    viewing = try history.episodes.get(episode.id)
+    line = EpisodeLine {
+      episode: episode.id,
+      finished: cards.is_finished(viewing, episode),
+      position_ms: viewing.resume?.position_ms,
+      watched_ms: viewing.watched.count_below(episode.length_ms),
+      stretches: viewing.watched.spans,
+    }
+
+    json.encode(line)
+  })
+}
