@@ -1,3 +1,4 @@
+// keeper run [FEED...] --catalog FILE --store FOLDER
 // keeper list VIEWER --catalog FILE --store FOLDER
 // keeper show VIEWER TITLE --catalog FILE --store FOLDER
 import cli
@@ -8,6 +9,7 @@ import ./ids { Id }
 import ./reports { Key }
 import ./store { Store }
 import ./views
+import ./worker { Worker }
 
 // Keeps each viewer's Continue Watching list.
 data Keeper {
@@ -17,11 +19,45 @@ data Keeper {
 }
 
 type Command =
+  | run(Run)                     // fold reports into the store until every feed ends
   | list(viewer: Id)             // print a viewer's Continue Watching list
   | show(viewer: Id, title: Id)  // print what a viewer has watched of a title
 
 Keeper is cli.Cli {
   catalog as "--catalog FILE", store as "--store FOLDER", command as "COMMAND"
+}
+
+data Run {
+  feeds: List<cli.FileOrDash>,      // files or pipes of reports, or else standard input
+  writes_per_second: Rate = 10,     // how many writes the store allows
+  max_waiting: Positive = 100_000,  // pause the feeds while this many histories are unsaved
+} where feeds.count(feed => feed.path() is none) <= 1, "standard input can only be read once"
+
+Run is cli.Cli { feeds as "FEED" }
+
+type Positive = Int where it >= 1
+type Rate = Int where 1 <= it <= 1_000_000  // The clock counts microseconds.
+
+fn run(saved: Store, take titles: Catalog, options: Run) -> u8 {
+  io.make_folders(saved.folder)
+
+  // Two workers would overwrite each other's changes, and together exceed the store's rate.
+  _lock = io.lock("{saved.folder}/", 0s) catch io.Error { reason: :busy, .. } {
+    return io.report(2, "keeper: another worker is using this store")
+  }
+
+  feeds: List<Path?> = if options.feeds.is_empty() {
+    [none]
+  } else {
+    options.feeds.map(feed => feed.path())
+  }
+
+  spacing = 1us * 1_000_000.ceil_div(options.writes_per_second)
+  tally = Worker { titles, store: saved, spacing, max_waiting: options.max_waiting }.run(feeds)
+  Log.line(
+    "keeper: reports: {tally.accepted} new, {tally.repeated} repeated, {tally.refused} refused; writes: {tally.writes}; unsaved: {tally.unsaved}"
+  )
+  if tally.refused + tally.broken_feeds + tally.unsaved > 0 { 1 } else { 0 }
 }
 
 // A mistyped folder would otherwise look like a viewer who has watched nothing.
@@ -64,6 +100,7 @@ fn main() -> u8 {
 
   saved = Store { folder: keeper.store.path() }
   match keeper.command {
+    :run(options) => run(saved, titles, options)
     :list(viewer) => list(saved, titles, viewer)
     :show(viewer, title) => show(saved, titles, Key { viewer, title })
   } catch e {

@@ -1,7 +1,8 @@
 // These tests run the real main on a simulated machine.
 import json
-import server/scenarios { CommandResult, run_command, write_file }
+import server/scenarios { CommandResult, read_file, run_command, start_command, wait, write_file }
 import ./helpers { harbor, history_of, report }
+import ./reports { Playback, Report, State }
 
 // Harbor has two episodes and Dune has one. Each is 100 s long, with credits from 80 s.
 const catalog_json = `{"titles":[`
@@ -19,7 +20,7 @@ fn keeper(arguments: Str, input: Str = "") -> CommandResult {
   run_command("{arguments} {places}", input: input)
 }
 
-fn put_history(title: Str, playbacks: [reports.Playback]) {
+fn put_history(title: Str, playbacks: [Playback]) {
   history = json.encode(history_of(playbacks))
   write_file(
     "db/ann/{title}.json",
@@ -76,5 +77,107 @@ test "a wrong store, title, viewer or catalog ends with 2" with scenarios {
     expect keeper("list ../ann").exit_code == 2
     write_file("catalog.json", "[]")
     expect keeper("list ann").exit_code == 2
+  })
+}
+
+// A report as a line of a feed. Times and positions are in seconds.
+fn line(
+  viewer: Str,
+  seq: u32,
+  at: Int,
+  position: Int,
+  state: State = :playing,
+  device: Str = "tv",
+) -> Text {
+  json.encode(Report.playback(Playback { ..report(seq, at, position, state, device), viewer }))
+    + "\n"
+}
+
+fn saved_line(viewer: Str, priority: Str, position: Int) -> Text {
+  card = "\{\"status\":\"resume\",\"episode\":\"e1\",\"position_ms\":{position * 1000}}"
+  "\{\"viewer\":\"{viewer}\",\"title\":\"harbor\",\"priority\":\"{priority}\",\"card\":{card}}\n"
+}
+
+fn watched(viewer: Str) -> Text {
+  shown = keeper("show {viewer} harbor").stdout
+  copy (shown.cut_text(`"stretches":`).1 else "nothing").trim_suffix("}\n")
+}
+
+test "a stop is saved ahead of earlier progress, at the store's pace" with scenarios {
+  with_keeper(() => {
+    worker = start_command("run --writes-per-second 1 {places}")
+    worker.type_text(line("ann", 0, 0, 0))
+    wait(300ms)
+    worker.type_text(line("bob", 0, 0, 0) + line("bob", 1, 5, 5) + line("bob", 2, 10, 10))
+    worker.type_text(line("cy", 0, 0, 20) + line("cy", 1, 5, 25, :stopped))
+    var expected = ""
+    for next in [
+      saved_line("ann", "routine", 0),
+      saved_line("cy", "urgent", 25),
+      saved_line("bob", "routine", 10),
+    ] {
+      wait(500ms)
+      expected += next
+      expect worker.stdout() == expected
+      wait(500ms)
+    }
+
+    worker.close_input()
+    expect worker.wait_for_exit(1s) == 0
+    expect worker.stderr()
+      == "keeper: reports: 6 new, 0 repeated, 0 refused; writes: 3; unsaved: 0\n"
+  })
+}
+
+test "a later run carries on a session, and repeats cost no writes" with scenarios {
+  with_keeper(() => {
+    (first, second) = (line("ann", 0, 0, 0), line("ann", 1, 10, 10, :stopped))
+    expect keeper("run", first).exit_code == 0
+    expect keeper("run", second).stdout == saved_line("ann", "urgent", 10)
+    expect watched("ann") == `[{"from":0,"to":10000}]`
+    expect keeper("run -", second + first) == CommandResult {
+      stderr: "keeper: reports: 0 new, 2 repeated, 0 refused; writes: 0; unsaved: 0\n",
+    }
+  })
+}
+
+test "a removed title stays off the list from one run to the next" with scenarios {
+  with_keeper(() => {
+    removal = `{"type":"remove","viewer":"ann","title":"harbor","at":"1970-01-01T00:10:00Z"}`
+    for input in [removal, line("ann", 0, 0, 0)] {
+      expect keeper("run", input).exit_code == 0
+      expect keeper("list ann") == CommandResult {}
+    }
+
+    expect keeper("run", line("ann", 0, 601, 7, device: "phone")).exit_code == 0
+    expect keeper("list ann").stdout.contains(`"position_ms":7000`)
+  })
+}
+
+test "a bad line, a missing feed and a damaged history are named, and the rest is saved"
+    with scenarios {
+  with_keeper(() => {
+    write_file("db/bob/harbor.json", "")
+    write_file("feed", "\n" + line("ann", 0, 0, 101) + line("bob", 0, 0, 0) + line("ann", 0, 0, 3))
+    ran = keeper("run missing feed")
+    expect ran.exit_code == 1 and ran.stdout == saved_line("ann", "routine", 3)
+    expect ran.stderr.lines().sorted() == [
+      `keeper: "missing": no such file or folder`,
+      "keeper: feed, line 2: the position is past the end of the episode",
+      "keeper: feed, line 3: the history of harbor for bob is damaged: must be JSON, but is empty",
+      "keeper: reports: 1 new, 0 repeated, 2 refused; writes: 1; unsaved: 0",
+    ]
+    expect read_file("db/bob/harbor.json") == ""
+  })
+}
+
+test "a second worker is turned away" with scenarios {
+  with_keeper(() => {
+    worker = start_command("run {places}")
+    wait(1s)
+    expect keeper("run")
+      == CommandResult { exit_code: 2, stderr: "keeper: another worker is using this store\n" }
+    worker.close_input()
+    expect worker.wait_for_exit(1s) == 0
   })
 }

@@ -1,9 +1,23 @@
 // The lines of JSON that the commands print about a history.
 import json { Json }
+import ./backlog { Update }
 import ./cards { Card }
 import ./catalog { Title }
+import ./changes { Priority }
 import ./history { History }
 import ./spans { Span }
+
+data UpdateLine is Json { viewer: Text, title: Text, priority: Priority, card: Card }
+
+pub fn update_line(update: Update, title: Title) -> Text {
+  card = cards.card(update.history, title)
+  json.encode(UpdateLine {
+    viewer: update.key.viewer,
+    title: title.id,
+    priority: update.priority,
+    card,
+  })
+}
 
 data ListLine is Json { title: Text, card: Card, viewed_at: Moment }
 
