@@ -31,6 +31,7 @@ data Run {
   feeds: List<cli.FileOrDash>,      // files or pipes of reports, or else standard input
   writes_per_second: Rate = 10,     // how many writes the store allows
   max_waiting: Positive = 100_000,  // pause the feeds while this many histories are unsaved
+  grace: Duration = 30s,            // how long to go on saving after a signal
 } where feeds.count(feed => feed.path() is none) <= 1, "standard input can only be read once"
 
 Run is cli.Cli { feeds as "FEED" }
@@ -53,11 +54,22 @@ fn run(saved: Store, take titles: Catalog, options: Run) -> u8 {
   }
 
   spacing = 1us * 1_000_000.ceil_div(options.writes_per_second)
-  tally = Worker { titles, store: saved, spacing, max_waiting: options.max_waiting }.run(feeds)
+  tally = Worker {
+    titles,
+    store: saved,
+    spacing,
+    max_waiting: options.max_waiting,
+    grace: options.grace,
+  }.run(feeds)
+
   Log.line(
     "keeper: reports: {tally.accepted} new, {tally.repeated} repeated, {tally.refused} refused; writes: {tally.writes}; unsaved: {tally.unsaved}"
   )
-  if tally.refused + tally.broken_feeds + tally.unsaved > 0 { 1 } else { 0 }
+  if tally.refused + tally.broken_feeds + tally.unsaved > 0 or tally.lost_output { return 1 }
+
+  // Shells expect a program to end by the signal that it received.
+  if tally.signal is some(signal) { Signals.exit_with_signal(signal) }
+  0
 }
 
 // A mistyped folder would otherwise look like a viewer who has watched nothing.

@@ -1,6 +1,8 @@
 // These tests run the real main on a simulated machine.
 import json
-import server/scenarios { CommandResult, read_file, run_command, start_command, wait, write_file }
+import server/scenarios {
+  CommandResult, HostProcess, read_file, run_command, start_command, wait, write_file,
+}
 import ./helpers { harbor, history_of, report }
 import ./reports { Playback, Report, State }
 
@@ -179,5 +181,73 @@ test "a second worker is turned away" with scenarios {
       == CommandResult { exit_code: 2, stderr: "keeper: another worker is using this store\n" }
     worker.close_input()
     expect worker.wait_for_exit(1s) == 0
+  })
+}
+
+// Starts a worker with one write a second, and leaves it with bob's progress and cy's stop unsaved.
+fn start_busy_worker(options: Str = "") -> HostProcess {
+  worker = start_command("run --writes-per-second 1 {options} {places}")
+  worker.type_text(line("ann", 0, 0, 0))
+  wait(300ms)
+  worker.type_text(line("bob", 0, 0, 0) + line("cy", 0, 0, 0) + line("cy", 1, 5, 5, :stopped))
+  wait(200ms)
+  worker
+}
+
+test "a signal stops the feeds, and what's waiting is still saved" with scenarios {
+  with_keeper(() => {
+    worker = start_busy_worker()
+    worker.signal(:term)
+    expect worker.wait_for_exit(5s) == 143
+    expect worker.stderr()
+      == "keeper: stdin: stopped after line 4\n"
+        + "keeper: reports: 4 new, 0 repeated, 0 refused; writes: 3; unsaved: 0\n"
+  })
+}
+
+test "a short grace period goes to the stop, and the loss is reported" with scenarios {
+  with_keeper(() => {
+    worker = start_busy_worker("--grace 1s")
+    if each(true, false) { worker.close_input() }
+    worker.signal(:term)
+    expect worker.wait_for_exit(1200ms) == 1
+    expect worker.stdout() == saved_line("ann", "routine", 0) + saved_line("cy", "urgent", 5)
+    expect worker.stderr().ends_with("writes: 2; unsaved: 1\n")
+  })
+}
+
+test "a second signal ends the grace period" with scenarios {
+  with_keeper(() => {
+    worker = start_busy_worker()
+    for _ in 0..2 {
+      worker.signal(:int)
+      wait(100ms)
+    }
+
+    expect worker.exit_code() == 1 and worker.stderr().ends_with("writes: 1; unsaved: 2\n")
+  })
+}
+
+test "every line that was read is saved or counted, even with a full backlog" with scenarios {
+  with_keeper(() => {
+    write_file("feed", List.filled_by(1500, i => line("v{i}", 0, 0, 0)).join(""))
+    worker = start_command("run feed --writes-per-second 1 --max-waiting 2 --grace 1s {places}")
+    wait(500ms)
+    worker.signal(:term)
+    expect worker.wait_for_exit(2s) == 1
+
+    // Two were saved. Three are in the backlog, 1,024 in the queue and one in the reader's hands.
+    expect worker.stderr()
+      == "keeper: feed: stopped after line 1030\n"
+        + "keeper: reports: 5 new, 0 repeated, 0 refused; writes: 2; unsaved: 1028\n"
+  })
+}
+
+test "saving goes on when nobody is reading the output" with scenarios {
+  with_keeper(() => {
+    worker = start_busy_worker()
+    worker.close_output()
+    worker.close_input()
+    expect worker.wait_for_exit(5s) == 1 and worker.stderr().ends_with("writes: 3; unsaved: 0\n")
   })
 }

@@ -2,7 +2,9 @@
 // backlog, and the writers that empty the backlog into the store.
 import io
 import queue
+import sockets
 import tasks
+import unix
 import ./backlog { Backlog, Update }
 import ./catalog { Catalog }
 import ./changes
@@ -19,11 +21,14 @@ const read_ahead = 1024
 // Woken when a writer may have something new to do, or the backlog may have room.
 const backlog_changed = tasks.Notify.new()
 
+const signal_received = tasks.Notify.new()
+
 pub data Worker {
   titles: Catalog,
   store: Store,
   spacing: Duration,  // the least time from the start of one write to the start of the next
   max_waiting: Int,   // how many histories the backlog may hold
+  grace: Duration,    // how long to go on saving after a signal
 }
 
 pub data Tally {
@@ -32,10 +37,20 @@ pub data Tally {
   refused: Int = 0,
   broken_feeds: Int = 0,
   writes: Int = 0,
-  unsaved: Int = 0,
+  unsaved: Int = 0,  // histories, and reports that hadn't been folded into one
+  lost_output: Bool = false,
+  signal: unix.SignalKind? = none,
 }
 
-type Event = accepted | repeated | refused | broken_feed | wrote | gave_up
+type Event =
+  | accepted
+  | repeated
+  | refused
+  | broken_feed
+  | wrote
+  | gave_up(count: Int)
+  | lost_output
+  | signaled(unix.SignalKind)
 
 fn Tally.count(edit self, event: Event) {
   match event {
@@ -44,7 +59,9 @@ fn Tally.count(edit self, event: Event) {
     :refused => @refused += 1
     :broken_feed => @broken_feeds += 1
     :wrote => @writes += 1
-    :gave_up => @unsaved += 1
+    :gave_up(count) => @unsaved += count
+    :lost_output => @lost_output = true
+    :signaled(signal) => @signal = signal
   }
 }
 
@@ -65,11 +82,16 @@ fn refuse(feed: Str, line_number: Int, reason: LogLine) {
   Counts.count(:refused)
 }
 
-// A feed of none is standard input.
+// Reads until the feed ends or the task is canceled. A feed of none is standard input.
 fn Worker.read_feed(self, feed: Path?) {
   name: Text = if feed is some(path) { path.display() } else { "stdin" }
   var reader = io.reader_or_stdin(feed), line_number = 0
-  while tasks.yield_now() and reader.read_line() is some(line) {
+  loop {
+    // The lines in the buffer have left the pipe, so they're passed on even after a cancel.
+    if not tasks.yield_now() and not reader.buffered().has('\n') { break }
+
+    next = reader.read_line() catch io.Error { reason: :canceled, .. } { break }
+    line = next else return
     line_number += 1
     if line.trim().is_empty() { continue }
 
@@ -78,15 +100,28 @@ fn Worker.read_feed(self, feed: Path?) {
       continue
     }
 
-    if not queue.put(arrivals, Arrival { report, feed: name, line_number }) { return }
+    arrival = Arrival { report, feed: name, line_number }
+    if not tasks.uncanceled(forever, () => queue.put(arrivals, arrival)) {
+      Counts.count(:gave_up(1))
+      break
+    }
   }
+
+  Log.line("keeper: {name}: stopped after line {line_number}")
 }
 
+// Reads until every feed has ended or a signal has come.
 fn Worker.read_feeds(self, feeds: [Path?]) {
-  tasks.each_index(feeds.size, i => @read_feed(feeds[i]) catch e {
-    Log.line("keeper: {e}")
-    Counts.count(:broken_feed)
-  })
+  tasks.cancel_when(
+    () => tasks.each_index(feeds.size, i => @read_feed(feeds[i]) catch e {
+      Log.line("keeper: {e}")
+      Counts.count(:broken_feed)
+    }),
+    () => {
+      _ = signal_received.wait_until(() => Counts.totals().signal is not none)
+    },
+  )
+  queue.close(arrivals)
 }
 
 // Returns false for a repeat. Only one task may call this: a history that isn't in the backlog has
@@ -114,6 +149,8 @@ fn Worker.fold_arrivals(self) {
     Counts.count(if is_new { :accepted } else { :repeated })
   }
 
+  // If the grace period has run out, this releases any reader that's waiting for room.
+  queue.close(arrivals)
   Unsaved.close()
   backlog_changed.wake_all()
 }
@@ -121,11 +158,13 @@ fn Worker.fold_arrivals(self) {
 fn Worker.write(self, update: Update) {
   key = update.key
   @store.save(key, update.history) catch e {
+    if tasks.is_canceled() { return }  // It's still in the backlog, so it's counted as unsaved.
+
     if Unsaved.failed(key, Clock.monotonic()) is some(rest) {
       Log.line("keeper: couldn't save {key}, and will try again in {rest}: {e}")
     } else {
       Log.line("keeper: gave up on saving {key}: {e}")
-      Counts.count(:gave_up)
+      Counts.count(:gave_up(1))
     }
 
     return
@@ -134,7 +173,17 @@ fn Worker.write(self, update: Update) {
   Unsaved.saved(key)
   Counts.count(:wrote)
   title = @titles.title(key.title) else panic("its reports were checked against the catalog")
-  Console.print(views.update_line(update, title))
+  announce(views.update_line(update, title))
+}
+
+// The saving matters more than the news of it, so it goes on if nobody is listening.
+fn announce(line: Str) {
+  if Counts.totals().lost_output { return }
+
+  io.write_stdout("{line}\n") catch e {
+    Log.line("keeper: saves are no longer being printed: {e}")
+    Counts.count(:lost_output)
+  }
 }
 
 fn Worker.write_backlog(self) {
@@ -151,19 +200,32 @@ fn Worker.write_backlog(self) {
   }
 }
 
-// Returns once every feed has ended and the backlog is empty.
+// Stops the feeds at the first signal. Returns after the grace period, or at a second signal.
+fn Worker.wait_to_stop(self, signals: sockets.SignalQueue) {
+  signal = signals.next() else return
+  Counts.count(:signaled(signal))
+  signal_received.wake_all()
+  _ = signals.next(wait: @grace)
+}
+
+fn Worker.run_stages(self, feeds: [Path?]) {
+  _ = tasks.all(
+    () => @read_feeds(feeds),
+    () => @fold_arrivals(),
+    () => tasks.each_index(writer_count, _ => @write_backlog()),
+  )
+}
+
+// Returns once the feeds have ended and the backlog is empty, or a signal's grace period is over.
 pub fn Worker.run(self, feeds: [Path?]) -> Tally {
   with Arrivals = queue.Queue<Arrival>.new(read_ahead),
       Unsaved = Backlog(@spacing),
       Counts = Tally {} {
-    _ = tasks.all(
-      () => {
-        @read_feeds(feeds)
-        queue.close(arrivals)
-      },
-      () => @fold_arrivals(),
-      () => tasks.each_index(writer_count, _ => @write_backlog()),
-    )
+    sockets.receive_signals([:int, :term, :hup], signals => {
+      tasks.cancel_when(() => @run_stages(feeds), () => @wait_to_stop(signals))
+    })
+
+    Counts.count(:gave_up(Unsaved.size() + queue.drain(arrivals).size))
     Counts.totals()
   }
 }
