@@ -40,10 +40,7 @@ type Positive = Int where it >= 1
 type Rate = Int where 1 <= it <= 1_000_000  // The clock counts microseconds.
 
 fn run(saved: Store, take titles: Catalog, options: Run) -> u8 {
-  io.make_folders(saved.folder)
-
-  // Two workers would overwrite each other's changes, and together exceed the store's rate.
-  _lock = io.lock("{saved.folder}/", 0s) catch io.Error { reason: :busy, .. } {
+  _lock = saved.take_over() catch io.Error { reason: :busy, .. } {
     return io.report(2, "keeper: another worker is using this store")
   }
 
@@ -65,7 +62,7 @@ fn run(saved: Store, take titles: Catalog, options: Run) -> u8 {
   Log.line(
     "keeper: reports: {tally.accepted} new, {tally.repeated} repeated, {tally.refused} refused; writes: {tally.writes}; unsaved: {tally.unsaved}"
   )
-  if tally.refused + tally.broken_feeds + tally.unsaved > 0 or tally.lost_output { return 1 }
+  if tally.has_problems() { return 1 }
 
   // Shells expect a program to end by the signal that it received.
   if tally.signal is some(signal) { Signals.exit_with_signal(signal) }

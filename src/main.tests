@@ -1,7 +1,8 @@
 // These tests run the real main on a simulated machine.
 import json
 import server/scenarios {
-  CommandResult, HostProcess, read_file, run_command, start_command, wait, write_file,
+  CommandResult, HostProcess, check_all_or_nothing, check_concurrent, power_loss, set_disk_fault,
+  read_file, run_command, start_command, wait, write_file,
 }
 import ./helpers { harbor, history_of, report }
 import ./reports { Playback, Report, State }
@@ -249,5 +250,111 @@ test "saving goes on when nobody is reading the output" with scenarios {
     worker.close_output()
     worker.close_input()
     expect worker.wait_for_exit(5s) == 1 and worker.stderr().ends_with("writes: 3; unsaved: 0\n")
+  })
+}
+
+// Three viewers each watch 0 to 10 s and 50 to 60 s. The two feeds share out the reports of each
+// session, one of them backward, and both have the stops.
+fn write_two_feeds() {
+  var odd = "", even = ""
+  for viewer in ["ann", "bob", "cy"] {
+    stop = line(viewer, 3, 25, 60, :stopped)
+    even += line(viewer, 0, 0, 0) + line(viewer, 2, 15, 50) + stop
+    odd += stop + line(viewer, 1, 10, 10)
+  }
+
+  write_file("even", even)
+  write_file("odd", odd)
+}
+
+fn expect_two_feeds_saved() {
+  for viewer in ["ann", "bob", "cy"] {
+    expect watched(viewer) == `[{"from":0,"to":10000},{"from":50000,"to":60000}]`
+    expect keeper("list {viewer}").stdout.contains(`"position_ms":60000`)
+  }
+}
+
+test "feeds that are read at once make one history, however little may wait" with scenarios {
+  with_keeper(() => {
+    write_two_feeds()
+    options = "--max-waiting {each(1, 2, 100)} --writes-per-second {each(1, 1_000_000)}"
+    if each(true, false) { set_disk_fault(:slow(300ms)) }
+    expect keeper("run even odd {options}").exit_code == 0
+    expect_two_feeds_saved()
+  })
+}
+
+test "updates wait out a full disk" with scenarios {
+  with_keeper(() => {
+    worker = start_command("run {places}")
+    wait(1s)
+    set_disk_fault(:full)
+    worker.type_text(line("ann", 0, 0, 0))
+    wait(10m)
+    worker.type_text(line("ann", 1, 10, 10, :stopped))
+    wait(1m)
+    expect worker.stdout() == "" and worker.stderr().contains("couldn't save")
+
+    set_disk_fault(:ok)
+    worker.close_input()
+    expect worker.wait_for_exit(31s) == 0 and worker.stdout() == saved_line("ann", "urgent", 10)
+  })
+}
+
+test "a disk that stays full after the input ends is reported" with scenarios {
+  with_keeper(() => {
+    worker = start_command("run {places}")
+    wait(1s)
+    set_disk_fault(:full)
+    worker.type_text(line("ann", 0, 0, 0))
+    worker.close_input()
+    expect worker.wait_for_exit(20s) == 1
+    expect worker.stderr().contains("gave up on saving the history of harbor for ann")
+    expect worker.stderr().ends_with("writes: 0; unsaved: 1\n")
+  })
+}
+
+test "a worker whose backlog can't move stops after an hour" with scenarios {
+  with_keeper(() => {
+    worker = start_command("run --max-waiting 1 {places}")
+    wait(1s)
+    set_disk_fault(:full)
+    worker.type_text(line("ann", 0, 0, 0) + line("bob", 0, 0, 0) + line("cy", 0, 0, 0))
+    expect worker.wait_for_exit(59m) is none
+    expect worker.wait_for_exit(2m) == 1
+    expect worker.stderr().contains("stopping, because the backlog has been full")
+    expect worker.stderr().ends_with("writes: 0; unsaved: 3\n")
+  })
+}
+
+test "whatever fails, success means saved, and sending the feeds again mends the rest"
+    with scenarios {
+  with_keeper(() => {
+    write_two_feeds()
+    var exit_code = -1
+    simulate(() => { exit_code = keeper("run even odd --max-waiting 2").exit_code })
+    if exit_code == 0 {
+      power_loss()
+      expect_two_feeds_saved()
+    }
+
+    expect keeper("run even odd").exit_code == 0
+    expect_two_feeds_saved()
+  })
+}
+
+test "whatever fails, a history is the old one or the new one" with scenarios {
+  with_keeper(() => {
+    expect keeper("run", line("ann", 0, 0, 0)).exit_code == 0
+    write_file("feed", line("ann", 1, 10, 10, :stopped))
+    check_all_or_nothing("run feed {places}", reads: ["show ann harbor {places}"])
+  })
+}
+
+test "a list that's read during a save is the old one or the new one" with scenarios {
+  with_keeper(() => {
+    expect keeper("run", line("ann", 0, 0, 0)).exit_code == 0
+    write_file("feed", line("ann", 1, 10, 10, :stopped))
+    check_concurrent("run feed {places}", "list ann {places}")
   })
 }

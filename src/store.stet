@@ -32,6 +32,18 @@ pub fn Store.load(self, key: Key) -> History {
   saved.history
 }
 
+// Creates the store if it's missing, and keeps other workers out until the result is dropped. Two
+// would overwrite each other's changes, and together exceed the store's rate.
+pub fn Store.take_over(self) -> io.Lock {
+  io.make_folders(@folder)
+  lock = io.lock("{@folder}/", 0s)
+
+  // A worker that was killed may have left a file that a power cut would still undo. Reports that
+  // are sent again would match it, and so be taken for saved.
+  io.sync_tree(@folder)
+  lock
+}
+
 pub fn Store.save(self, key: Key, take history: History) {
   io.make_folders("{@folder}/{key.viewer}")
   io.save(@path(key), json.encode(Saved { viewer: key.viewer, title: key.title, history }) + "\n")

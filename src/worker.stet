@@ -18,10 +18,14 @@ const writer_count = 8
 // How many reports the readers may be ahead of the folding.
 const read_ahead = 1024
 
+// A full backlog pauses the feeds. If no history leaves it in this time, the worker stops, and
+// leaves the rest of the feeds unread.
+const max_pause = 1h
+
 // Woken when a writer may have something new to do, or the backlog may have room.
 const backlog_changed = tasks.Notify.new()
 
-const signal_received = tasks.Notify.new()
+const told_to_stop = tasks.Notify.new()
 
 pub data Worker {
   titles: Catalog,
@@ -39,6 +43,7 @@ pub data Tally {
   writes: Int = 0,
   unsaved: Int = 0,  // histories, and reports that hadn't been folded into one
   lost_output: Bool = false,
+  is_stuck: Bool = false,
   signal: unix.SignalKind? = none,
 }
 
@@ -50,6 +55,7 @@ type Event =
   | wrote
   | gave_up(count: Int)
   | lost_output
+  | got_stuck
   | signaled(unix.SignalKind)
 
 fn Tally.count(edit self, event: Event) {
@@ -61,17 +67,24 @@ fn Tally.count(edit self, event: Event) {
     :wrote => @writes += 1
     :gave_up(count) => @unsaved += count
     :lost_output => @lost_output = true
+    :got_stuck => @is_stuck = true
     :signaled(signal) => @signal = signal
   }
 }
 
 fn Tally.totals(self) -> Tally { self }
 
+pub fn Tally.has_problems(self) -> Bool {
+  @refused + @broken_feeds + @unsaved > 0 or @lost_output or @is_stuck
+}
+
+fn Tally.is_stopping(self) -> Bool { @is_stuck or @signal is not none }
+
 data Arrival { report: Report, feed: Text, line_number: Int }
 
 shared port Arrivals = queue.Queue<Arrival> { handle }
 shared port Unsaved = Backlog { size, has, hold, fold, close, next, saved, failed }
-shared port Counts = Tally { count, totals }
+shared port Counts = Tally { count, totals, is_stopping }
 
 fn arrivals(take request: queue.Request<Arrival>) -> queue.Response<Arrival> {
   Arrivals.handle(request)
@@ -110,18 +123,25 @@ fn Worker.read_feed(self, feed: Path?) {
   Log.line("keeper: {name}: stopped after line {line_number}")
 }
 
-// Reads until every feed has ended or a signal has come.
+// Reads until every feed has ended or the worker is stopping.
 fn Worker.read_feeds(self, feeds: [Path?]) {
   tasks.cancel_when(
     () => tasks.each_index(feeds.size, i => @read_feed(feeds[i]) catch e {
       Log.line("keeper: {e}")
       Counts.count(:broken_feed)
     }),
-    () => {
-      _ = signal_received.wait_until(() => Counts.totals().signal is not none)
-    },
+    () => { _ = told_to_stop.wait_until(() => Counts.is_stopping()) },
   )
   queue.close(arrivals)
+}
+
+fn Worker.wait_for_room(self) {
+  has_room = backlog_changed.wait_until(max_pause, () => Unsaved.size() < @max_waiting)
+  if has_room or tasks.is_canceled() { return }
+
+  Log.line("keeper: stopping, because the backlog has been full for {max_pause}")
+  Counts.count(:got_stuck)
+  told_to_stop.wake_all()
 }
 
 // Returns false for a repeat. Only one task may call this: a history that isn't in the backlog has
@@ -133,7 +153,7 @@ fn Worker.fold(self, report: Report) -> Bool {
 
   var history = @store.load(key)
   priority = changes.apply(edit history, report, title) else return false
-  _ = backlog_changed.wait_until(() => Unsaved.size() < @max_waiting)
+  @wait_for_room()
   Unsaved.hold(key, history, priority)
   backlog_changed.wake_all()
   true
@@ -147,9 +167,10 @@ fn Worker.fold_arrivals(self) {
     }
 
     Counts.count(if is_new { :accepted } else { :repeated })
+    if Counts.totals().is_stuck { break }
   }
 
-  // If the grace period has run out, this releases any reader that's waiting for room.
+  // If the loop ended early, this releases any reader that's waiting for room.
   queue.close(arrivals)
   Unsaved.close()
   backlog_changed.wake_all()
@@ -204,7 +225,7 @@ fn Worker.write_backlog(self) {
 fn Worker.wait_to_stop(self, signals: sockets.SignalQueue) {
   signal = signals.next() else return
   Counts.count(:signaled(signal))
-  signal_received.wake_all()
+  told_to_stop.wake_all()
   _ = signals.next(wait: @grace)
 }
 

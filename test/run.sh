@@ -24,3 +24,27 @@ expect_text err 'no such file or folder'
 
 expect_exit 0 "$PROGRAM" --help
 expect_text out usage
+
+# A silent pipe mustn't hold up another feed or the writes, and a signal must end the wait for it.
+echo '{"titles":[{"id":"dune","episodes":[{"id":"e1","length_ms":9000,"credits_ms":8000}]}]}' \
+  > catalog.json
+mkfifo unopened silent busy
+"$PROGRAM" run unopened silent busy --catalog catalog.json --store db > out 2> err &
+worker=$!
+trap 'kill -9 $worker 2> /dev/null || true' EXIT
+exec 3<> silent 4<> busy
+echo '{"type":"remove","viewer":"ann","title":"dune","at":"2026-03-01T20:00:00Z"}' >&4
+
+for _ in $(seq 200); do
+  if [ -s out ]; then break; fi
+  sleep 0.1
+done
+expect_text out '{"viewer":"ann","title":"dune","priority":"urgent","card":{"status":"removed"}}'
+
+kill -TERM $worker
+code=0
+wait $worker || code=$?
+trap - EXIT
+[ "$code" = 143 ] || { echo "expected an end by SIGTERM, but got $code: $(cat err)"; exit 1; }
+expect_text err 'busy: stopped after line 1'
+expect_text err 'writes: 1; unsaved: 0'
