@@ -12,6 +12,8 @@ pub Priority is Json
 
 // Returns none if the report changed nothing.
 pub fn apply(edit history: History, report: Report, title: Title) -> Priority? {
+  claim if result is none { identical(history, old history) }
+
   // A stop is never routine, and nor is a title's going or coming back.
   claim if report is :playback(playback) and playback.sample.value.state is :stopped {
     result != :routine

@@ -24,6 +24,10 @@ pub type History {
   removed_at: Moment? = none,
   pub readonly episodes: Map<Text, Viewing> = Map(),
 }
+  // No episode has newer viewing than the title's resume point.
+  claim every _, viewing in @episodes {
+    if viewing.resume is some(own) { @resume is some(newest) and own <= newest }
+  }
 
 pub History is Json
 pub Viewing is Json
@@ -59,6 +63,7 @@ fn viewed_at(step: Step) -> Moment? {
   claim (result is not none)
     == (step.before.state is :playing and step.before.position_ms != step.after.position_ms)
   claim if result is some(at) { at <= step.after.at }
+  claim if kept_pace(step.before, step.after) { result == step.after.at }
 
   if step.before.position_ms == step.after.position_ms { return none }
   match step.motion() {
@@ -69,19 +74,27 @@ fn viewed_at(step: Step) -> Moment? {
   }
 }
 
+spec fn plays(steps: [Step], ms: Int) -> Bool {
+  any step in steps {
+    kept_pace(step.before, step.after) and step.before.position_ms <= ms < step.after.position_ms
+  }
+}
+
 // Adds a report, and returns the steps that it completes.
 fn Viewing.add(edit self, playback: Playback) -> List<Step> {
   claim every step in result {
     step.before == playback.sample.value or step.after == playback.sample.value
   }
 
-  // Exactly the milliseconds that were played at the clock's pace become watched.
   claim every ms: Int {
-    covers(@watched.spans, ms)
-      == (covers((old @watched).spans, ms) or any step in result {
-        kept_pace(step.before, step.after)
-          and step.before.position_ms <= ms < step.after.position_ms
-      })
+    covers(@watched.spans, ms) == (covers((old @watched).spans, ms) or plays(result, ms))
+  }
+
+  claim @resume == old @resume
+    or (@resume is some(now)
+      and (now.at <= playback.sample.value.at or any step in result { now.at <= step.after.at }))
+  claim every step in result {
+    if kept_pace(step.before, step.after) { @resume is some(now) and now.at >= step.after.at }
   }
 
   sample = playback.sample.value
@@ -113,6 +126,10 @@ pub fn History.is_removed(self) -> Bool {
   pressed_play_at <= removed_at
 }
 
+spec fn History.has_watched(self, episode: Text, ms: Int) -> Bool {
+  @episodes.get(episode) is some(viewing) and covers(viewing.watched.spans, ms)
+}
+
 spec fn shows_play_after(sample: Sample, steps: [Step], time: Moment) -> Bool {
   (sample.seq == 0 and sample.state is :playing and sample.at > time) or any step in steps {
     step.before.state is not :playing and step.after.state is :playing and step.after.at > time
@@ -123,6 +140,31 @@ spec fn shows_play_after(sample: Sample, steps: [Step], time: Moment) -> Bool {
 pub fn History.play(edit self, playback: Playback) -> List<Step>? {
   // The resume point is never lost, and never replaced by one from earlier viewing.
   claim if old @resume is some(was) { @resume is some(now) and now.at >= was.at }
+
+  // A late report leaves it exactly as it was, unless it links up with a report that's newer.
+  claim if old @resume is some(was) and result is some(steps) {
+    if playback.sample.value.at < was.at and steps.all(step => step.after.at < was.at) {
+      @resume == was
+    }
+  }
+
+  // Steady viewing moves it, unless there has been newer viewing.
+  claim if result is some(steps) {
+    every step in steps {
+      if kept_pace(step.before, step.after) { @resume is some(now) and now.at >= step.after.at }
+    }
+  }
+
+  // Exactly the milliseconds that were played at the clock's pace become watched.
+  claim if result is some(steps) {
+    every episode: Text, ms: Int {
+      @has_watched(episode, ms)
+        == ((old self).has_watched(episode, ms)
+          or (episode == playback.episode and plays(steps, ms)))
+    }
+  }
+
+  claim if result is none { identical(self, old self) }
 
   // A removed title comes back exactly when a player went into playing after the removal.
   claim @removed_at == old @removed_at

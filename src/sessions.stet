@@ -57,7 +57,12 @@ pub fn Session.has(self, seq: u32) -> Bool { @seen.has(seq) }
 
 // Adds a report, and returns the steps that it completes. A repeat completes none.
 pub fn Session.add(edit self, sample: Sample) -> List<Step> {
-  claim every step in result { step.before == sample or step.after == sample }
+  claim every step in result {
+    (step.after == sample and (old @loose_ends).has(step.before))
+      or (step.before == sample and (old @loose_ends).has(step.after))
+  }
+
+  claim every end in @loose_ends { end == sample or (old @loose_ends).has(end) }
 
   var steps = List<Step>()
   if @has(sample.seq) { return steps }
