@@ -15,3 +15,20 @@
 5. My history comes out the same however late, how often or in what order my reports arrive.
 6. My stops and finished episodes are saved ahead of routine progress, and the store never gets more writes than it allows.
 7. Nothing that I watched is dropped without a word, and a crash never damages what was saved.
+
+## Other rules
+- Nothing counts as watched across a missing report, or between two reports in which the player sought or stalled.
+- A resume point comes from a session's first report if it's playing, or from two consecutive reports between which a playing player moved. So a device that's left paused or frozen, or that sends its stop hours later, doesn't undo viewing elsewhere. A seek during a pause counts once playing goes on.
+- Viewing at the same instant on two devices is ordered by their ids. A removal wins a tie with pressing play.
+- If the report that shows the press of play never arrives, a removed title stays gone until the next press.
+- Removing a title keeps what was watched of it.
+- The first report with a given device, session and number in an episode stands. Any other is a repeat, whatever it says.
+- A report is refused if it's dated over five minutes ahead of the worker's clock, names what isn't in the catalog, or has a position past the episode's end. Blank lines are skipped.
+- The next episode comes up when the resume point is in a finished episode's credits. It starts where it was last left, or at 0 if that was in its credits.
+- A worker reads the catalog once, at its start. A title is left off the list while its current episode is missing from the catalog.
+- Urgent changes are saved in the order that they became urgent. Routine ones wait for as long as there are urgent ones.
+- A failed save is tried again after 1 s, doubling up to 30 s, and others go ahead meanwhile. Once the feeds have ended, it's given up if it has failed five times in a row.
+- If a full backlog pauses the feeds for an hour on end, the worker stops.
+- Reports about a history that's damaged or can't be read are refused, and its file is left alone.
+- Only one worker may use a store at a time. `list` and `show` can run beside it, and see only what has been saved.
+- If standard output is closed, the worker goes on saving.
