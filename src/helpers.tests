@@ -12,6 +12,7 @@ pub fn report(
   state: State = :playing,
   device: Str = "tv",
   episode: Str = "e1",
+  session: Str = "s",
 ) -> Playback {
   sample = Sample { seq, at: Moment.from_seconds(at), position_ms: position * 1000, state }
   Playback {
@@ -19,7 +20,7 @@ pub fn report(
     title: "harbor",
     episode,
     device,
-    session: "s",
+    session,
     sample: format.Flat(sample),
   }
 }

@@ -40,6 +40,11 @@ fn latest<T: Ordered + Copy + Owned>(known: T?, take other: T) -> T {
 
 fn session_name(playback: Playback) -> Text { "{playback.device}/{playback.session}" }
 
+// Two sessions never share a name, because no id has a slash in it.
+pub proof fn sessions_are_kept_apart(a: Playback, b: Playback) {
+  claim (session_name(a) == session_name(b)) == (a.device == b.device and a.session == b.session)
+}
+
 fn resume_at(playback: Playback, sample: Sample, at: Moment) -> Resume {
   Resume {
     at,

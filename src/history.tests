@@ -68,6 +68,37 @@ test "each episode keeps its own resume point" {
   expect history.resume?.episode == "e2" and history.episodes["e1"].resume?.position_ms == 30_000
 }
 
+test "a second evening on the same television isn't taken for repeats" {
+  history = history_of([
+    report(0, 0, 0, session: "monday"),
+    report(1, 10, 10, :stopped, session: "monday"),
+    report(0, 86_400, 30, session: "tuesday"),
+    report(1, 86_410, 40, :stopped, session: "tuesday"),
+  ])
+  expect history.watched() == [(0, 10), (30, 40)] and history.position() == 40
+}
+
+test "reports of different sessions are neither repeats nor a pair, however alike their ids" {
+  (first, second) = each(
+    (("tv", "a"), ("tv", "b")),
+    (("a", "s"), ("b", "s")),
+    (("a", "b"), ("b", "a")),
+    (("a", "bc"), ("ab", "c")),
+    (("a", "b-c"), ("a-b", "c")),
+    (("a", "b_c"), ("a_b", "c")),
+    (("a", "b.c"), ("a.b", "c")),
+  )
+
+  var history = history_of([report(0, 0, 0, device: first.0, session: first.1)])
+  seq = each(u32(0), u32(1))
+  expect history.play(report(seq, 10, 10, device: second.0, session: second.1)) is some([])
+}
+
+test "a session that goes on to another episode isn't paired across the two" {
+  var history = history_of([report(0, 0, 0)])
+  expect history.play(report(each(u32(0), u32(1)), 10, 10, episode: "e2")) is some([])
+}
+
 test "a repeat changes nothing, even if it has been altered" {
   var history = history_of([report(0, 0, 0), report(1, 10, 10)])
   before = history
