@@ -15,14 +15,7 @@ pub fn report(
   session: Str = "s",
 ) -> Playback {
   sample = Sample { seq, at: Moment.from_seconds(at), position_ms: position * 1000, state }
-  Playback {
-    viewer: "ann",
-    title: "harbor",
-    episode,
-    device,
-    session,
-    sample: format.Flat(sample),
-  }
+  Playback { viewer: "ann", title: "harbor", episode, device, session, sample: format.Flat(sample) }
 }
 
 pub fn in_seconds(set: Spans) -> List<(Int, Int)> {

@@ -39,7 +39,20 @@ Run is cli.Cli { feeds as "FEED" }
 type Positive = Int where it >= 1
 type Rate = Int where 1 <= it <= 1_000_000  // The clock counts microseconds.
 
+// Returns the shortest time between writes that keeps them to the rate.
+fn spacing_for(rate: Rate) -> Duration {
+  claim result.micros() * rate >= 1_000_000
+  claim (result.micros() - 1) * rate < 1_000_000
+
+  1us * 1_000_000.ceil_div(rate)
+}
+
 fn run(saved: Store, take titles: Catalog, options: Run) -> u8 {
+  // The worker is never given a pace that's faster than the store allows.
+  claim before Worker.run(running, _) {
+    running.spacing.micros() * options.writes_per_second >= 1_000_000
+  }
+
   _lock = saved.take_over() catch io.Error { reason: :busy, .. } {
     return io.report(2, "keeper: another worker is using this store")
   }
@@ -50,11 +63,10 @@ fn run(saved: Store, take titles: Catalog, options: Run) -> u8 {
     options.feeds.map(feed => feed.path())
   }
 
-  spacing = 1us * 1_000_000.ceil_div(options.writes_per_second)
   tally = Worker {
     titles,
     store: saved,
-    spacing,
+    spacing: spacing_for(options.writes_per_second),
     max_waiting: options.max_waiting,
     grace: options.grace,
   }.run(feeds)

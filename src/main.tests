@@ -132,6 +132,31 @@ test "a stop is saved ahead of earlier progress, at the store's pace" with scena
   })
 }
 
+test spacing_for {
+  1         => 1s
+  3         => 333_334us
+  10        => 100ms
+  999_999   => 2us
+  1_000_000 => 1us
+}
+
+// The first report of each of this many viewers.
+fn first_reports(viewers: Size) -> Text {
+  List.filled_by(viewers, i => line("v{i}", 0, 0, 0)).join("")
+}
+
+test "eight writers together keep to a rate that doesn't divide a second" with scenarios {
+  with_keeper(() => {
+    rate = each(3, 7, 30)
+    worker = start_command("run --writes-per-second {rate} {places}")
+    wait(1s)
+    worker.type_text(first_reports(2 * rate))
+    while worker.stdout() == "" { wait(1ms) }
+    wait(999ms)
+    expect worker.stdout().lines().size == rate
+  })
+}
+
 test "a later run carries on a session, and repeats cost no writes" with scenarios {
   with_keeper(() => {
     (first, second) = (line("ann", 0, 0, 0), line("ann", 1, 10, 10, :stopped))
@@ -231,7 +256,7 @@ test "a second signal ends the grace period" with scenarios {
 
 test "every line that was read is saved or counted, even with a full backlog" with scenarios {
   with_keeper(() => {
-    write_file("feed", List.filled_by(1500, i => line("v{i}", 0, 0, 0)).join(""))
+    write_file("feed", first_reports(1500))
     worker = start_command("run feed --writes-per-second 1 --max-waiting 2 --grace 1s {places}")
     wait(500ms)
     worker.signal(:term)
