@@ -24,7 +24,7 @@ pub type Backlog {
   resting: SortedMap<(MonotonicTime, Int), Key> = SortedMap(),
   tickets: Int = 0,
   spacing: Duration,
-  next_write_at: MonotonicTime = MonotonicTime.distant_past(),
+  next_write_at: MonotonicTime,
   is_closed: Bool = false,
 }
 
@@ -38,7 +38,12 @@ pub type Turn =
 
 // Writes are spaced evenly. A burst of routine progress could use up a whole second's allowance
 // just before a stop came in.
-pub fn Backlog.new(spacing: Duration) -> Backlog { Backlog { spacing } }
+pub fn Backlog.new(spacing: Duration, now: MonotonicTime) -> Backlog {
+  // The first write waits too, since the last worker may have written a moment ago.
+  claim result.spacing == spacing and result.next_write_at == now + spacing
+
+  Backlog { spacing, next_write_at: now + spacing }
+}
 
 pub fn Backlog.size(self) -> Size { @entries.size }
 

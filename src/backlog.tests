@@ -5,7 +5,7 @@ type Viewer = ann | bob | cy
 
 // A backlog with one write a second, and a store behind it.
 type Bench {
-  backlog: Backlog = Backlog(1s),
+  backlog: Backlog = Backlog(1s, MonotonicTime.distant_past()),
   stored: Map<Key, History> = Map(),
   now: MonotonicTime = MonotonicTime.distant_past() + 1h,
   seq: u32 = 0,

@@ -106,9 +106,16 @@ fn watched(viewer: Str) -> Text {
   copy (shown.cut_text(`"stretches":`).1 else "nothing").trim_suffix("}\n")
 }
 
+// Starts a worker with one write a second, and waits until it may make its first.
+fn start_slow_worker(options: Str = "") -> HostProcess {
+  worker = start_command("run --writes-per-second 1 {options} {places}")
+  wait(2s)
+  worker
+}
+
 test "a stop is saved ahead of earlier progress, at the store's pace" with scenarios {
   with_keeper(() => {
-    worker = start_command("run --writes-per-second 1 {places}")
+    worker = start_slow_worker()
     worker.type_text(line("ann", 0, 0, 0))
     wait(300ms)
     worker.type_text(line("bob", 0, 0, 0) + line("bob", 1, 5, 5) + line("bob", 2, 10, 10))
@@ -154,6 +161,23 @@ test "eight writers together keep to a rate that doesn't divide a second" with s
     while worker.stdout() == "" { wait(1ms) }
     wait(999ms)
     expect worker.stdout().lines().size == rate
+  })
+}
+
+test "a run that follows another keeps to the rate, even after a kill" with scenarios {
+  with_keeper(() => {
+    first = start_command("run --writes-per-second 1 {places}")
+    first.type_text(line("ann", 0, 0, 0))
+    while first.stdout() == "" { wait(1ms) }
+    if each(true, false) { first.close_input() } else { first.signal(:kill) }
+    expect first.wait_for_exit(100ms) is not none
+
+    second = start_command("run --writes-per-second 1 {places}")
+    second.type_text(line("bob", 0, 0, 0))
+    wait(999ms)
+    expect second.stdout() == ""
+    wait(100ms)
+    expect second.stdout() == saved_line("bob", "routine", 0)
   })
 }
 
@@ -212,7 +236,7 @@ test "a second worker is turned away" with scenarios {
 
 // Starts a worker with one write a second, and leaves it with bob's progress and cy's stop unsaved.
 fn start_busy_worker(options: Str = "") -> HostProcess {
-  worker = start_command("run --writes-per-second 1 {options} {places}")
+  worker = start_slow_worker(options)
   worker.type_text(line("ann", 0, 0, 0))
   wait(300ms)
   worker.type_text(line("bob", 0, 0, 0) + line("cy", 0, 0, 0) + line("cy", 1, 5, 5, :stopped))
@@ -258,7 +282,7 @@ test "every line that was read is saved or counted, even with a full backlog" wi
   with_keeper(() => {
     write_file("feed", first_reports(1500))
     worker = start_command("run feed --writes-per-second 1 --max-waiting 2 --grace 1s {places}")
-    wait(500ms)
+    wait(1500ms)
     worker.signal(:term)
     expect worker.wait_for_exit(2s) == 1
 

@@ -240,7 +240,7 @@ fn Worker.run_stages(self, feeds: [Path?]) {
 // Returns once the feeds have ended and the backlog is empty, or a signal's grace period is over.
 pub fn Worker.run(self, feeds: [Path?]) -> Tally {
   with Arrivals = queue.Queue<Arrival>.new(read_ahead),
-      Unsaved = Backlog(@spacing),
+      Unsaved = Backlog(@spacing, Clock.monotonic()),
       Counts = Tally {} {
     sockets.receive_signals([:int, :term, :hup], signals => {
       tasks.cancel_when(() => @run_stages(feeds), () => @wait_to_stop(signals))
