@@ -2,6 +2,7 @@
 
 ## Open questions about the spec
 - **What is the store?** The spec names none. Here it's a folder with a file for each viewer and title, and its throttle is a number of writes per second that the operator gives.
+- **What should give way when the backlog is full?** Rule 6 can't be kept then without dropping progress or using more memory. Here the feeds are paused, so a stop in any feed waits behind the routine progress that was sent before it, for as long as the store takes to make room for that. It can't happen if `--max-waiting` is at least the number of histories that change.
 - **What does a device send?** Here it numbers the reports of each playback session from 0. Without numbers, nobody could tell a missing report from a quiet spell, and a seek could hide in the gap.
 - **When is an episode finished?** Here, when the viewer has watched as far as its credits, and has watched three quarters of what comes before them.
 - **Does a television that's still playing bring back a title that was just removed on a phone?** Here it doesn't. "Play it again" is taken to mean pressing play after the removal: starting a session, or going on from a pause.
@@ -13,7 +14,7 @@
 3. Seconds that I watched twice count once.
 4. A title that I removed stays gone until I play it again.
 5. My history comes out the same however late, how often or in what order my reports arrive.
-6. My stops and finished episodes are saved ahead of routine progress, and the store never gets more writes than it allows.
+6. My stops and finished episodes are saved ahead of routine progress, and the store never gets more writes than it allows. (A full backlog can hold a stop up: see the open questions.)
 7. Nothing that I watched is dropped without a word, and a crash never damages what was saved.
 
 ## Other rules

@@ -293,6 +293,38 @@ test "every line that was read is saved or counted, even with a full backlog" wi
   })
 }
 
+// The feed is read in order, so the stop has to wait until all that precedes it fits in the
+// backlog.
+test "a full backlog holds a stop up, but only until there's room for it" with scenarios {
+  with_keeper(() => {
+    (max_waiting, writes_ahead) = each((1, 20), (5, 16), (20, 1), (21, 0))
+    write_file("feed", first_reports(20) + line("ann", 0, 0, 0, :stopped))
+    ran = keeper("run feed --writes-per-second 1 --max-waiting {max_waiting}")
+    saves = ran.stdout.lines()
+    expect ran.exit_code == 0 and saves.size == 21
+    expect saves.find_where(save => save.contains(`"viewer":"ann"`)) == writes_ahead
+  })
+}
+
+test "stops go first under steady overload, if the backlog can hold every viewer" with scenarios {
+  with_keeper(() => {
+    worker = start_slow_worker("--max-waiting 30")
+    for second in 0..10 {
+      progress = List.filled_by(20, i => line("v{i}", u32(second), second, second)).join("")
+      worker.type_text(progress + line("v{19 - second}", 0, second, 0, :stopped, "phone"))
+      wait(1s)
+    }
+
+    // The store was free when the very first line came, so that one didn't have to wait.
+    wait(500ms)
+    saves = worker.stdout().lines()
+    expect saves.size == 11
+    for second, save in saves[1..] {
+      expect save.starts_with("\{\"viewer\":\"v{19 - second}\"") and save.contains("urgent")
+    }
+  })
+}
+
 test "saving goes on when nobody is reading the output" with scenarios {
   with_keeper(() => {
     worker = start_busy_worker()
