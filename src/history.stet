@@ -69,6 +69,7 @@ fn viewed_at(step: Step) -> Moment? {
     == (step.before.state is :playing and step.before.position_ms != step.after.position_ms)
   claim if result is some(at) { at <= step.after.at }
   claim if kept_pace(step.before, step.after) { result == step.after.at }
+  claim if result is some(at) { is_viewing_between(step.before, step.after, at) }
 
   if step.before.position_ms == step.after.position_ms { return none }
   match step.motion() {
@@ -85,6 +86,47 @@ spec fn plays(steps: [Step], ms: Int) -> Bool {
   }
 }
 
+// The resume point has the episode and position of this report of the playback's session.
+spec fn points_to(resume: Resume, playback: Playback, sample: Sample) -> Bool {
+  resume.episode == playback.episode
+    and resume.position_ms == sample.position_ms
+    and resume.device == playback.device
+    and resume.session == playback.session
+    and resume.seq == sample.seq
+}
+
+// A session that starts out playing shows viewing at that time.
+spec fn is_viewing_at_start(sample: Sample, at: Moment) -> Bool {
+  sample.seq == 0 and sample.state is :playing and at == sample.at
+}
+
+// So does a playing player that moved. Unless it kept pace, only the earlier time can be trusted.
+spec fn is_viewing_between(before: Sample, after: Sample, at: Moment) -> Bool {
+  before.state is :playing
+    and before.position_ms != after.position_ms
+    and at == if kept_pace(before, after) { after.at } else { min(before.at, after.at) }
+}
+
+// The report, with the steps that it completes, shows viewing that ended at this resume point.
+spec fn offers(playback: Playback, steps: [Step], resume: Resume) -> Bool {
+  spec sample = playback.sample.value
+  (points_to(resume, playback, sample) and is_viewing_at_start(sample, resume.at))
+    or any step in steps {
+      points_to(resume, playback, step.after)
+        and is_viewing_between(step.before, step.after, resume.at)
+    }
+}
+
+// `now` is the newest of `was` and the resume points that the report offers.
+spec fn moves_on(was: Resume?, now: Resume?, playback: Playback, steps: [Step]) -> Bool {
+  (now == was or (now is some(newest) and offers(playback, steps, newest)))
+    and every resume: Resume {
+      if was == resume or offers(playback, steps, resume) {
+        now is some(newest) and resume <= newest
+      }
+    }
+}
+
 // Adds a report, and returns the steps that it completes.
 fn Viewing.add(edit self, playback: Playback) -> List<Step> {
   claim every step in result {
@@ -95,6 +137,7 @@ fn Viewing.add(edit self, playback: Playback) -> List<Step> {
     covers(@watched.spans, ms) == (covers((old @watched).spans, ms) or plays(result, ms))
   }
 
+  claim moves_on(old @resume, @resume, playback, result)
   claim @resume == old @resume
     or (@resume is some(now)
       and (now.at <= playback.sample.value.at or any step in result { now.at <= step.after.at }))
@@ -108,7 +151,9 @@ fn Viewing.add(edit self, playback: Playback) -> List<Step> {
     @resume = latest(@resume, resume_at(playback, sample, sample.at))
   }
 
-  for step in steps {
+  for done, step in steps {
+    invariant moves_on(old @resume, @resume, playback, steps[..done])
+
     if step.motion() is :steady(span) { @watched.add(span) }
     if viewed_at(step) is some(at) {
       @resume = latest(@resume, resume_at(playback, step.after, at))
@@ -135,6 +180,11 @@ spec fn History.has_watched(self, episode: Text, ms: Int) -> Bool {
   @episodes.get(episode) is some(viewing) and covers(viewing.watched.spans, ms)
 }
 
+pub spec fn History.resume_of(self, episode: Text) -> Resume? {
+  viewing = @episodes.get(episode) else return none
+  viewing.resume
+}
+
 spec fn shows_play_after(sample: Sample, steps: [Step], time: Moment) -> Bool {
   (sample.seq == 0 and sample.state is :playing and sample.at > time) or any step in steps {
     step.before.state is not :playing and step.after.state is :playing and step.after.at > time
@@ -158,6 +208,21 @@ pub fn History.play(edit self, playback: Playback) -> List<Step>? {
     every step in steps {
       if kept_pace(step.before, step.after) { @resume is some(now) and now.at >= step.after.at }
     }
+  }
+
+  // The title's resume point, and the episode's own, take their place from the newest viewing.
+  claim if result is some(steps) {
+    moves_on(old @resume, @resume, playback, steps)
+      and moves_on(
+        (old self).resume_of(playback.episode),
+        @resume_of(playback.episode),
+        playback,
+        steps,
+      )
+  }
+
+  claim every other: Text {
+    other == playback.episode or @resume_of(other) == (old self).resume_of(other)
   }
 
   // Exactly the milliseconds that were played at the clock's pace become watched.
