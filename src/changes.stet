@@ -12,6 +12,7 @@ pub Priority is Json
 
 // Returns none if the report changed nothing.
 pub fn apply(edit history: History, report: Report, title: Title) -> Priority? {
+  claim identical(history, (old history).after(report))
   claim if result is none { identical(history, old history) }
 
   // A stop is never routine, and nor is a title's going or coming back.

@@ -1,8 +1,10 @@
 // One viewer's history of one title. Each part is a union or a latest value, so it doesn't depend
 // on the order of the reports or on how often they're repeated.
+part replay
+
 import json { Json }
 import ./ids { Id }
-import ./reports { Playback, Sample }
+import ./reports { Playback, Report, Sample }
 import ./sessions { Session, Step, kept_pace }
 import ./spans { Point, Spans, covers }
 
@@ -185,6 +187,52 @@ pub spec fn History.resume_of(self, episode: Text) -> Resume? {
   viewing.resume
 }
 
+spec fn History.has_seen(self, episode: Text, name: Text, seq: Int) -> Bool {
+  @episodes.get(episode) is some(viewing)
+    and viewing.sessions.get(name) is some(session)
+    and session.has_seen(seq)
+}
+
+spec fn History.keeps(self, episode: Text, name: Text, sample: Sample) -> Bool {
+  @episodes.get(episode) is some(viewing)
+    and viewing.sessions.get(name) is some(session)
+    and session.keeps(sample)
+}
+
+spec fn History.awaits_neighbor(self, episode: Text, name: Text, seq: Int) -> Bool {
+  (seq > 0 and not @has_seen(episode, name, seq - 1)) or not @has_seen(episode, name, seq + 1)
+}
+
+// What a new report does to the sessions: it's noted in its own, it's paired with each neighbor
+// that's kept there, and no report is let go while it awaits a neighbor.
+spec fn pairs_up(
+  was: History,
+  now: History,
+  playback: Playback,
+  name: Text,
+  steps: [Step],
+) -> Bool {
+  spec sample = playback.sample.value
+  (every episode: Text, other: Text, seq: Int {
+    now.has_seen(episode, other, seq)
+      == (was.has_seen(episode, other, seq)
+        or (episode == playback.episode and other == name and seq == sample.seq))
+  })
+    and (every step: Step {
+      steps.has(step)
+        == ((step.after == sample and was.keeps(playback.episode, name, step.before))
+          or (step.before == sample and was.keeps(playback.episode, name, step.after)))
+    })
+    and (every episode: Text, other: Text, end: Sample {
+      if was.keeps(episode, other, end)
+          or (episode == playback.episode and other == name and end == sample) {
+        now.keeps(episode, other, end) or not now.awaits_neighbor(episode, other, end.seq)
+      } else {
+        not now.keeps(episode, other, end)
+      }
+    })
+}
+
 spec fn shows_play_after(sample: Sample, steps: [Step], time: Moment) -> Bool {
   (sample.seq == 0 and sample.state is :playing and sample.at > time) or any step in steps {
     step.before.state is not :playing and step.after.state is :playing and step.after.at > time
@@ -234,7 +282,13 @@ pub fn History.play(edit self, playback: Playback) -> List<Step>? {
     }
   }
 
+  // A report is a repeat only if its own session has had that number in this episode.
+  claim (result is none)
+    == (old self).has_seen(playback.episode, session_name(playback), playback.sample.value.seq)
   claim if result is none { identical(self, old self) }
+  claim if result is some(steps) {
+    pairs_up(old self, self, playback, session_name(playback), steps)
+  }
 
   // A removed title comes back exactly when a player went into playing after the removal.
   claim @removed_at == old @removed_at

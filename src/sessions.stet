@@ -2,7 +2,7 @@
 // says what the player did between the two.
 import json { Json }
 import ./reports { Sample }
-import ./spans { Span, Spans }
+import ./spans { Span, Spans, covers }
 
 // How far a position may be from where the clock puts it. This has to stay under a second, or a
 // skipped second could pass for jitter.
@@ -51,9 +51,22 @@ pub type Session { seen: Spans = Spans(), loose_ends: List<Sample> = [] }
 
 pub Session is Json
 
-pub fn Session.new() -> Session { Session {} }
+pub spec fn Session.has_seen(self, seq: Int) -> Bool { covers(@seen.spans, seq) }
 
-pub fn Session.has(self, seq: u32) -> Bool { @seen.has(seq) }
+pub spec fn Session.keeps(self, sample: Sample) -> Bool { @loose_ends.has(sample) }
+
+pub fn Session.new() -> Session {
+  claim every seq: Int { not result.has_seen(seq) }
+  claim every sample: Sample { not result.keeps(sample) }
+
+  Session {}
+}
+
+pub fn Session.has(self, seq: u32) -> Bool {
+  claim result == @has_seen(seq)
+
+  @seen.has(seq)
+}
 
 // Adds a report, and returns the steps that it completes. A repeat completes none.
 pub fn Session.add(edit self, sample: Sample) -> List<Step> {
@@ -63,6 +76,30 @@ pub fn Session.add(edit self, sample: Sample) -> List<Step> {
   }
 
   claim every end in @loose_ends { end == sample or (old @loose_ends).has(end) }
+  claim every seq: Int {
+    @has_seen(seq) == ((old self).has_seen(seq) or seq == sample.seq)
+  }
+
+  // A new report is paired with each of its neighbors that was kept.
+  claim if not (old self).has_seen(sample.seq) {
+    every step: Step {
+      if (step.after == sample and (old self).keeps(step.before))
+          or (step.before == sample and (old self).keeps(step.after)) {
+        result.has(step)
+      }
+    }
+  }
+
+  // No report is let go while one of its neighbors may still arrive.
+  claim if not (old self).has_seen(sample.seq) {
+    every end: Sample {
+      if (end == sample or (old self).keeps(end))
+          and ((end.seq > 0 and not @has_seen(Int(end.seq) - 1))
+            or not @has_seen(Int(end.seq) + 1)) {
+        @keeps(end)
+      }
+    }
+  }
 
   var steps = List<Step>()
   if @has(sample.seq) { return steps }
