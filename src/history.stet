@@ -233,6 +233,22 @@ spec fn pairs_up(
     })
 }
 
+spec fn is_press_between(before: Sample, after: Sample, at: Moment) -> Bool {
+  before.state is not :playing and after.state is :playing and at == after.at
+}
+
+spec fn presses_play(sample: Sample, steps: [Step], at: Moment) -> Bool {
+  is_viewing_at_start(sample, at)
+    or any step in steps { is_press_between(step.before, step.after, at) }
+}
+
+// `now` is the latest of `was` and the times at which the report shows a press of play.
+spec fn notes_presses(was: Moment?, now: Moment?, sample: Sample, steps: [Step]) -> Bool {
+  (now == was or (now is some(last) and presses_play(sample, steps, last))) and every at: Moment {
+    if was == at or presses_play(sample, steps, at) { now is some(last) and at <= last }
+  }
+}
+
 spec fn shows_play_after(sample: Sample, steps: [Step], time: Moment) -> Bool {
   (sample.seq == 0 and sample.state is :playing and sample.at > time) or any step in steps {
     step.before.state is not :playing and step.after.state is :playing and step.after.at > time
@@ -297,6 +313,10 @@ pub fn History.play(edit self, playback: Playback) -> List<Step>? {
       != (result is some(steps) and shows_play_after(playback.sample.value, steps, removed_at))
   }
 
+  claim if result is some(steps) {
+    notes_presses(old @pressed_play_at, @pressed_play_at, playback.sample.value, steps)
+  }
+
   if @has(playback) { return none }
 
   edit viewing = @episodes.get_or_insert(playback.episode, Viewing {})
@@ -305,7 +325,9 @@ pub fn History.play(edit self, playback: Playback) -> List<Step>? {
 
   sample = playback.sample.value
   if starts_playing(sample) { @pressed_play_at = latest(@pressed_play_at, sample.at) }
-  for step in steps {
+  for done, step in steps {
+    invariant notes_presses(old @pressed_play_at, @pressed_play_at, sample, steps[..done])
+
     if resumes_playing(step) { @pressed_play_at = latest(@pressed_play_at, step.after.at) }
   }
 
@@ -317,6 +339,7 @@ pub fn History.remove(edit self, at: Moment) -> Bool {
   claim @is_removed()
     == ((old self).is_removed() or not (@pressed_play_at is some(played) and played > at))
   claim identical(self, History { ..old self, removed_at: @removed_at })
+  claim @removed_at == max(old @removed_at else at, at)
 
   if @removed_at is some(known) and known >= at { return false }
   @removed_at = at

@@ -39,6 +39,32 @@ pub spec fn shows_watched(heard: [Report], episode: Text, ms: Int) -> Bool {
   }
 }
 
+pub spec fn shows_viewing(heard: [Report], resume: Resume) -> Bool {
+  (any first: Playback {
+    was_heard(heard, first)
+      and points_to(resume, first, first.sample.value)
+      and is_viewing_at_start(first.sample.value, resume.at)
+  })
+    or any a: Playback, b: Playback {
+      is_pair(heard, a, b)
+        and points_to(resume, b, b.sample.value)
+        and is_viewing_between(a.sample.value, b.sample.value, resume.at)
+    }
+}
+
+pub spec fn shows_press(heard: [Report], at: Moment) -> Bool {
+  (any first: Playback {
+    was_heard(heard, first) and is_viewing_at_start(first.sample.value, at)
+  })
+    or any a: Playback, b: Playback {
+      is_pair(heard, a, b) and is_press_between(a.sample.value, b.sample.value, at)
+    }
+}
+
+pub spec fn shows_removal(heard: [Report], at: Moment) -> Bool {
+  any report in heard { report is :remove(removal) and removal.at == at }
+}
+
 spec fn belongs(playback: Playback, episode: Text, name: Text) -> Bool {
   playback.episode == episode and session_name(playback) == name
 }
@@ -74,6 +100,35 @@ spec fn History.remembers(self, heard: [Report]) -> Bool {
 spec fn History.has_stretches_of(self, heard: [Report]) -> Bool {
   every episode: Text, ms: Int {
     @has_watched(episode, ms) == shows_watched(heard, episode, ms)
+  }
+}
+
+spec fn History.has_resume_points_of(self, heard: [Report]) -> Bool {
+  (if @resume is some(newest) { shows_viewing(heard, newest) })
+    and (every episode: Text {
+      if @resume_of(episode) is some(newest) {
+        newest.episode == episode and shows_viewing(heard, newest)
+      }
+    })
+    and every resume: Resume {
+      if shows_viewing(heard, resume) {
+        @resume is some(newest)
+          and resume <= newest
+          and @resume_of(resume.episode) is some(own)
+          and resume <= own
+      }
+    }
+}
+
+spec fn History.has_last_press_of(self, heard: [Report]) -> Bool {
+  (if @pressed_play_at is some(last) { shows_press(heard, last) }) and every at: Moment {
+    if shows_press(heard, at) { @pressed_play_at is some(last) and at <= last }
+  }
+}
+
+spec fn History.has_last_removal_of(self, heard: [Report]) -> Bool {
+  (if @removed_at is some(last) { shows_removal(heard, last) }) and every at: Moment {
+    if shows_removal(heard, at) { @removed_at is some(last) and at <= last }
   }
 }
 
@@ -156,8 +211,28 @@ proof fn stretches_follow(
   claim now.has_stretches_of(heard)
 }
 
+proof fn viewing_follows(earlier: [Report], heard: [Report], playback: Playback, steps: [Step]) {
+  require adds(earlier, heard, playback), finds_pairs(heard, playback, steps)
+  claim every resume: Resume {
+    shows_viewing(heard, resume)
+      == (shows_viewing(earlier, resume) or offers(playback, steps, resume))
+  }
+}
+
+proof fn presses_follow(earlier: [Report], heard: [Report], playback: Playback, steps: [Step]) {
+  require adds(earlier, heard, playback), finds_pairs(heard, playback, steps)
+  claim every at: Moment {
+    shows_press(heard, at)
+      == (shows_press(earlier, at) or presses_play(playback.sample.value, steps, at))
+  }
+}
+
 pub spec fn History.sums_up(self, heard: [Report]) -> Bool {
-  @remembers(heard) and @has_stretches_of(heard)
+  @remembers(heard)
+    and @has_stretches_of(heard)
+    and @has_resume_points_of(heard)
+    and @has_last_press_of(heard)
+    and @has_last_removal_of(heard)
 }
 
 spec fn gains(earlier: [Report], heard: [Report], report: Report) -> Bool {
@@ -186,6 +261,8 @@ pub fn History.after(self, report: Report) -> History {
           sessions_follow(self, next, earlier, heard, playback, name, steps)
           every_pair_is_found(self, next, earlier, heard, playback, name, steps)
           stretches_follow(self, next, earlier, heard, playback, steps)
+          viewing_follows(earlier, heard, playback, steps)
+          presses_follow(earlier, heard, playback, steps)
         } else {
           repeat_adds_nothing(self, earlier, heard, playback, name)
         }
@@ -226,4 +303,29 @@ pub fn replay(reports: [Report]) -> History {
   }
 
   history
+}
+
+// However late, how often or in what order the same reports arrive, the viewer is left with the
+// same.
+pub proof fn arrival_does_not_matter(one: [Report], other: [Report]) {
+  require is_consistent(one), every report: Report { one.has(report) == other.has(report) }
+  claim replay(one).resume == replay(other).resume
+  claim replay(one).is_removed() == replay(other).is_removed()
+  claim every episode: Text {
+    replay(one).resume_of(episode) == replay(other).resume_of(episode)
+  }
+
+  claim every episode: Text, ms: Int {
+    replay(one).has_watched(episode, ms) == replay(other).has_watched(episode, ms)
+  }
+}
+
+// A title is gone exactly when it has a removal that no press of play came after.
+pub proof fn stays_gone_until_played(reports: [Report]) {
+  require is_consistent(reports)
+  claim replay(reports).is_removed() == any removed_at: Moment {
+    shows_removal(reports, removed_at) and every at: Moment {
+      if shows_press(reports, at) { at <= removed_at }
+    }
+  }
 }
