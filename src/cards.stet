@@ -31,6 +31,17 @@ pub fn is_finished(viewing: Viewing, episode: Episode) -> Bool {
 }
 
 pub fn has_finished(history: History, episode: Episode) -> Bool {
+  claim result
+    == ((any ms: Int {
+      ms >= episode.credits_ms - 1 and history.has_watched(episode.id, ms)
+    })
+      and range_list(0, episode.credits_ms).count(ms => history.has_watched(episode.id, ms)) * 4
+        >= episode.credits_ms * 3)
+
+  prove if history.episodes.get(episode.id) is some(viewing) {
+    every span in viewing.watched.spans { history.has_watched(episode.id, span.to - 1) }
+  }
+
   history.episodes.get(episode.id) is some(viewing) and is_finished(viewing, episode)
 }
 
@@ -39,6 +50,12 @@ fn start_of(history: History, episode: Episode) -> Point {
   viewing = history.episodes.get(episode.id) else return 0
   resume = viewing.resume else return 0
   if resume.position_ms < episode.credits_ms { resume.position_ms } else { 0 }
+}
+
+spec fn starts(place: Place, episode: Episode, history: History) -> Bool {
+  spec left_at = history.resume_of(episode.id)?.position_ms else 0
+  place.episode == episode.id
+    and place.position_ms == if left_at < episode.credits_ms { left_at } else { 0 }
 }
 
 pub fn card(history: History, title: Title) -> Card {
@@ -54,6 +71,30 @@ pub fn card(history: History, title: Title) -> Card {
     history.resume is some(resume)
       and title.episode(resume.episode) is some(episode)
       and has_finished(history, episode)
+  }
+
+  // Everybody who has left off in a finished episode's credits is moved on, and nobody else.
+  claim if not history.is_removed() {
+    if history.resume is some(resume) and title.episode(resume.episode) is some(episode) {
+      if resume.position_ms >= episode.credits_ms and has_finished(history, episode) {
+        result is :next(_) | :caught_up
+      } else {
+        result is :resume(_)
+      }
+    } else {
+      result is :no_place
+    }
+  }
+
+  // No episode is passed over, and a title leaves the list only after its last one.
+  claim if result is :next(place) and history.resume is some(resume) {
+    any i in 1..title.episodes.size {
+      title.episodes[i - 1].id == resume.episode and starts(place, title.episodes[i], history)
+    }
+  }
+
+  claim if result is :caught_up and history.resume is some(resume) {
+    title.episodes.last()?.id == resume.episode
   }
 
   if history.is_removed() { return :removed }

@@ -45,6 +45,12 @@ test "the next episode starts where it was left, unless that was in its credits"
   expect card_after([("e2", 0, 80), ("e1", 0, 90)]) == :next(place("e2", 0))
 }
 
+test "an episode that was only opened starts at 0 when it comes up" {
+  opened = report(0, 0, 30, :paused, "phone", "e2")
+  watched = history_of([opened, report(0, 10, 0), report(1, 100, 90)])
+  expect card(watched, harbor()) == :next(place("e2", 0))
+}
+
 test "the card follows the catalog as episodes come and go" {
   watched = after_watching([("e1", 0, 90)])
   expect card(watched, Title { ..harbor(), episodes: [harbor().episodes[0]] }) == :caught_up

@@ -44,6 +44,9 @@ pub fn parse(text: [u8]) -> Catalog {
 pub fn Catalog.title(self, id: Str) -> read Title? { @titles.get(id) }
 
 pub fn Title.episode(self, id: Str) -> read Episode? {
+  claim (result is not none) == any episode in @episodes { episode.id == id }
+  claim if result is some(found) { found.id == id and @episodes.has(found) }
+
   @episodes.first_where(episode => episode.id == id)
 }
 

@@ -22,6 +22,17 @@ pub fn apply(edit history: History, report: Report, title: Title) -> Priority? {
 
   claim if history.is_removed() != (old history).is_removed() { result == :urgent }
 
+  // Nor is finishing an episode, or getting to the end of one that was finished before.
+  claim if report is :playback(playback) and title.episode(playback.episode) is some(episode) {
+    if cards.has_finished(history, episode) and not cards.has_finished(old history, episode) {
+      result == :urgent
+    }
+  }
+
+  claim if cards.card(history, title) is :next(_) | :caught_up {
+    cards.card(old history, title) is :next(_) | :caught_up or result == :urgent
+  }
+
   match report {
     :playback(playback) => play(edit history, playback, title)
     :remove(removal) => if history.remove(removal.at) { :urgent } else { none }

@@ -178,7 +178,7 @@ pub fn History.is_removed(self) -> Bool {
   pressed_play_at <= removed_at
 }
 
-spec fn History.has_watched(self, episode: Text, ms: Int) -> Bool {
+pub spec fn History.has_watched(self, episode: Text, ms: Int) -> Bool {
   @episodes.get(episode) is some(viewing) and covers(viewing.watched.spans, ms)
 }
 
