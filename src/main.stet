@@ -11,6 +11,11 @@ import ./store { Store }
 import ./views
 import ./worker { Worker }
 
+// The store is only written through the backlog's throttle, and only by replacing a whole file.
+claim never uses files except [files.read, Store.take_over, Store.save]
+claim never uses Store.save except [Worker.write]
+claim never uses Worker.write except [Worker.write_backlog]
+
 // Keeps each viewer's Continue Watching list.
 data Keeper {
   catalog: cli.File,  // the titles and their episodes, as JSON

@@ -45,6 +45,10 @@ pub fn Store.take_over(self) -> io.Lock {
 }
 
 pub fn Store.save(self, key: Key, take history: History) {
+  claim never uses files except [io.make_folders, io.save]
+  claim if succeeds { io.save returned _ }
+  claim before io.save(_, _, durable) { durable }
+
   io.make_folders("{@folder}/{key.viewer}")
   io.save(@path(key), json.encode(Saved { viewer: key.viewer, title: key.title, history }) + "\n")
 }

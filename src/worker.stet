@@ -177,6 +177,18 @@ fn Worker.fold_arrivals(self) {
 }
 
 fn Worker.write(self, update: Update) {
+  // It makes one write, and nothing counts as saved or is announced until that has succeeded.
+  claim Store.save.calls.size <= 1
+  claim before Store.save(_, sent_key, sent) {
+    sent_key == update.key and identical(sent, update.history)
+  }
+
+  claim before Unsaved.saved(saved_key) { Store.save(_, saved_key, _) returned _ }
+  claim before announce(_) { Store.save returned _ }
+
+  // A history that's given up is counted, so the worker can't end as if all were well.
+  claim after Unsaved.failed(_, _) returned none { Counts.count(:gave_up(1)) called }
+
   key = update.key
   @store.save(key, update.history) catch e {
     if tasks.is_canceled() { return }  // It's still in the backlog, so it's counted as unsaved.
@@ -208,6 +220,11 @@ fn announce(line: Str) {
 }
 
 fn Worker.write_backlog(self) {
+  // Every write has been given its turn by the backlog.
+  claim before Worker.write(_, update) {
+    last Unsaved.next returned :save(given) and identical(given, update)
+  }
+
   while not tasks.is_canceled() {
     match Unsaved.next(Clock.monotonic()) {
       :save(update) => {
