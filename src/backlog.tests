@@ -75,6 +75,37 @@ test "a history that can't be saved lets others by, and is given up only after t
   expect bench.drain() == ["bob"]
 }
 
+test "histories that fail at the same instant both rest for the whole time, and then come back" {
+  var bench = Bench {}
+  for viewer in [Viewer.ann, :bob] {
+    _ = bench.send(viewer)
+    expect bench.backlog.next(bench.now) is :save(_)
+    bench.now += 1s
+  }
+
+  for viewer in [Viewer.ann, :bob] { expect bench.backlog.failed(key_of(viewer), bench.now) == 1s }
+  expect bench.backlog.next(bench.now + 999ms) == :idle(1ms)
+  expect bench.drain() == ["ann", "bob"]
+}
+
+test "only failures in a row count toward giving a history up" {
+  var bench = Bench {}
+  _ = bench.send(:ann)
+  for _ in 0..4 {
+    expect bench.backlog.next(bench.now) is :save(_)
+    expect bench.backlog.failed(key_of(:ann), bench.now) is not none
+    bench.now += 30s
+  }
+
+  :save(update) = bench.backlog.next(bench.now) else panic("its rest is over")
+  _ = bench.send(:ann)
+  bench.finish(update)
+  bench.backlog.close()
+  bench.now += 1s
+  expect bench.backlog.next(bench.now) is :save(_)
+  expect bench.backlog.failed(key_of(:ann), bench.now) == 1s
+}
+
 type Action = progress(Viewer) | stop(Viewer) | tick | start | succeed(Viewer) | break_off(Viewer)
 
 // The model is a list of the viewers with unwritten changes, in the order that they joined a line.

@@ -4,6 +4,7 @@ import server/scenarios {
   CommandResult, HostProcess, check_all_or_nothing, check_concurrent, power_loss, set_disk_fault,
   read_file, run_command, start_command, wait, write_file,
 }
+import unix
 import ./helpers { harbor, history_of, report }
 import ./reports { Playback, Report, State }
 
@@ -39,7 +40,7 @@ test "the list has the most recently viewed title first" with scenarios {
   with_keeper(() => {
     put_history("dune", [report(0, 0, 30)])
     put_history("harbor", [report(0, 900, 0), report(1, 990, 90)])
-    put_history("withdrawn", [report(0, 0, 30)])
+    for withdrawn in ["axed", "withdrawn"] { put_history(withdrawn, [report(0, 0, 30)]) }
     dune_line = `{"title":"dune","card":{"status":"resume","episode":"e1","position_ms":30000},`
       + `"viewed_at":"1970-01-01T00:00:00.000Z"}`
       + "\n"
@@ -56,6 +57,16 @@ test "a finished film leaves the list, and show still has it" with scenarios {
       == `{"episode":"e1","finished":true,"position_ms":90000,"watched_ms":80000,`
         + `"stretches":[{"from":10000,"to":90000}]}`
         + "\n"
+  })
+}
+
+test "show gives each episode its own position, in the catalog's order" with scenarios {
+  with_keeper(() => {
+    put_history("harbor", [report(0, 0, 70, episode: "e2"), report(0, 50, 30)])
+    expect keeper("show ann harbor").stdout.lines() == [
+      `{"episode":"e1","finished":false,"position_ms":30000,"watched_ms":0,"stretches":[]}`,
+      `{"episode":"e2","finished":false,"position_ms":70000,"watched_ms":0,"stretches":[]}`,
+    ]
   })
 }
 
@@ -164,6 +175,19 @@ test "eight writers together keep to a rate that doesn't divide a second" with s
   })
 }
 
+test "a slow write doesn't hold up the next one" with scenarios {
+  with_keeper(() => {
+    worker = start_slow_worker()
+    set_disk_fault(:slow(5s))
+    worker.type_text(line("ann", 0, 0, 0))
+    wait(100ms)
+    worker.type_text(line("bob", 0, 0, 0, :stopped))
+    while worker.stdout() == "" { wait(100ms) }
+    wait(1100ms)
+    expect worker.stdout().lines().size == 2
+  })
+}
+
 test "a run that follows another keeps to the rate, even after a kill" with scenarios {
   with_keeper(() => {
     first = start_command("run --writes-per-second 1 {places}")
@@ -223,6 +247,15 @@ test "a bad line, a missing feed and a damaged history are named, and the rest i
   })
 }
 
+test "a report is refused if it's dated too far ahead of the worker's own clock" with scenarios {
+  with_keeper(() => {
+    now = Clock.now().seconds()
+    ran = keeper("run", line("ann", 0, now + 310, 0) + line("bob", 0, now + 290, 0))
+    expect ran.exit_code == 1 and ran.stdout == saved_line("bob", "routine", 0)
+    expect ran.stderr.starts_with("keeper: stdin, line 1: the time is more than 5 minutes")
+  })
+}
+
 test "a second worker is turned away" with scenarios {
   with_keeper(() => {
     worker = start_command("run {places}")
@@ -246,9 +279,10 @@ fn start_busy_worker(options: Str = "") -> HostProcess {
 
 test "a signal stops the feeds, and what's waiting is still saved" with scenarios {
   with_keeper(() => {
+    (signal, exit_code) = each((unix.SignalKind.term, 143), (:int, 130), (:hup, 129))
     worker = start_busy_worker()
-    worker.signal(:term)
-    expect worker.wait_for_exit(5s) == 143
+    worker.signal(signal)
+    expect worker.wait_for_exit(5s) == exit_code
     expect worker.stderr()
       == "keeper: stdin: stopped after line 4\n"
         + "keeper: reports: 4 new, 0 repeated, 0 refused; writes: 3; unsaved: 0\n"
@@ -263,6 +297,18 @@ test "a short grace period goes to the stop, and the loss is reported" with scen
     expect worker.wait_for_exit(1200ms) == 1
     expect worker.stdout() == saved_line("ann", "routine", 0) + saved_line("cy", "urgent", 5)
     expect worker.stderr().ends_with("writes: 2; unsaved: 1\n")
+  })
+}
+
+test "a write that's cut off by the end of the grace period is counted as unsaved" with scenarios {
+  with_keeper(() => {
+    worker = start_slow_worker("--grace 1s")
+    set_disk_fault(:slow(2s))
+    worker.type_text(line("ann", 0, 0, 0))
+    wait(100ms)
+    worker.signal(:term)
+    expect worker.wait_for_exit(10s) == 1 and worker.stdout() == ""
+    expect worker.stderr().ends_with("writes: 0; unsaved: 1\n")
   })
 }
 

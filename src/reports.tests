@@ -35,6 +35,12 @@ test "a report may be any amount late, but only five minutes early" {
   expect parse_at(playing, evening() - 5m - 1ms) fails Refusal.in_the_future
 }
 
+test "a removal from the future is refused, or no press of play could undo it" {
+  removal = `{"type":"remove","viewer":"ann","title":"harbor","at":"2026-03-01T20:00:00Z"}`
+  expect parse_at(removal, evening() - 5m) is :remove(_)
+  expect parse_at(removal, evening() - 5m - 1ms) fails Refusal.in_the_future
+}
+
 test "a value that's out of range is refused" {
   (good, bad) = each((":100", ":-1"), (":3", ":-1"), ("ann", "../bob"), ("playing", "dancing"))
   expect parse_at(playing.replace(good, bad)) fails json.Error { .. }

@@ -27,6 +27,12 @@ test "a file that's cut short or belongs to someone else is damaged, and not emp
   expect test_store().load(key_of("bob")) fails Damaged { .. }
 }
 
+test "a file that belongs to another title is damaged" {
+  test_store().save(key_of("ann"), History())
+  io.copy_file("db/ann/harbor.json", "db/ann/dune.json")
+  expect test_store().load(Key { viewer: "ann", title: "dune" }) fails Damaged { .. }
+}
+
 test "only histories are listed" {
   test_store().save(key_of("ann"), History())
   for name in [".harbor.json", "notes.txt"] { io.save("db/ann/{name}", "") }
