@@ -227,6 +227,7 @@ proof fn presses_follow(earlier: [Report], heard: [Report], playback: Playback, 
   }
 }
 
+// The history holds all that these reports show, and nothing else.
 pub spec fn History.sums_up(self, heard: [Report]) -> Bool {
   @remembers(heard)
     and @has_stretches_of(heard)
@@ -239,7 +240,8 @@ spec fn gains(earlier: [Report], heard: [Report], report: Report) -> Bool {
   every other: Report { heard.has(other) == (earlier.has(other) or other == report) }
 }
 
-// The history with one more report in it.
+// The history with one more report in it. Only claims call this: `changes.apply` claims to match
+// it.
 pub fn History.after(self, report: Report) -> History {
   claim every earlier: [Report], heard: [Report] {
     if @sums_up(earlier) and gains(earlier, heard, report) and is_consistent(heard) {
@@ -289,7 +291,7 @@ proof fn repeat_adds_nothing(
   prove was_heard(earlier, playback)
 }
 
-// Nothing calls this. It carries the claim about a whole run of reports.
+// The history after a whole run of reports, for the rules below.
 pub fn replay(reports: [Report]) -> History {
   claim if is_consistent(reports) { result.sums_up(reports) }
 
@@ -297,7 +299,6 @@ pub fn replay(reports: [Report]) -> History {
   for done, report in reports {
     invariant if is_consistent(reports) { history.sums_up(reports[..done]) }
 
-    prove gains(reports[..done], reports[..done + 1], report)
     prove if is_consistent(reports) { is_consistent(reports[..done + 1]) }
     history = history.after(report)
   }
@@ -305,8 +306,7 @@ pub fn replay(reports: [Report]) -> History {
   history
 }
 
-// However late, how often or in what order the same reports arrive, the viewer is left with the
-// same.
+// It makes no difference how late, how often or in what order the same reports arrive.
 pub proof fn arrival_does_not_matter(one: [Report], other: [Report]) {
   require is_consistent(one), every report: Report { one.has(report) == other.has(report) }
   claim replay(one).resume == replay(other).resume

@@ -178,7 +178,7 @@ fn Worker.fold_arrivals(self) {
 
 fn Worker.write(self, update: Update) {
   // It makes one write, and nothing counts as saved or is announced until that has succeeded.
-  claim Store.save.calls.size <= 1
+  claim Store.save.calls.size == 1
   claim before Store.save(_, sent_key, sent) {
     sent_key == update.key and identical(sent, update.history)
   }
