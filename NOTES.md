@@ -28,9 +28,9 @@
 - The next episode comes up when the resume point is in a finished episode's credits. It starts where it was last left, or at 0 if that was in its credits.
 - A worker reads the catalog once, at its start. A title is left off the list while its current episode is missing from the catalog.
 - Writes start evenly spaced. A worker waits for one such space before its first write, so that runs which follow each other keep to the rate too.
-- Urgent changes are saved in the order that they became urgent. Routine ones wait for as long as there are urgent ones.
+- Urgent changes are saved in the order that they became urgent, except that one whose history is being written joins the line when that write ends. Routine ones wait for as long as there are urgent ones.
 - A failed save is tried again after 1 s, doubling up to 30 s, and others go ahead meanwhile. Once the feeds have ended, it's given up if it has failed five times in a row.
 - If a full backlog pauses the feeds for an hour on end, the worker stops.
 - Reports about a history that's damaged or can't be read are refused, and its file is left alone.
 - Only one worker may use a store at a time. `list` and `show` can run beside it, and see only what has been saved.
-- If standard output is closed, the worker goes on saving.
+- If standard output is closed, the worker goes on saving. If it's a pipe that's open but isn't being read, saving waits once the pipe is full.

@@ -43,16 +43,36 @@ It ends when every feed has ended and everything is saved. A signal stops the fe
 The exit code is 1 if a line was refused, a feed or a history couldn't be read, or something wasn't saved or printed, and standard error says what. It's 2 if the command couldn't start. After a clean stop, it ends by the signal that it got.
 
 ## What's proved
-These hold for every history in memory and every report that's applied to it.
+The proofs cover calls that return. They don't rule out a panic.
+
+**A history, after any run of reports** (src/replay.stet). These start from an empty history that stays in memory. They assume that no two different reports have the same number in the same session and episode. If two do, the first to arrive stands.
+- What's watched, the resume points and whether the title is removed come out the same, however late, how often or in what order the reports arrive.
+- Exactly those milliseconds are watched that lie between two consecutive reports of one session whose position kept pace with the clock, to within half a second. Every such pair is found. So a skip of a second or more doesn't count, unless something else between the same two reports, such as a stall, cancels it out.
+- The title's resume point is that of the newest viewing that the reports show, and has the episode and position of the report that it came from. So does each episode's own.
+- A title is gone exactly when it has a removal that no press of play came after. A press is dated by the first report that shows the player playing.
+
+**Any history, and any report that's applied to it.**
 - A title's resume point is never replaced by one with an earlier time. A late report leaves it as it was, unless it links up with a newer report of its own session.
-- Exactly those milliseconds become watched that lie between the two reports of a consecutive pair whose position kept pace with the clock, to within half a second. So a skip of a second or more doesn't count, unless something else between the same two reports, such as a stall, cancels it out. That every pair is found is only tested.
+- Two sessions are never taken for one, whether they're on the same device or not.
 - An episode's watched time counts each millisecond once.
-- An episode is finished exactly when it was watched as far as its credits, along with three quarters of what comes before them, and nobody is moved on from an unfinished one. Which episode comes next is only tested.
-- A removed title comes back only when a report shows that play was pressed after the removal.
-- A stop, or a title's going or coming back, is never ranked as routine.
+- An episode is finished exactly when it was watched as far as its credits, along with three quarters of what comes before them.
+- A viewer is moved on exactly when their resume point is in a finished episode's credits, unless they removed the title. They get the catalog's next episode, from where they left it, or from 0 if they hadn't begun it or left it in its credits. They're caught up only after the last one.
+- A stop, finishing an episode, getting to the end of a rewatched one, and a title's going or coming back are never ranked as routine.
+
+**Saving.**
+- The backlog never hands out routine progress while an urgent change is waiting in its line. That leaves out a stop that's still in a feed, and one whose history is being written or is resting after a failed write.
+- It hands out writes no closer together than the rate allows, whether or not the rate divides a second, and the first one waits as long. Every save of a history needs such a turn. This is about when writes start, so a slow disk may finish several together.
+- A history leaves the backlog only when a write of it has succeeded and it hasn't changed since that write began, or when it's given up after the feeds have ended, which is counted as unsaved. The backlog never hands out a history that's already being written.
+- A history is only ever saved by `io.save`, which replaces a whole file and syncs it. That this survives a crash is up to Stet's library and the disk.
 
 ## What's only tested
-- A history matches an acted-out evening whose reports are shuffled and repeated.
-- Finishing an episode is ranked as urgent. The backlog matches a plain model: urgent changes go first, writes keep to the rate and no change is lost.
-- The whole program is run on a simulated machine with several feeds at once, signals, a slow or full disk, kills and power cuts.
+- Reading reports and the catalog, and the lines that the commands print.
+- That saving and loading a history changes nothing. An acted-out household, with devices that overlap, two episodes and several speeds, has its reports shuffled, repeated and lost, and its history saved and loaded between them.
+- That other progress is ranked as routine, and the late report that completes a stop as urgent.
+- The order within each priority, against a plain model, and that a failed write is tried again.
+- The way from a feed to the backlog, the worker's use of the clock, and the exit code. The whole program is run on a simulated machine with several feeds at once, a full backlog, one run after another, signals, a slow or full disk, kills and power cuts.
 - The built program is run on named pipes, and on half a million reports from 1,000 viewers.
+
+## What's checked as it runs
+- Each report has to fit the catalog and the worker's clock.
+- A history that's loaded has to name its own viewer and title, have its stretches in order and apart, and have no episode with newer viewing than the title's resume point. Other changes to its file go unnoticed.
