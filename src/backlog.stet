@@ -69,6 +69,11 @@ pub type Backlog {
     @entries.get(place.value)?.stage == Stage.waiting(:routine, place.key)
   }
 
+  // Only the end of a write takes a history out.
+  claim every method except [saved, failed] {
+    every key, _ in old @entries { @entries.has(key) }
+  }
+
   // Only starting a write changes when the next one may start.
   claim every method { @spacing == old @spacing }
   claim every method except [next] { @next_write_at == old @next_write_at }

@@ -220,9 +220,11 @@ fn announce(line: Str) {
 }
 
 fn Worker.write_backlog(self) {
-  // Every write has been given its turn by the backlog.
+  // Every write has been given a turn of its own by the backlog.
   claim before Worker.write(_, update) {
-    last Unsaved.next returned :save(given) and identical(given, update)
+    last Unsaved.next returned :save(given)
+      and identical(given, update)
+      and Worker.write.calls.size < Unsaved.next.calls.count(call => call.result is :save(_))
   }
 
   while not tasks.is_canceled() {
@@ -256,6 +258,10 @@ fn Worker.run_stages(self, feeds: [Path?]) {
 
 // Returns once the feeds have ended and the backlog is empty, or a signal's grace period is over.
 pub fn Worker.run(self, feeds: [Path?]) -> Tally {
+  claim before Backlog.new(spacing, _) { spacing == @spacing }
+  claim never uses Unsaved.saved except [Worker.write]
+  claim never uses Unsaved.failed except [Worker.write]
+
   with Arrivals = queue.Queue<Arrival>.new(read_ahead),
       Unsaved = Backlog(@spacing, Clock.monotonic()),
       Counts = Tally {} {
