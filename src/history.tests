@@ -1,3 +1,4 @@
+import format
 import ./helpers { history_of, in_seconds, report }
 import ./reports { State }
 
@@ -15,6 +16,16 @@ test "a skip leaves a hole, and a rewind adds nothing twice" {
     report(5, 40, 65, :stopped),
   ])
   expect history.watched() == [(0, 10), (50, 65)] and history.position() == 65
+}
+
+test "dragging through an episode in small jumps watches none of it" {
+  drag = List.filled_by(200, i => {
+    at = Moment.from_ms(i * 10)
+    sample = Sample { seq: u32(i), at, position_ms: i * 500, state: :playing }
+    Playback { ..report(0, 0, 0), sample: format.Flat(sample) }
+  })
+
+  expect history_of(drag).watched() == []
 }
 
 test "a gap isn't counted until the missing report shows what happened in it" {
