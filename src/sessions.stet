@@ -33,6 +33,11 @@ pub fn Step.motion(self) -> Motion {
     span.from == @before.position_ms and span.to == @after.position_ms
   }
 
+  // However often a player reports, at least half of what counts had the time to be played.
+  claim if result is :steady(span) {
+    (span.to - span.from) * 100 <= 2 * (@after.at - @before.at).ms() * @before.speed_percent
+  }
+
   if @before.state is not :playing { return :idle }
 
   moved_ms = @after.position_ms - @before.position_ms
