@@ -47,7 +47,7 @@ The proofs cover calls that return. They don't rule out a panic.
 
 **A history, after any run of reports** (src/replay.stet). These start from an empty history that stays in memory. They assume that no two different reports have the same number in the same session and episode. If two do, the first to arrive stands.
 - What's watched, the resume points and whether the title is removed come out the same, however late, how often or in what order the reports arrive.
-- Exactly those milliseconds are watched that lie between two consecutive reports of one session whose position kept pace with the clock, to within half a second. Every such pair is found. So a skip of a second or more doesn't count, unless something else between the same two reports, such as a stall, cancels it out.
+- Exactly those milliseconds are watched that lie between two consecutive reports of one session whose position kept pace with the clock, to within half a second, and went no more than twice as far as there was time for. Every such pair is found. So neither a skip of a second or more nor a quick run of small ones counts, unless something else between the same two reports, such as a stall, cancels it out.
 - The title's resume point is that of the newest viewing that the reports show, and has the episode and position of the report that it came from. So does each episode's own.
 - A title is gone exactly when it has a removal that no press of play came after. A press is dated by the first report that shows the player playing.
 

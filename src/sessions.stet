@@ -18,13 +18,14 @@ pub type Motion =
   | stall         // It fell behind the clock. A short seek could hide in this, so nothing counts.
   | idle          // It wasn't playing.
 
-// The position went forward by as much as the clock did, give or take half a second.
+// The position went forward by as much as the clock did, give or take half a second, and no more
+// than twice as far.
 pub spec fn kept_pace(before: Sample, after: Sample) -> Bool {
   spec played = (after.at - before.at).ms() * before.speed_percent / 100
   before.state is :playing
     and before.at < after.at
     and before.position_ms < after.position_ms
-    and played - 500 <= after.position_ms - before.position_ms <= played + 500
+    and played - 500 <= after.position_ms - before.position_ms <= played + min(500, played)
 }
 
 pub fn Step.motion(self) -> Motion {
@@ -45,7 +46,9 @@ pub fn Step.motion(self) -> Motion {
   if moved_ms < 0 or @after.at <= @before.at { return :seek }
 
   playable_ms = (@after.at - @before.at).ms() * @before.speed_percent / 100
-  if moved_ms > playable_ms + tolerance_ms { return :seek }
+
+  // Reports that are close together get less leeway, or a run of small jumps would all count.
+  if moved_ms > playable_ms + min(tolerance_ms, playable_ms) { return :seek }
   if moved_ms < playable_ms - tolerance_ms { return :stall }
   :steady(Span { from: @before.position_ms, to: @after.position_ms })
 }

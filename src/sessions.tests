@@ -17,6 +17,11 @@ test "viewing is steady while the position keeps within half a second of the clo
 
 test "a jump in either direction is a seek" { expect motion(5000, each(5501, 90_000, -1)) is :seek }
 
+test "between close reports, the position may go only twice as far as the clock" {
+  expect motion(100, 200) is :steady(_) and motion(100, 201) is :seek
+  expect motion(100, 400, speed: 200) is :steady(_) and motion(100, 401, speed: 200) is :seek
+}
+
 test "a position that falls behind is a stall" { expect motion(5000, each(0, 1, 4499)) is :stall }
 
 test "the speed sets the pace" {
