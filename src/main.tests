@@ -247,6 +247,21 @@ test "a bad line, a missing feed and a damaged history are named, and the rest i
   })
 }
 
+test "a line that goes on and on is refused before it ends, and the feed carries on"
+    with scenarios {
+  with_keeper(() => {
+    worker = start_command("run {places}")
+    worker.type_text("x".repeat(3 << 20))
+    wait(1s)
+    expect worker.stderr() == "keeper: stdin, line 1: the line is longer than 1 MiB\n"
+
+    worker.type_text(line("ann", 0, 0, 0) + line("bob", 0, 0, 101) + line("cy", 0, 0, 0))
+    worker.close_input()
+    expect worker.wait_for_exit(1s) == 1 and worker.stdout() == saved_line("cy", "routine", 0)
+    expect worker.stderr().contains("stdin, line 2: the position is past the end")
+  })
+}
+
 test "a report is refused if it's dated too far ahead of the worker's own clock" with scenarios {
   with_keeper(() => {
     now = Clock.now().seconds()
