@@ -97,6 +97,11 @@ fn refuse(feed: Str, line_number: Int, reason: LogLine) {
 
 // Reads until the feed ends or the task is canceled. A feed of none is standard input.
 fn Worker.read_feed(self, feed: Path?) {
+  // No feed can fill the memory, whatever it sends.
+  claim before io.Reader.read_line(_, limit) { limit <= 1 << 20 }
+  claim never uses io.Reader.read_all
+  claim never uses io.Reader.each_line
+
   name: Text = if feed is some(path) { path.display() } else { "stdin" }
   var reader = io.reader_or_stdin(feed), line_number = 0
   loop {
