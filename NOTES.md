@@ -24,7 +24,7 @@
 - If the report that shows the press of play never arrives, a removed title stays gone until the next press.
 - Removing a title keeps what was watched of it.
 - The first report with a given device, session and number in an episode stands. Any other is a repeat, whatever it says.
-- A report is refused if it's dated over five minutes ahead of the worker's clock, names what isn't in the catalog, or has a position past the episode's end. Blank lines are skipped.
+- A report is refused if it's dated over five minutes ahead of the worker's clock, names what isn't in the catalog, or has a position past the episode's end. So is a line of over 1 MiB. Blank lines are skipped.
 - The next episode comes up when the resume point is in a finished episode's credits. It starts where it was last left, or at 0 if that was in its credits.
 - A worker reads the catalog once, at its start. A title is left off the list while its current episode is missing from the catalog.
 - Writes start evenly spaced. A worker waits for one such space before its first write, so that runs which follow each other keep to the rate too.

@@ -262,6 +262,26 @@ test "a line that goes on and on is refused before it ends, and the feed carries
   })
 }
 
+test "a line may be 1 MiB with its ending, and no more" with scenarios {
+  with_keeper(() => {
+    (excess, refused) = each((0, 0), (1, 1))
+    longest = line("ann", 0, 0, 0).pad_start((1 << 20) + excess)
+    write_file("feed", longest + line("bob", 0, 0, 0))
+    expect keeper("run feed").stderr.contains("{2 - refused} new, 0 repeated, {refused} refused")
+  })
+}
+
+test "a signal or the end of the feed ends a line that's too long" with scenarios {
+  with_keeper(() => {
+    worker = start_command("run {places}")
+    worker.type_text("x".repeat(2 << 20))
+    wait(1s)
+    if each(true, false) { worker.close_input() } else { worker.signal(:term) }
+    expect worker.wait_for_exit(1s) == 1
+    expect worker.stderr().ends_with("0 new, 0 repeated, 1 refused; writes: 0; unsaved: 0\n")
+  })
+}
+
 test "a report is refused if it's dated too far ahead of the worker's own clock" with scenarios {
   with_keeper(() => {
     now = Clock.now().seconds()

@@ -15,6 +15,9 @@ import ./views
 // Several writes may be under way, so that a slow disk can still be used at the allowed rate.
 const writer_count = 8
 
+// This is some 800 times the longest report, which leaves room for fields that aren't used here.
+const max_line_bytes = 1 << 20
+
 // How many reports the readers may be ahead of the folding.
 const read_ahead = 1024
 
@@ -95,6 +98,20 @@ fn refuse(feed: Str, line_number: Int, reason: LogLine) {
   Counts.count(:refused)
 }
 
+// Drops the rest of the line a piece at a time. If the task is canceled first, the buffer is left
+// empty.
+fn skip_line(edit reader: io.Reader) {
+  loop {
+    if reader.buffered().find('\n') is some(at) { return reader.skip(at + 1) }
+
+    reader.skip(reader.buffered().size)
+    if not tasks.yield_now() { return }
+
+    size = reader.fill(1) catch io.Error { reason: :canceled, .. } { return }
+    if size == 0 { return }
+  }
+}
+
 // Reads until the feed ends or the task is canceled. A feed of none is standard input.
 fn Worker.read_feed(self, feed: Path?) {
   // No feed can fill the memory, whatever it sends.
@@ -108,7 +125,16 @@ fn Worker.read_feed(self, feed: Path?) {
     // The lines in the buffer have left the pipe, so they're passed on even after a cancel.
     if not tasks.yield_now() and not reader.buffered().has('\n') { break }
 
-    next = reader.read_line() catch io.Error { reason: :canceled, .. } { break }
+    next = reader.read_line(max_line_bytes) catch e {
+      if e.reason is :canceled { break }
+      if e.reason is not :too_large { fail e }
+
+      line_number += 1
+      refuse(name, line_number, "the line is longer than 1 MiB")
+      skip_line(edit reader)
+      continue
+    }
+
     line = next else return
     line_number += 1
     if line.trim().is_empty() { continue }
