@@ -251,6 +251,10 @@ fn announce(line: Str) {
 }
 
 fn Worker.write_backlog(self) {
+  // A writer never waits for whoever reads the output, either directly or by way of a queue.
+  claim never uses Stdout
+  claim never uses queue.put
+
   // Every write has been given a turn of its own by the backlog.
   claim before Worker.write(_, update) {
     last Unsaved.next returned :save(given)
