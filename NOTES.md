@@ -33,4 +33,4 @@
 - If a full backlog pauses the feeds for an hour on end, the worker stops.
 - Reports about a history that's damaged or can't be read are refused, and its file is left alone.
 - Only one worker may use a store at a time. `list` and `show` can run beside it, and see only what has been saved.
-- If standard output is closed, the worker goes on saving. If it's a pipe that's open but isn't being read, saving waits once the pipe is full.
+- Saving never waits for standard output. If that's closed, or falls 100,000 lines behind, no later save is printed. Otherwise the worker waits for its lines to be read before it ends, though not past a signal's grace period.

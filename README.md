@@ -38,7 +38,7 @@ The catalog lists each title's episodes in order, as in demo/catalog.json. A fil
 
 **Set `--max-waiting` above the number of histories that may be changing at once.** A stop can only go ahead once it has been read. While the backlog is full, every feed is paused, so a stop waits there behind routine progress. If reports keep coming faster than the store makes room, that wait keeps growing.
 
-It ends when every feed has ended and everything is saved. A signal stops the feeds, and a second one ends the grace period. A kill loses what was still waiting, so send the recent reports again afterward. Repeats are harmless.
+It ends when every feed has ended and everything is saved and printed. A signal stops the feeds, and a second one ends the grace period. A kill loses what was still waiting, so send the recent reports again afterward. Repeats are harmless.
 
 The exit code is 1 if a line was refused, a feed or a history couldn't be read, or something wasn't saved or printed, and standard error says what. It's 2 if the command couldn't start. After a clean stop, it ends by the signal that it got.
 

@@ -1,5 +1,5 @@
-// Runs the three stages at once: a reader for each feed, one task that folds their reports into the
-// backlog, and the writers that empty the backlog into the store.
+// Runs the four stages at once: a reader for each feed, one task that folds their reports into the
+// backlog, the writers that empty the backlog into the store, and one task that prints their saves.
 import io
 import queue
 import sockets
@@ -20,6 +20,9 @@ const max_line_bytes = 1 << 20
 
 // How many reports the readers may be ahead of the folding.
 const read_ahead = 1024
+
+// How many saves the printing may be behind before it's given up.
+const max_unprinted = 100_000
 
 // A full backlog pauses the feeds. If no history leaves it in this time, the worker stops, and
 // leaves the rest of the feeds unread.
@@ -87,10 +90,15 @@ data Arrival { report: Report, feed: Text, line_number: Int }
 
 shared port Arrivals = queue.Queue<Arrival> { handle }
 shared port Unsaved = Backlog { size, has, hold, fold, close, next, saved, failed }
+shared port Unprinted = queue.Queue<Text> { handle }
 shared port Counts = Tally { count, totals, is_stopping }
 
 fn arrivals(take request: queue.Request<Arrival>) -> queue.Response<Arrival> {
   Arrivals.handle(request)
+}
+
+fn unprinted(take request: queue.Request<Text>) -> queue.Response<Text> {
+  Unprinted.handle(request)
 }
 
 fn refuse(feed: Str, line_number: Int, reason: LogLine) {
@@ -242,11 +250,21 @@ fn Worker.write(self, update: Update) {
 
 // The saving matters more than the news of it, so it goes on if nobody is listening.
 fn announce(line: Str) {
+  if not queue.try_put(unprinted, "{line}\n") { lose_output("the output isn't being read") }
+}
+
+// No later save is printed, so the output never has a gap in it.
+fn lose_output(reason: LogLine) {
   if Counts.totals().lost_output { return }
 
-  io.write_stdout("{line}\n") catch e {
-    Log.line("keeper: saves are no longer being printed: {e}")
-    Counts.count(:lost_output)
+  Log.line("keeper: saves are no longer being printed: {reason}")
+  Counts.count(:lost_output)
+  queue.close(unprinted)
+}
+
+fn print_saves() {
+  while queue.pop(unprinted) is :ok(line) {
+    io.write_stdout(line) catch e { return lose_output("{e}") }
   }
 }
 
@@ -287,11 +305,16 @@ fn Worker.run_stages(self, feeds: [Path?]) {
   _ = tasks.all(
     () => @read_feeds(feeds),
     () => @fold_arrivals(),
-    () => tasks.each_index(writer_count, _ => @write_backlog()),
+    () => {
+      tasks.each_index(writer_count, _ => @write_backlog())
+      queue.close(unprinted)
+    },
+    print_saves,
   )
 }
 
-// Returns once the feeds have ended and the backlog is empty, or a signal's grace period is over.
+// Returns once the feeds have ended and everything is saved and printed, or a signal's grace period
+// is over.
 pub fn Worker.run(self, feeds: [Path?]) -> Tally {
   claim before Backlog.new(spacing, _) { spacing == @spacing }
   claim never uses Unsaved.saved except [Worker.write]
@@ -299,11 +322,13 @@ pub fn Worker.run(self, feeds: [Path?]) -> Tally {
 
   with Arrivals = queue.Queue<Arrival>.new(read_ahead),
       Unsaved = Backlog(@spacing, Clock.monotonic()),
+      Unprinted = queue.Queue<Text>.new(max_unprinted),
       Counts = Tally {} {
     sockets.receive_signals([:int, :term, :hup], signals => {
       tasks.cancel_when(() => @run_stages(feeds), () => @wait_to_stop(signals))
     })
 
+    if not queue.drain(unprinted).is_empty() { lose_output("the grace period is over") }
     Counts.count(:gave_up(Unsaved.size() + queue.drain(arrivals).size))
     Counts.totals()
   }
