@@ -69,6 +69,16 @@ test "a stop that's sent when a device wakes up doesn't undo viewing on a phone"
   expect history.position() == 40
 }
 
+test "a session's late reports don't undo its newer ones after its clock is set back" {
+  history = history_of([
+    report(2, 10, 10),
+    report(3, 70, 70, :stopped),
+    report(0, 200, 0),
+    report(1, 205, 5),
+  ])
+  expect history.position() == 70
+}
+
 test "two devices that tie agree on a winner, whichever is heard first" {
   (tv, phone) = (report(0, 0, 10), report(0, 0, 20, device: "phone"))
   expect history_of([tv, phone]) == history_of([phone, tv])
