@@ -320,6 +320,19 @@ pub proof fn arrival_does_not_matter(one: [Report], other: [Report]) {
   }
 }
 
+spec fn is_same_session(a: Resume, b: Resume) -> Bool {
+  a.episode == b.episode and a.device == b.device and a.session == b.session
+}
+
+// Whatever a device's clock does, no resume point is behind later viewing in its own session.
+pub proof fn never_lags_its_session(reports: [Report], seen: Resume) {
+  require is_consistent(reports), shows_viewing(reports, seen)
+  claim replay(reports).resume is some(newest)
+    and if is_same_session(seen, newest) { seen.seq <= newest.seq }
+  claim replay(reports).resume_of(seen.episode) is some(newest)
+    and if is_same_session(seen, newest) { seen.seq <= newest.seq }
+}
+
 // A title is gone exactly when it has a removal that no press of play came after.
 pub proof fn stays_gone_until_played(reports: [Report]) {
   require is_consistent(reports)
