@@ -18,7 +18,11 @@ pub type Viewing {
   pub readonly watched: Spans = Spans(),
   pub readonly resume: Resume? = none,
   sessions: Map<Text, Session> = Map(),
+  left_off: Map<Text, Resume> = Map(),  // each session's own resume point
 }
+  claim every name, own in @left_off {
+    name == own.session_name() and @resume is some(newest) and own <= newest
+  }
 
 pub type History {
   pub readonly resume: Resume? = none,
@@ -42,6 +46,8 @@ fn latest<T: Ordered + Copy + Owned>(known: T?, take other: T) -> T {
 
 fn session_name(playback: Playback) -> Text { "{playback.device}/{playback.session}" }
 
+spec fn Resume.session_name(self) -> Text { "{@device}/{@session}" }
+
 // Two sessions never share a name, because no id has a slash in it.
 pub proof fn sessions_are_kept_apart(a: Playback, b: Playback) {
   claim (session_name(a) == session_name(b)) == (a.device == b.device and a.session == b.session)
@@ -56,6 +62,13 @@ fn resume_at(playback: Playback, sample: Sample, at: Moment) -> Resume {
     episode: playback.episode,
     position_ms: sample.position_ms,
   }
+}
+
+// Joins what two reports of one session show. The place goes by their numbers and not their times,
+// since the device's clock may have been set back between the two.
+fn joined(known: Resume, seen: Resume) -> Resume {
+  (seq, position_ms) = max((known.seq, known.position_ms), (seen.seq, seen.position_ms))
+  Resume { ..known, at: max(known.at, seen.at), seq, position_ms }
 }
 
 fn starts_playing(sample: Sample) -> Bool { sample.seq == 0 and sample.state is :playing }
@@ -88,12 +101,16 @@ spec fn plays(steps: [Step], ms: Int) -> Bool {
   }
 }
 
-// The resume point has the episode and position of this report of the playback's session.
-spec fn points_to(resume: Resume, playback: Playback, sample: Sample) -> Bool {
+spec fn is_from(resume: Resume, playback: Playback) -> Bool {
   resume.episode == playback.episode
-    and resume.position_ms == sample.position_ms
     and resume.device == playback.device
     and resume.session == playback.session
+}
+
+// The resume point has the episode and position of this report of the playback's session.
+spec fn points_to(resume: Resume, playback: Playback, sample: Sample) -> Bool {
+  is_from(resume, playback)
+    and resume.position_ms == sample.position_ms
     and resume.seq == sample.seq
 }
 
@@ -119,50 +136,81 @@ spec fn offers(playback: Playback, steps: [Step], resume: Resume) -> Bool {
     }
 }
 
-// `now` is the newest of `was` and the resume points that the report offers.
+spec fn is_same_session(a: Resume, b: Resume) -> Bool {
+  a.episode == b.episode and a.device == b.device and a.session == b.session
+}
+
+spec fn is_same_place(a: Resume, b: Resume) -> Bool {
+  a.seq == b.seq and a.position_ms == b.position_ms
+}
+
+spec fn is_same_time(a: Resume, b: Resume) -> Bool { a.at == b.at }
+
+// Neither by its time nor by its number is `seen` any later than `own`.
+spec fn is_within(seen: Resume, own: Resume) -> Bool {
+  seen.at <= own.at and (seen.seq, seen.position_ms) <= (own.seq, own.position_ms)
+}
+
+// Of `was` and what the report offers, `now` has the last place and the latest time.
 spec fn moves_on(was: Resume?, now: Resume?, playback: Playback, steps: [Step]) -> Bool {
-  (now == was or (now is some(newest) and offers(playback, steps, newest)))
-    and every resume: Resume {
-      if was == resume or offers(playback, steps, resume) {
-        now is some(newest) and resume <= newest
+  (if now is some(own) {
+    (if was is some(known) { is_same_session(known, own) } else { is_from(own, playback) })
+      and (any seen: Resume {
+        (was == seen or offers(playback, steps, seen)) and is_same_place(seen, own)
+      })
+      and any seen: Resume {
+        (was == seen or offers(playback, steps, seen)) and is_same_time(seen, own)
       }
+  })
+    and every seen: Resume {
+      if was == seen or offers(playback, steps, seen) { now is some(own) and is_within(seen, own) }
     }
 }
 
-// Adds a report, and returns the steps that it completes.
-fn Viewing.add(edit self, playback: Playback) -> List<Step> {
-  claim every step in result {
-    step.before == playback.sample.value or step.after == playback.sample.value
-  }
+spec fn is_newest(now: Resume?, was: Resume?, other: Resume?) -> Bool {
+  now == if other is some(own) and not (was is some(known) and own < known) { other } else { was }
+}
 
+// Moves the session's own resume point on, and the episode's too unless that's newer.
+fn Viewing.note(edit self, name: Str, seen: Resume) {
+  proved require name == seen.session_name()
+
+  own = if @left_off.get(name) is some(known) { joined(known, seen) } else { seen }
+  @resume = latest(@resume, own)
+  @left_off[name] = own
+}
+
+spec fn Viewing.left_off_in(self, name: Text) -> Resume? { @left_off.get(name) }
+
+// Takes in what a report shows, along with the steps that it completes.
+fn Viewing.add(edit self, playback: Playback, steps: [Step]) {
+  claim identical(@sessions, old @sessions)
   claim every ms: Int {
-    covers(@watched.spans, ms) == (covers((old @watched).spans, ms) or plays(result, ms))
+    covers(@watched.spans, ms) == (covers((old @watched).spans, ms) or plays(steps, ms))
   }
 
-  claim moves_on(old @resume, @resume, playback, result)
-  claim @resume == old @resume
-    or (@resume is some(now)
-      and (now.at <= playback.sample.value.at or any step in result { now.at <= step.after.at }))
-  claim every step in result {
+  spec own_name = session_name(playback)
+  claim moves_on((old self).left_off_in(own_name), @left_off_in(own_name), playback, steps)
+  claim is_newest(@resume, old @resume, @left_off_in(own_name))
+  claim every other: Text {
+    other == own_name or @left_off_in(other) == (old self).left_off_in(other)
+  }
+
+  claim every step in steps {
     if kept_pace(step.before, step.after) { @resume is some(now) and now.at >= step.after.at }
   }
 
   sample = playback.sample.value
-  steps = @sessions.get_or_insert(session_name(playback), Session()).add(sample)
-  if starts_playing(sample) {
-    @resume = latest(@resume, resume_at(playback, sample, sample.at))
-  }
+  name = session_name(playback)
+  if starts_playing(sample) { @note(name, resume_at(playback, sample, sample.at)) }
 
   for done, step in steps {
-    invariant moves_on(old @resume, @resume, playback, steps[..done])
+    invariant moves_on((old self).left_off_in(name), @left_off_in(name), playback, steps[..done])
+    invariant is_newest(@resume, old @resume, @left_off_in(name))
 
     if step.motion() is :steady(span) { @watched.add(span) }
-    if viewed_at(step) is some(at) {
-      @resume = latest(@resume, resume_at(playback, step.after, at))
-    }
+    if viewed_at(step) is some(at) { @note(name, resume_at(playback, step.after, at)) }
   }
-
-  steps
 }
 
 fn History.has(self, playback: Playback) -> Bool {
@@ -185,6 +233,11 @@ pub spec fn History.has_watched(self, episode: Text, ms: Int) -> Bool {
 pub spec fn History.resume_of(self, episode: Text) -> Resume? {
   viewing = @episodes.get(episode) else return none
   viewing.resume
+}
+
+spec fn History.left_off_in(self, episode: Text, name: Text) -> Resume? {
+  viewing = @episodes.get(episode) else return none
+  viewing.left_off_in(name)
 }
 
 spec fn History.has_seen(self, episode: Text, name: Text, seq: Int) -> Bool {
@@ -233,6 +286,28 @@ spec fn pairs_up(
     })
 }
 
+// What a new report does to the resume points: it moves its own session's on, and the episode's and
+// the title's take that one's place if it's newer.
+spec fn takes_place(
+  was: History,
+  now: History,
+  playback: Playback,
+  name: Text,
+  steps: [Step],
+) -> Bool {
+  spec own = now.left_off_in(playback.episode, name)
+  moves_on(was.left_off_in(playback.episode, name), own, playback, steps)
+    and is_newest(now.resume_of(playback.episode), was.resume_of(playback.episode), own)
+    and is_newest(now.resume, was.resume, own)
+    and (every episode: Text {
+      episode == playback.episode or now.resume_of(episode) == was.resume_of(episode)
+    })
+    and every episode: Text, other: Text {
+      (episode == playback.episode and other == name)
+        or now.left_off_in(episode, other) == was.left_off_in(episode, other)
+    }
+}
+
 spec fn is_press_between(before: Sample, after: Sample, at: Moment) -> Bool {
   before.state is not :playing and after.state is :playing and at == after.at
 }
@@ -260,10 +335,16 @@ pub fn History.play(edit self, playback: Playback) -> List<Step>? {
   // The resume point is never lost, and never replaced by one from earlier viewing.
   claim if old @resume is some(was) { @resume is some(now) and now.at >= was.at }
 
-  // A late report leaves it exactly as it was, unless it links up with a report that's newer.
+  // A late report leaves it exactly as it was, unless it links up with a report that's newer, or
+  // has a place that's further on in the same session.
   claim if old @resume is some(was) and result is some(steps) {
     if playback.sample.value.at < was.at and steps.all(step => step.after.at < was.at) {
       @resume == was
+        or (@resume is some(now)
+          and now > was
+          and now.at == was.at
+          and was.device == playback.device
+          and was.session == playback.session)
     }
   }
 
@@ -274,19 +355,8 @@ pub fn History.play(edit self, playback: Playback) -> List<Step>? {
     }
   }
 
-  // The title's resume point, and the episode's own, take their place from the newest viewing.
   claim if result is some(steps) {
-    moves_on(old @resume, @resume, playback, steps)
-      and moves_on(
-        (old self).resume_of(playback.episode),
-        @resume_of(playback.episode),
-        playback,
-        steps,
-      )
-  }
-
-  claim every other: Text {
-    other == playback.episode or @resume_of(other) == (old self).resume_of(other)
+    takes_place(old self, self, playback, session_name(playback), steps)
   }
 
   // Exactly the milliseconds that were played at the clock's pace become watched.
@@ -320,10 +390,11 @@ pub fn History.play(edit self, playback: Playback) -> List<Step>? {
   if @has(playback) { return none }
 
   edit viewing = @episodes.get_or_insert(playback.episode, Viewing {})
-  steps = viewing.add(playback)
+  sample = playback.sample.value
+  steps = viewing.sessions.get_or_insert(session_name(playback), Session()).add(sample)
+  viewing.add(playback, steps)
   if viewing.resume is some(resume) { @resume = latest(@resume, resume) }
 
-  sample = playback.sample.value
   if starts_playing(sample) { @pressed_play_at = latest(@pressed_play_at, sample.at) }
   for done, step in steps {
     invariant notes_presses(old @pressed_play_at, @pressed_play_at, sample, steps[..done])

@@ -1,4 +1,5 @@
 import format
+import random
 import ./helpers { history_of, in_seconds, report }
 import ./reports { State }
 
@@ -77,6 +78,19 @@ test "a session's late reports don't undo its newer ones after its clock is set 
     report(1, 205, 5),
   ])
   expect history.position() == 70
+}
+
+test "a session resumes where it got to, whatever its clock says and however it's heard" (
+  times: List<u8>,
+  seed: u32,
+) {
+  var arrivals =
+    [report(0, 100, 0)] + List.filled_by(times.size, i => { report(u32(i + 1), times[i], i + 1) })
+
+  in_order = history_of(arrivals)
+  var rng = random.new(seed)
+  rng.shuffle(edit arrivals)
+  expect history_of(arrivals) == in_order and in_order.position() == times.size
 }
 
 test "two devices that tie agree on a winner, whichever is heard first" {

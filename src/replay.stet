@@ -103,19 +103,51 @@ spec fn History.has_stretches_of(self, heard: [Report]) -> Bool {
   }
 }
 
-spec fn History.has_resume_points_of(self, heard: [Report]) -> Bool {
-  (if @resume is some(newest) { shows_viewing(heard, newest) })
+spec fn Resume.is_in(self, episode: Text, name: Text) -> Bool {
+  @episode == episode and @session_name() == name
+}
+
+// The session is left at the place of its last viewing, and at the latest time of any.
+spec fn is_left_at(heard: [Report], episode: Text, name: Text, left: Resume?) -> Bool {
+  opaque
+  (if left is some(own) {
+    own.is_in(episode, name)
+      and (any seen: Resume {
+        shows_viewing(heard, seen) and seen.is_in(episode, name) and is_same_place(seen, own)
+      })
+      and any seen: Resume {
+        shows_viewing(heard, seen) and seen.is_in(episode, name) and is_same_time(seen, own)
+      }
+  })
+    and every seen: Resume {
+      if shows_viewing(heard, seen) and seen.is_in(episode, name) {
+        left is some(own) and is_within(seen, own)
+      }
+    }
+}
+
+spec fn History.has_sessions_left_by(self, heard: [Report]) -> Bool {
+  every episode: Text, name: Text {
+    is_left_at(heard, episode, name, @left_off_in(episode, name))
+  }
+}
+
+// The title and each episode resume where the newest of their sessions was left.
+spec fn History.resumes_newest_sessions(self) -> Bool {
+  (if @resume is some(newest) {
+    @left_off_in(newest.episode, newest.session_name()) == newest
+  })
     and (every episode: Text {
       if @resume_of(episode) is some(newest) {
-        newest.episode == episode and shows_viewing(heard, newest)
+        @left_off_in(episode, newest.session_name()) == newest
       }
     })
-    and every resume: Resume {
-      if shows_viewing(heard, resume) {
+    and every episode: Text, name: Text {
+      if @left_off_in(episode, name) is some(own) {
         @resume is some(newest)
-          and resume <= newest
-          and @resume_of(resume.episode) is some(own)
-          and resume <= own
+          and own <= newest
+          and @resume_of(episode) is some(last)
+          and own <= last
       }
     }
 }
@@ -213,9 +245,83 @@ proof fn stretches_follow(
 
 proof fn viewing_follows(earlier: [Report], heard: [Report], playback: Playback, steps: [Step]) {
   require adds(earlier, heard, playback), finds_pairs(heard, playback, steps)
-  claim every resume: Resume {
+  claim gains_viewing(earlier, heard, playback, steps)
+}
+
+spec fn gains_viewing(
+  earlier: [Report],
+  heard: [Report],
+  playback: Playback,
+  steps: [Step],
+) -> Bool {
+  every resume: Resume {
     shows_viewing(heard, resume)
       == (shows_viewing(earlier, resume) or offers(playback, steps, resume))
+  }
+}
+
+proof fn one_session_follows(
+  was: Resume?,
+  now: Resume?,
+  earlier: [Report],
+  heard: [Report],
+  playback: Playback,
+  steps: [Step],
+  episode: Text,
+  name: Text,
+) {
+  require is_left_at(earlier, episode, name, was), gains_viewing(earlier, heard, playback, steps)
+  require if belongs(playback, episode, name) {
+    moves_on(was, now, playback, steps)
+  } else {
+    now == was
+  }
+
+  claim is_left_at(heard, episode, name, now)
+
+  prove every seen: Resume {
+    if offers(playback, steps, seen) {
+      seen.is_in(episode, name) == belongs(playback, episode, name)
+    }
+  }
+}
+
+proof fn resume_points_follow(
+  was: History,
+  now: History,
+  earlier: [Report],
+  heard: [Report],
+  playback: Playback,
+  name: Text,
+  steps: [Step],
+) {
+  require was.has_sessions_left_by(earlier), was.resumes_newest_sessions()
+  require name == session_name(playback), takes_place(was, now, playback, name, steps)
+  require gains_viewing(earlier, heard, playback, steps)
+  claim now.has_sessions_left_by(heard)
+  claim now.resumes_newest_sessions()
+
+  prove every episode: Text, other: Text {
+    is_left_at(heard, episode, other, now.left_off_in(episode, other))
+  } by {
+    one_session_follows(
+      was.left_off_in(episode, other),
+      now.left_off_in(episode, other),
+      earlier,
+      heard,
+      playback,
+      steps,
+      episode,
+      other,
+    )
+  }
+
+  prove if was.left_off_in(playback.episode, name) is some(known) {
+    now.left_off_in(playback.episode, name) is some(own) and known <= own
+  }
+
+  prove if now.left_off_in(playback.episode, name) is some(own) {
+    own.is_in(playback.episode, name)
   }
 }
 
@@ -231,7 +337,8 @@ proof fn presses_follow(earlier: [Report], heard: [Report], playback: Playback, 
 pub spec fn History.sums_up(self, heard: [Report]) -> Bool {
   @remembers(heard)
     and @has_stretches_of(heard)
-    and @has_resume_points_of(heard)
+    and @has_sessions_left_by(heard)
+    and @resumes_newest_sessions()
     and @has_last_press_of(heard)
     and @has_last_removal_of(heard)
 }
@@ -264,16 +371,37 @@ pub fn History.after(self, report: Report) -> History {
           every_pair_is_found(self, next, earlier, heard, playback, name, steps)
           stretches_follow(self, next, earlier, heard, playback, steps)
           viewing_follows(earlier, heard, playback, steps)
+          resume_points_follow(self, next, earlier, heard, playback, name, steps)
           presses_follow(earlier, heard, playback, steps)
         } else {
           repeat_adds_nothing(self, earlier, heard, playback, name)
         }
       }
     }
-    :remove(removal) => _ = next.remove(removal.at)
+    :remove(removal) => {
+      _ = next.remove(removal.at)
+      prove every earlier: [Report], heard: [Report] {
+        if @sums_up(earlier) and gains(earlier, heard, report) { next.has_sessions_left_by(heard) }
+      } by {
+        same_viewing_leaves_sessions(self, next, earlier, heard)
+      }
+    }
   }
 
   next
+}
+
+proof fn same_viewing_leaves_sessions(
+  was: History,
+  now: History,
+  earlier: [Report],
+  heard: [Report],
+) {
+  require was.has_sessions_left_by(earlier), identical(now.episodes, was.episodes)
+  require every playback: Playback { was_heard(heard, playback) == was_heard(earlier, playback) }
+  claim now.has_sessions_left_by(heard)
+
+  prove every seen: Resume { shows_viewing(heard, seen) == shows_viewing(earlier, seen) }
 }
 
 proof fn repeat_adds_nothing(
@@ -289,6 +417,8 @@ proof fn repeat_adds_nothing(
   claim history.sums_up(heard)
 
   prove was_heard(earlier, playback)
+
+  same_viewing_leaves_sessions(history, history, earlier, heard)
 }
 
 // The history after a whole run of reports, for the rules below.
@@ -306,6 +436,47 @@ pub fn replay(reports: [Report]) -> History {
   history
 }
 
+proof fn names_tell_sessions_apart(a: Resume, b: Resume) {
+  claim (a.session_name() == b.session_name()) == (a.device == b.device and a.session == b.session)
+}
+
+proof fn is_left_at_one_place(
+  one: [Report],
+  other: [Report],
+  episode: Text,
+  name: Text,
+  left: Resume?,
+  other_left: Resume?,
+) {
+  require is_left_at(one, episode, name, left), is_left_at(other, episode, name, other_left)
+  require every seen: Resume { shows_viewing(one, seen) == shows_viewing(other, seen) }
+  claim left == other_left
+
+  if left is some(a) and other_left is some(b) { names_tell_sessions_apart(a, b) }
+}
+
+proof fn resume_points_agree(a: History, b: History, one: [Report], other: [Report]) {
+  require a.has_sessions_left_by(one), b.has_sessions_left_by(other)
+  require a.resumes_newest_sessions(), b.resumes_newest_sessions()
+  require every report: Report { one.has(report) == other.has(report) }
+  claim a.resume == b.resume
+  claim every episode: Text { a.resume_of(episode) == b.resume_of(episode) }
+
+  prove every seen: Resume { shows_viewing(one, seen) == shows_viewing(other, seen) }
+  prove every episode: Text, name: Text {
+    a.left_off_in(episode, name) == b.left_off_in(episode, name)
+  } by {
+    is_left_at_one_place(
+      one,
+      other,
+      episode,
+      name,
+      a.left_off_in(episode, name),
+      b.left_off_in(episode, name),
+    )
+  }
+}
+
 // It makes no difference how late, how often or in what order the same reports arrive.
 pub proof fn arrival_does_not_matter(one: [Report], other: [Report]) {
   require is_consistent(one), every report: Report { one.has(report) == other.has(report) }
@@ -318,19 +489,26 @@ pub proof fn arrival_does_not_matter(one: [Report], other: [Report]) {
   claim every episode: Text, ms: Int {
     replay(one).has_watched(episode, ms) == replay(other).has_watched(episode, ms)
   }
+
+  resume_points_agree(replay(one), replay(other), one, other)
 }
 
-spec fn is_same_session(a: Resume, b: Resume) -> Bool {
-  a.episode == b.episode and a.device == b.device and a.session == b.session
+// The resume point is no older than this viewing, and isn't behind it if they're of one session.
+spec fn keeps_up(resume: Resume?, seen: Resume) -> Bool {
+  resume is some(newest)
+    and seen.at <= newest.at
+    and if is_same_session(seen, newest) { seen.seq <= newest.seq }
 }
 
 // Whatever a device's clock does, no resume point is behind later viewing in its own session.
 pub proof fn never_lags_its_session(reports: [Report], seen: Resume) {
   require is_consistent(reports), shows_viewing(reports, seen)
-  claim replay(reports).resume is some(newest)
-    and if is_same_session(seen, newest) { seen.seq <= newest.seq }
-  claim replay(reports).resume_of(seen.episode) is some(newest)
-    and if is_same_session(seen, newest) { seen.seq <= newest.seq }
+  claim keeps_up(replay(reports).resume, seen)
+  claim keeps_up(replay(reports).resume_of(seen.episode), seen)
+
+  spec left = replay(reports).left_off_in(seen.episode, seen.session_name())
+  prove is_left_at(reports, seen.episode, seen.session_name(), left)
+  prove left is some(own) and is_within(seen, own)
 }
 
 // A title is gone exactly when it has a removal that no press of play came after.

@@ -19,6 +19,25 @@ test "a history reads back as it was saved" (samples: List<reports.Sample>, remo
   expect test_store().load(key_of("bob")) == History()
 }
 
+test "a history in the first saved layout is read, and its session carries on" {
+  resume = `{"at":"1970-01-01T00:00:20.000Z","device":"tv","session":"s","seq":2,"episode":"e1",`
+    + `"position_ms":20000}`
+  session = `{"seen":{"spans":[{"from":1,"to":3}]},"loose_ends":[`
+    + `{"seq":1,"at":"1970-01-01T00:00:10.000Z","position_ms":10000,"state":"playing"},`
+    + `{"seq":2,"at":"1970-01-01T00:00:20.000Z","position_ms":20000,"state":"playing"}]}`
+  file = `{"viewer":"ann","title":"harbor","history":{"resume":RESUME,"episodes":{"e1":{`
+    + `"watched":{"spans":[{"from":10000,"to":20000}]},"resume":RESUME,"sessions":{"tv/s":SESSION}}}}}`
+  io.make_folders("db/ann")
+  io.save("db/ann/harbor.json", file.replace("RESUME", resume).replace("SESSION", session))
+
+  var history = test_store().load(key_of("ann"))
+  _ = history.play(report(0, 0, 0))
+  expect history.resume?.position_ms == 20_000
+  _ = history.play(report(3, 30, 30))
+  expect history
+    == history_of([report(0, 0, 0), report(1, 10, 10), report(2, 20, 20), report(3, 30, 30)])
+}
+
 test "a file that's cut short or belongs to someone else is damaged, and not empty" {
   test_store().save(key_of("ann"), History())
   io.make_folders("db/bob")
