@@ -98,6 +98,16 @@ test "two devices that tie agree on a winner, whichever is heard first" {
   expect history_of([tv, phone]) == history_of([phone, tv])
 }
 
+test "a late stop doesn't undo the session that began as it ended" {
+  history = history_of([
+    report(0, 100, 60, session: "a"),
+    report(1, 105, 64, :stopped, session: "a"),
+    report(0, 70, 0, session: "b"),
+    report(1, 100, 30, :stopped, session: "b"),
+  ])
+  expect history.position() == 64
+}
+
 test "each episode keeps its own resume point" {
   history = history_of([report(0, 0, 30), report(0, 50, 70, episode: "e2")])
   expect history.resume?.episode == "e2" and history.episodes["e1"].resume?.position_ms == 30_000
