@@ -108,6 +108,43 @@ test "a late stop doesn't undo the session that began as it ended" {
   expect history.position() == 64
 }
 
+type Seconds = Int where 1 <= it <= 20
+
+// One playback of a viewer who goes straight from each to the next.
+data Leg {
+  device: u8,
+  session: u8,
+  episode: Bool,
+  from: Seconds,
+  seconds: Seconds,
+  moved: Seconds?,       // how far it got, if that wasn't at the clock's pace
+  has_last_nudge: Bool,  // It moves again in the instant that it stops.
+}
+
+test "the last playback wins, whatever the ids and however soon it follows" (
+  legs: List<Leg>,
+  seed: u32,
+) {
+  var arrivals = List<Playback>(), now = 0, rng = random.new(seed)
+  for i, leg in legs {
+    (device, session) = ("d{leg.device}", "s{leg.session}-{i}")
+    episode = if leg.episode { "e1" } else { "e2" }
+    end = leg.from + (leg.moved else leg.seconds)
+    for seq, (at, position, state) in [
+      (now, Int(leg.from), State.playing),
+      (now + leg.seconds, end, State.playing),
+      (now + leg.seconds, end + Int(leg.has_last_nudge), State.stopped),
+    ] {
+      arrivals.push(report(u32(seq), at, position, state, device, episode, session))
+      rng.shuffle(edit arrivals)
+      history = history_of(arrivals)
+      expect history.resume?.session == session and history.position() == position
+    }
+
+    now += leg.seconds
+  }
+}
+
 test "each episode keeps its own resume point" {
   history = history_of([report(0, 0, 30), report(0, 50, 70, episode: "e2")])
   expect history.resume?.episode == "e2" and history.episodes["e1"].resume?.position_ms == 30_000
