@@ -21,7 +21,7 @@
 - Nothing counts as watched across a missing report, or between two reports in which the player sought or stalled.
 - A resume point comes from a session's first report if it's playing, or from two consecutive reports between which a playing player moved. So a device that's left paused or frozen, or that sends its stop hours later, doesn't undo viewing elsewhere. A seek during a pause counts once playing goes on.
 - Within a session, the numbers say which viewing is newer. A session whose clock was set back keeps the latest time that it showed.
-- Viewing at the same instant on two devices is ordered by their ids. A removal wins a tie with pressing play.
+- Viewing that goes on from an instant is newer than viewing that ended then. Any other tie is settled by the ids of the devices and sessions. A removal wins a tie with pressing play.
 - If the report that shows the press of play never arrives, a removed title stays gone until the next press.
 - Removing a title keeps what was watched of it.
 - The first report with a given device, session and number in an episode stands. Any other is a repeat, whatever it says.

@@ -9,7 +9,15 @@ import ./sessions { Session, Step, kept_pace }
 import ./spans { Point, Spans, covers }
 
 // Where some viewing ended. The newer of two wins, and the fields after `at` break a tie.
-pub data Resume { at: Moment, device: Id, session: Id, seq: u32, episode: Id, position_ms: Point }
+pub data Resume {
+  at: Moment,
+  goes_on: Bool = false,  // The viewing went on from `at`, so it's newer than any that ended then.
+  device: Id,
+  session: Id,
+  seq: u32,
+  episode: Id,
+  position_ms: Point,
+}
 
 Resume is Ordered
 
@@ -56,6 +64,7 @@ pub proof fn sessions_are_kept_apart(a: Playback, b: Playback) {
 fn resume_at(playback: Playback, sample: Sample, at: Moment) -> Resume {
   Resume {
     at,
+    goes_on: starts_playing(sample) or at < sample.at,
     device: playback.device,
     session: playback.session,
     seq: sample.seq,
@@ -67,8 +76,9 @@ fn resume_at(playback: Playback, sample: Sample, at: Moment) -> Resume {
 // Joins what two reports of one session show. The place goes by their numbers and not their times,
 // since the device's clock may have been set back between the two.
 fn joined(known: Resume, seen: Resume) -> Resume {
+  (at, goes_on) = max((known.at, known.goes_on), (seen.at, seen.goes_on))
   (seq, position_ms) = max((known.seq, known.position_ms), (seen.seq, seen.position_ms))
-  Resume { ..known, at: max(known.at, seen.at), seq, position_ms }
+  Resume { ..known, at, goes_on, seq, position_ms }
 }
 
 fn starts_playing(sample: Sample) -> Bool { sample.seq == 0 and sample.state is :playing }
@@ -107,11 +117,13 @@ spec fn is_from(resume: Resume, playback: Playback) -> Bool {
     and resume.session == playback.session
 }
 
-// The resume point has the episode and position of this report of the playback's session.
+// The resume point has the episode and position of this report of the playback's session. Its
+// viewing goes on if that's the session's first report, or came after the resume point's time.
 spec fn points_to(resume: Resume, playback: Playback, sample: Sample) -> Bool {
   is_from(resume, playback)
     and resume.position_ms == sample.position_ms
     and resume.seq == sample.seq
+    and resume.goes_on == (sample.seq == 0 or resume.at < sample.at)
 }
 
 // A session that starts out playing shows viewing at that time.
@@ -144,11 +156,12 @@ spec fn is_same_place(a: Resume, b: Resume) -> Bool {
   a.seq == b.seq and a.position_ms == b.position_ms
 }
 
-spec fn is_same_time(a: Resume, b: Resume) -> Bool { a.at == b.at }
+spec fn is_same_time(a: Resume, b: Resume) -> Bool { a.at == b.at and a.goes_on == b.goes_on }
 
 // Neither by its time nor by its number is `seen` any later than `own`.
 spec fn is_within(seen: Resume, own: Resume) -> Bool {
-  seen.at <= own.at and (seen.seq, seen.position_ms) <= (own.seq, own.position_ms)
+  (seen.at, seen.goes_on) <= (own.at, own.goes_on)
+    and (seen.seq, seen.position_ms) <= (own.seq, own.position_ms)
 }
 
 // Of `was` and what the report offers, `now` has the last place and the latest time.

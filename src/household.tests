@@ -49,10 +49,11 @@ type Player {
   episode: Episode = :e1,
   position_ms: Int = 0,
   speed: Speed = :normal,
+  set_off_at: Moment? = none,  // when it last started, or began a stretch with a skip in it
 }
 
-// Someone was viewing this place at this time.
-data Sighting { at: Moment, device: Text, place: Place }
+// Someone was viewing this place at this time, or just after it.
+data Sighting { at: Moment, is_just_after: Bool, device: Text, place: Place }
 
 type Household {
   players: Map<Device, Player> = Map(),
@@ -88,7 +89,12 @@ fn Household.send(edit self, device: Device, state: State = :playing) {
 fn Household.sight(edit self, device: Device, at: Moment) {
   player = @players[device]
   place = Place { episode: player.episode.name, position_ms: player.position_ms }
-  @sightings.push(Sighting { at, device: device.name, place })
+  @sightings.push(Sighting {
+    at,
+    is_just_after: player.set_off_at == at,
+    device: device.name,
+    place,
+  })
 }
 
 // Moves the player's clock and position, and reports from there.
@@ -100,7 +106,7 @@ fn Household.move(edit self, device: Device, seconds: Int, to_ms: Int) {
 
 fn Household.press_play(edit self, device: Device, take player: Player) {
   now = player.now
-  @players[device] = player
+  @players[device] = Player { ..player, set_off_at: now }
   @send(device)
   @presses.push(now)
   @sight(device, now)
@@ -124,6 +130,7 @@ fn Household.act(edit self, device: Device, act: Act) {
     }
     :skip(seconds) => if seconds <= seconds_left {
       @move(device, seconds, was.position_ms + seconds * ms_per_second + 1000)
+      @players[device].set_off_at = was.now
       @sight(device, was.now)
     }
     :rewind(to) => if to * 1000 < was.position_ms {
@@ -172,7 +179,9 @@ fn Household.watched(self, episode: Episode) -> List<(Int, Int)> {
 }
 
 fn last_place(sightings: [Sighting]) -> Place? {
-  sightings.sorted_by(sighting => (sighting.at, sighting.device[..])).last()?.place
+  sightings
+    .sorted_by(sighting => (sighting.at, sighting.is_just_after, sighting.device[..]))
+    .last()?.place
 }
 
 fn Household.left_off(self, episode: Episode) -> Int? {

@@ -496,7 +496,7 @@ pub proof fn arrival_does_not_matter(one: [Report], other: [Report]) {
 // The resume point is no older than this viewing, and isn't behind it if they're of one session.
 spec fn keeps_up(resume: Resume?, seen: Resume) -> Bool {
   resume is some(newest)
-    and seen.at <= newest.at
+    and (seen.at, seen.goes_on) <= (newest.at, newest.goes_on)
     and if is_same_session(seen, newest) { seen.seq <= newest.seq }
 }
 
