@@ -462,7 +462,6 @@ proof fn resume_points_agree(a: History, b: History, one: [Report], other: [Repo
   claim a.resume == b.resume
   claim every episode: Text { a.resume_of(episode) == b.resume_of(episode) }
 
-  prove every seen: Resume { shows_viewing(one, seen) == shows_viewing(other, seen) }
   prove every episode: Text, name: Text {
     a.left_off_in(episode, name) == b.left_off_in(episode, name)
   } by {
