@@ -108,6 +108,17 @@ test "a late stop doesn't undo the session that began as it ended" {
   expect history.position() == 64
 }
 
+test "a skip just after an instant is newer than viewing that ended at it" {
+  history = history_of([
+    report(0, 90, 50, device: "phone"),
+    report(1, 100, 60, device: "phone"),
+    report(2, 105, 90, :stopped, "phone"),
+    report(0, 70, 0),
+    report(1, 100, 30, :stopped),
+  ])
+  expect history.position() == 90
+}
+
 type Seconds = Int where 1 <= it <= 20
 
 // One playback of a viewer who goes straight from each to the next.

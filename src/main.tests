@@ -347,6 +347,24 @@ test "a write that's cut off by the end of the grace period is counted as unsave
   })
 }
 
+test "a save that ends with the grace period is printed, or the loss is reported" with scenarios {
+  with_keeper(() => {
+    worker = start_slow_worker("--grace {each(0..40) * 50}ms")
+    set_disk_fault(:slow(100ms))
+    worker.type_text(line("ann", 0, 0, 0))
+    wait(10ms)
+    worker.signal(:term)
+    exit_code = worker.wait_for_exit(10s)
+    if worker.stdout() == saved_line("ann", "routine", 0) {
+      expect exit_code == 143
+    } else {
+      expect exit_code == 1
+      expect worker.stderr().contains("no longer being printed")
+        == worker.stderr().ends_with("writes: 1; unsaved: 0\n")
+    }
+  })
+}
+
 test "a second signal ends the grace period" with scenarios {
   with_keeper(() => {
     worker = start_busy_worker()
