@@ -2,11 +2,13 @@
 
 ## Open questions about the spec
 - **What is the store?** The spec names none. Here it's a folder with a file for each viewer and title, and its throttle is a number of writes per second that the operator gives.
-- **What should give way when the backlog is full?** Rule 6 can't be kept then without dropping progress or using more memory. Here the feeds are paused, so a stop in any feed waits behind the routine progress that was sent before it, for as long as the store takes to make room for that. It can't happen if `--max-waiting` is at least the number of histories that change.
+- **What should give way when the backlog is full?** Rule 6 can't be kept then without dropping progress or using more memory. Here the feeds are paused, so a stop in any feed waits behind the routine progress that was sent before it, for as long as the store takes to make room for that. It can't happen if `--max-waiting` is at least the number of histories that change, at about 1 KB of memory for a short one. The alternatives are to drop routine progress, or to spool it to a disk.
 - **What does a device send?** Here it numbers the reports of each playback session from 0. Without numbers, nobody could tell a missing report from a quiet spell, and a seek could hide in the gap.
-- **When is an episode finished?** Here, when the viewer has watched as far as its credits, and has watched three quarters of what comes before them.
-- **Does a television that's still playing bring back a title that was just removed on a phone?** Here it doesn't. "Play it again" is taken to mean pressing play after the removal: starting a session, or going on from a pause.
-- **Whose clock says which viewing is newer?** The devices', since the order of arrival says nothing. Two devices whose clocks differ by a minute can have their order wrong within that minute.
+- **Can devices report each seek and each press of play as it happens?** Rules 2 and 4 need that. Otherwise a 10 s skip followed by 10 s of buffering looks just like viewing, and counts. And a press of play just before a removal is dated by the next report, so it brings the title back.
+- **Should a stop count if the report before it is missing?** Here it doesn't move the resume point until that report comes, since it could be from a device that had been paused for hours. If reports can be lost for good, the viewer resumes too early.
+- **When is an episode finished?** Here, when the viewer has watched as far as its credits, and has watched three quarters of what comes before them. So a viewer who skips or stalls over the start of the credits and stops at once hasn't finished, and an episode with no credits has to be played steadily to its very last millisecond. The alternative is three quarters watched and a position in the credits, however it got there. Until then, set `credits_ms` some seconds before the end.
+- **Does a television that's still playing bring back a title that was just removed on a phone?** Here it doesn't. "Play it again" is taken to mean pressing play after the removal: starting a session, or going on from a pause. But a new session that the television starts by itself, for the next episode, does bring it back. Devices would have to mark those.
+- **Whose clock says which viewing is newer?** The devices', since the order of arrival says nothing. Two devices whose clocks differ by a minute can have their order wrong within that minute, and so can a removal and a press of play.
 
 ## Rules that must always hold
 1. A late report of earlier viewing never replaces my newer resume point.
@@ -18,7 +20,7 @@
 7. Nothing that I watched is dropped without a word, and a crash never damages what was saved.
 
 ## Other rules
-- Nothing counts as watched across a missing report, or between two reports in which the player sought or stalled.
+- Nothing counts as watched across a missing report, or between two reports whose positions show a seek or a stall.
 - A resume point comes from a session's first report if it's playing, or from two consecutive reports between which a playing player moved. So a device that's left paused or frozen, or that sends its stop hours later, doesn't undo viewing elsewhere. A seek during a pause counts once playing goes on.
 - Within a session, the numbers say which viewing is newer. A session whose clock was set back keeps the latest time that it showed.
 - Viewing that goes on from an instant is newer than viewing that ended then. Any other tie is settled by the ids of the devices and sessions. A removal wins a tie with pressing play.
@@ -35,3 +37,4 @@
 - Reports about a history that's damaged or can't be read are refused, and its file is left alone.
 - Only one worker may use a store at a time. `list` and `show` can run beside it, and see only what has been saved.
 - Saving never waits for standard output. If that's closed, or falls 100,000 lines behind, no later save is printed. Otherwise the worker waits for its lines to be read before it ends, though not past a signal's grace period.
+- If standard error is a pipe that's open but isn't being read, the whole worker waits once the pipe is full.

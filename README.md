@@ -1,6 +1,6 @@
 # Continue Watching Keeper
 
-`keeper` folds playback reports from a household's devices into watched stretches and resume points. It reads any number of feeds while it writes to a throttled store. All the reports about one viewer and title that come in between two writes are combined, and stops, finished episodes and removals go ahead of routine progress.
+`keeper` folds playback reports from a household's devices into watched stretches and resume points. It reads many feeds at once while it writes to a throttled store. All the reports about one viewer and title that come in between two writes are combined, and stops, finished episodes and removals go ahead of routine progress.
 
 ## Try it
 In demo/, Ann finishes an episode on her television and removes a film. Her phone's reports of both arrive three days late.
@@ -38,6 +38,8 @@ The catalog lists each title's episodes in order, as in demo/catalog.json. A fil
 
 **Set `--max-waiting` above the number of histories that may be changing at once.** A stop can only go ahead once it has been read. While the backlog is full, every feed is paused, so a stop waits there behind routine progress. If reports keep coming faster than the store makes room, that wait keeps growing.
 
+Every feed is open at once, so keep their number well under `ulimit -n`. A session is slow if it has tens of thousands of gaps in its numbers, and a history grows by some 400 bytes with each session.
+
 It ends when every feed has ended and everything is saved and printed. A signal stops the feeds, and a second one ends the grace period. A kill loses what was still waiting, so send the recent reports again afterward. Repeats are harmless.
 
 The exit code is 1 if a line was refused, a feed or a history couldn't be read, or something wasn't saved or printed, and standard error says what. It's 2 if the command couldn't start. After a clean stop, it ends by the signal that it got.
@@ -63,15 +65,18 @@ The proofs cover calls that return. They don't rule out a panic.
 - The backlog never hands out routine progress while an urgent change is waiting in its line. That leaves out a stop that's still in a feed, and one whose history is being written or is resting after a failed write.
 - It hands out writes no closer together than the rate allows, whether or not the rate divides a second, and the first one waits as long. Every save of a history needs such a turn. This is about when writes start, so a slow disk may finish several together.
 - A history leaves the backlog only when a write of it has succeeded and it hasn't changed since that write began, or when it's given up after the feeds have ended, which is counted as unsaved. The backlog never hands out a history that's already being written.
+- The tasks that save never write to standard output, and no line of a feed is read with a limit of over 1 MiB.
 - A history is only ever saved by `io.save`, which replaces a whole file and syncs it. That this survives a crash is up to Stet's library and the disk.
 
 ## What's only tested
 - Reading reports and the catalog, and the lines that the commands print.
 - That saving and loading a history changes nothing. An acted-out household, with devices that overlap, two episodes and several speeds, has its reports shuffled, repeated and lost, and its history saved and loaded between them.
 - That other progress is ranked as routine, and the late report that completes a stop as urgent.
+- That the last of a run of playbacks wins, even if it starts as the one before it stops. The proofs take the order of tied resume points from the code.
+- Skipping a line that's too long, and that a save which isn't printed is reported.
 - The order within each priority, against a plain model, and that a failed write is tried again.
 - The way from a feed to the backlog, the worker's use of the clock, and the exit code. The whole program is run on a simulated machine with several feeds at once, a full backlog, one run after another, signals, a slow or full disk, kills and power cuts.
-- The built program is run on named pipes, and on half a million reports from 1,000 viewers.
+- The built program is run on named pipes, with its output left unread, and on half a million reports from 1,000 viewers.
 
 ## What's checked as it runs
 - Each report has to fit the catalog and the worker's clock.
