@@ -132,8 +132,10 @@ data Leg {
   has_last_nudge: Bool,  // It moves again in the instant that it stops.
 }
 
+type Legs = List<Leg> where it.size <= 8  // The history is folded anew after every report.
+
 test "the last playback wins, whatever the ids and however soon it follows" (
-  legs: List<Leg>,
+  legs: Legs,
   seed: u32,
 ) {
   var arrivals = List<Playback>(), now = 0, rng = random.new(seed)

@@ -122,7 +122,7 @@ fn skip_line(edit reader: io.Reader) {
 
 // Reads until the feed ends or the task is canceled. A feed of none is standard input.
 fn Worker.read_feed(self, feed: Path?) {
-  // No feed can fill the memory, whatever it sends.
+  // No line can fill the memory, however long it is.
   claim before io.Reader.read_line(_, limit) { limit <= 1 << 20 }
   claim never uses io.Reader.read_all
   claim never uses io.Reader.each_line
