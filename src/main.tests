@@ -1,12 +1,14 @@
 // These tests run the real main on a simulated machine.
+import format
 import json
 import server/scenarios {
   CommandResult, HostProcess, check_all_or_nothing, check_concurrent, power_loss, set_disk_fault,
   read_file, run_command, start_command, wait, write_file,
 }
+import time
 import unix
 import ./helpers { harbor, history_of, report }
-import ./reports { Playback, Report, State }
+import ./reports { Playback, Report, Sample, State }
 
 // Harbor has two episodes and Dune has one. Each is 100 s long, with credits from 80 s.
 const catalog_json = `{"titles":[`
@@ -536,5 +538,91 @@ test "a list that's read during a save is the old one or the new one" with scena
     expect keeper("run", line("ann", 0, 0, 0)).exit_code == 0
     write_file("feed", line("ann", 1, 10, 10, :stopped))
     check_concurrent("run feed {places}", "list ann {places}")
+  })
+}
+
+// Harbor's episodes are 25 minutes long here, with a minute of credits. Dunes is a film with none.
+const full_length_catalog = `{"titles":[{"id":"harbor","episodes":[`
+  + `{"id":"s1e1","length_ms":1500000,"credits_ms":1440000},`
+  + `{"id":"s1e2","length_ms":1500000,"credits_ms":1440000}]},`
+  + `{"id":"dunes","episodes":[{"id":"film","length_ms":6000000,"credits_ms":6000000}]}]}`
+
+// The lines of one session in that catalog. Each report is a number, a time of day, a position in
+// milliseconds and a state.
+fn session(
+  viewer: Str,
+  samples: [(u32, Str, Int, State)],
+  title: Str = "harbor",
+  device: Str = "tv",
+) -> Text {
+  episode = if title == "dunes" { "film" } else { "s1e1" }
+  var lines = ""
+  for (seq, time_of_day, position_ms, state) in samples {
+    at = time.parse("2026-03-04T{time_of_day}Z") else panic("it's a time of day")
+    sample = format.Flat(Sample { seq, at, position_ms, state })
+    playback = Playback { viewer, title, episode, device, session: "a", sample }
+    lines += json.encode(Report.playback(playback)) + "\n"
+  }
+
+  lines
+}
+
+// Runs a worker on that catalog, and returns the saves that it prints.
+fn saves_of(input: Str) -> List<Text> {
+  write_file("catalog.json", full_length_catalog)
+  ran = keeper("run --writes-per-second 2", input)
+  expect ran.exit_code == 0
+  ran.stdout.lines().map(save => copy save)
+}
+
+fn urgent_save(viewer: Str, card: Str, title: Str = "harbor") -> Text {
+  "\{\"viewer\":\"{viewer}\",\"title\":\"{title}\",\"priority\":\"urgent\",\"card\":{card}}"
+}
+
+fn resume_card(position_ms: Int) -> Text {
+  "\{\"status\":\"resume\",\"episode\":\"s1e1\",\"position_ms\":{position_ms}}"
+}
+
+test "a film is finished though its stop is sent a second after it ends" with scenarios {
+  with_keeper(() => {
+    film = session(
+      "ann",
+      [
+        (0, "20:00:00", 0, :playing),
+        (1, "21:39:50", 5_990_000, :playing),
+        (2, "21:40:01", 6_000_000, :stopped),
+      ],
+      "dunes",
+    )
+    expect saves_of(film) == [urgent_save("ann", `{"status":"caught_up"}`, "dunes")]
+    expect keeper("show ann dunes") == CommandResult {
+      stdout: `{"episode":"film","finished":true,"position_ms":6000000,"watched_ms":5990000,`
+        + `"stretches":[{"from":0,"to":5990000}]}`
+        + "\n",
+    }
+  })
+}
+
+test "a skip to the credits finishes an episode, but not if either is a millisecond short"
+    with scenarios {
+  with_keeper(() => {
+    var input = ""
+    for (viewer, watched_until, watched_ms, stop_ms) in [
+      ("ann", "20:18:00", 1_080_000, 1_440_000),
+      ("bob", "20:17:59.999", 1_079_999, 1_440_000),
+      ("cy", "20:18:00", 1_080_000, 1_439_999),
+    ] {
+      input += session(viewer, [
+        (0, "20:00:00", 0, :playing),
+        (1, watched_until, watched_ms, :playing),
+        (2, "20:18:10", stop_ms, :stopped),
+      ])
+    }
+
+    expect saves_of(input) == [
+      urgent_save("ann", `{"status":"next","episode":"s1e2","position_ms":0}`),
+      urgent_save("bob", resume_card(1_440_000)),
+      urgent_save("cy", resume_card(1_439_999)),
+    ]
   })
 }
