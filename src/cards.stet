@@ -2,8 +2,9 @@
 // added to the catalog shows up for those who had caught up.
 import json { Json }
 import ./catalog { Episode, Title }
-import ./history { History, Viewing }
+import ./history { History, Viewing, is_consistent, replay, shows_reaching, shows_watched }
 import ./ids { Id }
+import ./reports { Report }
 import ./spans { Point, covers }
 
 pub data Place { episode: Id, position_ms: Point }
@@ -43,6 +44,15 @@ pub fn has_finished(history: History, episode: Episode) -> Bool {
   }
 
   history.episodes.get(episode.id) is some(viewing) and is_finished(viewing, episode)
+}
+
+// Whichever comes first, it takes three quarters of an episode and any report from its credits.
+pub proof fn is_finished_by_its_reports(heard: [Report], episode: Episode) {
+  require is_consistent(heard)
+  claim has_finished(replay(heard), episode)
+    == (shows_reaching(heard, episode.id, episode.credits_ms)
+      and range_list(0, episode.credits_ms).count(ms => shows_watched(heard, episode.id, ms)) * 4
+        >= episode.credits_ms * 3)
 }
 
 // An episode starts where it was left, unless that was in its credits.

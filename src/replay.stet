@@ -39,6 +39,14 @@ pub spec fn shows_watched(heard: [Report], episode: Text, ms: Int) -> Bool {
   }
 }
 
+pub spec fn shows_reaching(heard: [Report], episode: Text, ms: Int) -> Bool {
+  any playback: Playback {
+    was_heard(heard, playback)
+      and playback.episode == episode
+      and playback.sample.value.position_ms >= ms
+  }
+}
+
 pub spec fn shows_viewing(heard: [Report], resume: Resume) -> Bool {
   (any first: Playback {
     was_heard(heard, first)
