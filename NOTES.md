@@ -6,7 +6,6 @@
 - **What does a device send?** Here it numbers the reports of each playback session from 0. Without numbers, nobody could tell a missing report from a quiet spell, and a seek could hide in the gap.
 - **Can devices report each seek and each press of play as it happens?** Rules 2 and 4 need that. Otherwise a 10 s skip followed by 10 s of buffering looks just like viewing, and counts. And a press of play just before a removal is dated by the next report, so it brings the title back.
 - **Should a stop count if the report before it is missing?** Here it doesn't move the resume point until that report comes, since it could be from a device that had been paused for hours. If reports can be lost for good, the viewer resumes too early.
-- **When is an episode finished?** Here, when the viewer has watched as far as its credits, and has watched three quarters of what comes before them. So a viewer who skips or stalls over the start of the credits and stops at once hasn't finished, and an episode with no credits has to be played steadily to its very last millisecond. The alternative is three quarters watched and a position in the credits, however it got there. Until then, set `credits_ms` some seconds before the end.
 - **Does a television that's still playing bring back a title that was just removed on a phone?** Here it doesn't. "Play it again" is taken to mean pressing play after the removal: starting a session, or going on from a pause. But a new session that the television starts by itself, for the next episode, does bring it back. Devices would have to mark those.
 - **Whose clock says which viewing is newer?** The devices', since the order of arrival says nothing. Two devices whose clocks differ by a minute can have their order wrong within that minute, and so can a removal and a press of play.
 
@@ -18,6 +17,7 @@
 5. My history comes out the same however late, how often or in what order my reports arrive.
 6. My stops and finished episodes are saved ahead of routine progress, and the store never gets more writes than it allows. (A full backlog can hold a stop up: see the open questions.)
 7. Nothing that I watched is dropped without a word, and a crash never damages what was saved.
+8. A look at the ending never finishes an episode of which I've watched under three quarters.
 
 ## Other rules
 - Nothing counts as watched across a missing report, or between two reports whose positions show a seek or a stall.
@@ -28,6 +28,7 @@
 - Removing a title keeps what was watched of it.
 - The first report with a given device, session and number in an episode stands. Any other is a repeat, whatever it says.
 - A report is refused if it's dated over five minutes ahead of the worker's clock, names what isn't in the catalog, or has a position past the episode's end. So is a line of over 1 MiB. Blank lines are skipped.
+- An episode is finished once three quarters of what comes before its credits has been watched, and some report of it has a position at or past `credits_ms`. Either may come first, and that report may be in any session and state, though a repeat doesn't count.
 - The next episode comes up when the resume point is in a finished episode's credits. It starts where it was last left, or at 0 if that was in its credits.
 - A worker reads the catalog once, at its start. A title is left off the list while its current episode is missing from the catalog.
 - Writes start evenly spaced. A worker waits for one such space before its first write, so that runs which follow each other keep to the rate too.

@@ -48,16 +48,17 @@ The exit code is 1 if a line was refused, a feed or a history couldn't be read, 
 The proofs cover calls that return. They don't rule out a panic.
 
 **A history, after any run of reports** (src/replay.stet). These start from an empty history that stays in memory. They assume that no two different reports have the same number in the same session and episode. If two do, the first to arrive stands.
-- What's watched, the resume points and whether the title is removed come out the same, however late, how often or in what order the reports arrive.
+- What's watched, what's finished, the resume points and whether the title is removed come out the same, however late, how often or in what order the reports arrive.
 - Exactly those milliseconds are watched that lie between two consecutive reports of one session whose position kept pace with the clock, to within half a second, and went no more than twice as far as there was time for. Every such pair is found. So neither a skip of a second or more nor a quick run of small ones counts, unless something else between the same two reports, such as a stall, cancels it out.
 - The title's resume point is in the session whose viewing has the latest time. It has the episode and position of that session's highest-numbered report that shows viewing, even if the device's clock was set back. Each episode's own is chosen in the same way.
+- An episode is finished exactly when some report has a position in its credits, and three quarters of what comes before them is watched.
 - A title is gone exactly when it has a removal that no press of play came after. A press is dated by the first report that shows the player playing.
 
 **Any history, and any report that's applied to it.**
 - A title's resume point is never replaced by one with an earlier time. A late report leaves it as it was, unless it links up with a newer report of its own session, or moves it on within the session that it's already in.
 - Two sessions are never taken for one, whether they're on the same device or not.
 - An episode's watched time counts each millisecond once.
-- An episode is finished exactly when it was watched as far as its credits, along with three quarters of what comes before them.
+- No episode is finished with under three quarters of what comes before its credits watched.
 - A viewer is moved on exactly when their resume point is in a finished episode's credits, unless they removed the title. They get the catalog's next episode, from where they left it, or from 0 if they hadn't begun it or left it in its credits. They're caught up only after the last one.
 - A stop, finishing an episode, getting to the end of a rewatched one, and a title's going or coming back are never ranked as routine.
 

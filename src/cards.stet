@@ -18,30 +18,24 @@ pub type Card =
 
 pub Card is Json { tag = :member("status") }
 
-// Skipping the opening titles doesn't keep an episode from being finished, but a look at its
-// ending doesn't finish it.
+// Skipping the opening titles or the start of the credits doesn't keep an episode from being
+// finished, but a look at its ending doesn't finish it.
 pub fn is_finished(viewing: Viewing, episode: Episode) -> Bool {
   spec watched = viewing.watched.spans
   claim result
-    == ((any span in watched { span.to >= episode.credits_ms })
+    == (viewing.furthest_ms >= episode.credits_ms
       and range_list(0, episode.credits_ms).count(ms => covers(watched, ms)) * 4
         >= episode.credits_ms * 3)
 
-  viewing.watched.spans.any(span => span.to >= episode.credits_ms)
+  viewing.furthest_ms >= episode.credits_ms
     and viewing.watched.count_below(episode.credits_ms) * 4 >= episode.credits_ms * 3
 }
 
 pub fn has_finished(history: History, episode: Episode) -> Bool {
   claim result
-    == ((any ms: Int {
-      ms >= episode.credits_ms - 1 and history.has_watched(episode.id, ms)
-    })
+    == (history.has_reached(episode.id, episode.credits_ms)
       and range_list(0, episode.credits_ms).count(ms => history.has_watched(episode.id, ms)) * 4
         >= episode.credits_ms * 3)
-
-  prove if history.episodes.get(episode.id) is some(viewing) {
-    every span in viewing.watched.spans { history.has_watched(episode.id, span.to - 1) }
-  }
 
   history.episodes.get(episode.id) is some(viewing) and is_finished(viewing, episode)
 }

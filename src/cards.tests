@@ -28,6 +28,21 @@ test "a quarter of an episode may be skipped, and credits don't make up for more
   expect card_after([("e1", 21, 100)]) == :resume(place("e1", 100))
 }
 
+test "any report from the credits finishes an episode, before or after three quarters of it" {
+  look = report(5, each(0, 9000), 80, each(reports.State.all), "phone")
+  (seconds, is_enough) = each((60, true), (59, false))
+  viewing = [report(0, 100, 0), report(1, 100 + seconds, seconds)]
+  watched = history_of(each([look] + viewing, viewing + [look]))
+  expect has_finished(watched, harbor().episodes[0]) == is_enough
+  expect card(watched, harbor()) == :resume(place("e1", seconds))
+}
+
+test "neither an ignored repeat nor another episode's credits finish an episode" {
+  look = each(report(1, 60, 90), report(2, 70, 90, :paused, episode: "e2"))
+  watched = history_of([report(0, 0, 0), report(1, 60, 60), look])
+  expect not has_finished(watched, harbor().episodes[0])
+}
+
 test "watching the ending over and over doesn't finish an episode" {
   expect card_after([("e1", 50, 80), ("e1", 50, 80), ("e1", 50, 80)]) == :resume(place("e1", 80))
 }

@@ -29,6 +29,10 @@ test "finishing is urgent when it's reported late, and when it's a rewatch" {
   expect priority_of(report(3, 100, 80), rewinding) == :urgent
 }
 
+test "finishing is urgent when a pause in the credits does it" {
+  expect priority_of(report(5, 70, 90, :paused), [report(0, 0, 0), report(1, 60, 60)]) == :urgent
+}
+
 test "a title's going and coming back are urgent" {
   var folded = History()
   removal = Report.remove(Removal { viewer: "ann", title: "harbor", at: Moment.from_seconds(5) })

@@ -24,6 +24,7 @@ Resume is Ordered
 // What the viewer has seen of one episode.
 pub type Viewing {
   pub readonly watched: Spans = Spans(),
+  pub readonly furthest_ms: Point = 0,  // the highest position in any report, watched or not
   pub readonly resume: Resume? = none,
   sessions: Map<Text, Session> = Map(),
   left_off: Map<Text, Resume> = Map(),  // each session's own resume point
@@ -44,7 +45,35 @@ pub type History {
   }
 
 pub History is Json
-pub Viewing is Json
+
+pub Viewing is Json {
+  version = 2
+
+  // Stretches and resume points end at the positions of reports, so the viewer got that far.
+  fn upgrade(take old: ViewingV1) -> Viewing {
+    furthest_ms = max(old.watched.spans.last()?.to else 0, old.resume?.position_ms else 0)
+    Viewing {
+      watched: old.watched,
+      furthest_ms,
+      resume: old.resume,
+      sessions: old.sessions,
+      left_off: old.left_off,
+    }
+  }
+}
+
+// A Viewing as earlier builds saved it.
+type ViewingV1 {
+  watched: Spans = Spans(),
+  resume: Resume? = none,
+  sessions: Map<Text, Session> = Map(),
+  left_off: Map<Text, Resume> = Map(),
+}
+  claim every name, own in @left_off {
+    name == own.session_name() and @resume is some(newest) and own <= newest
+  }
+
+pub ViewingV1 is Json
 
 pub fn History.new() -> History { History {} }
 
@@ -198,6 +227,7 @@ spec fn Viewing.left_off_in(self, name: Text) -> Resume? { @left_off.get(name) }
 // Takes in what a report shows, along with the steps that it completes.
 fn Viewing.add(edit self, playback: Playback, steps: [Step]) {
   claim identical(@sessions, old @sessions)
+  claim @furthest_ms == max(old @furthest_ms, playback.sample.value.position_ms)
   claim every ms: Int {
     covers(@watched.spans, ms) == (covers((old @watched).spans, ms) or plays(steps, ms))
   }
@@ -215,6 +245,7 @@ fn Viewing.add(edit self, playback: Playback, steps: [Step]) {
 
   sample = playback.sample.value
   name = session_name(playback)
+  @furthest_ms = max(@furthest_ms, sample.position_ms)
   if starts_playing(sample) { @note(name, resume_at(playback, sample, sample.at)) }
 
   for done, step in steps {
@@ -241,6 +272,10 @@ pub fn History.is_removed(self) -> Bool {
 
 pub spec fn History.has_watched(self, episode: Text, ms: Int) -> Bool {
   @episodes.get(episode) is some(viewing) and covers(viewing.watched.spans, ms)
+}
+
+pub spec fn History.has_reached(self, episode: Text, ms: Int) -> Bool {
+  @episodes.get(episode) is some(viewing) and viewing.furthest_ms >= ms
 }
 
 pub spec fn History.resume_of(self, episode: Text) -> Resume? {
@@ -321,6 +356,14 @@ spec fn takes_place(
     }
 }
 
+spec fn reaches(was: History, now: History, playback: Playback) -> Bool {
+  every episode: Text, ms: Int {
+    now.has_reached(episode, ms)
+      == (was.has_reached(episode, ms)
+        or (episode == playback.episode and playback.sample.value.position_ms >= ms))
+  }
+}
+
 spec fn is_press_between(before: Sample, after: Sample, at: Moment) -> Bool {
   before.state is not :playing and after.state is :playing and at == after.at
 }
@@ -380,6 +423,9 @@ pub fn History.play(edit self, playback: Playback) -> List<Step>? {
           or (episode == playback.episode and plays(steps, ms)))
     }
   }
+
+  // Any new report shows how far the viewer has got, whatever its state.
+  claim if result is not none { reaches(old self, self, playback) }
 
   // A report is a repeat only if its own session has had that number in this episode.
   claim (result is none)

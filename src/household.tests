@@ -60,6 +60,7 @@ type Household {
   reports: List<Report> = [],
   // What really happened.
   stretches: List<(Episode, Int, Int)> = [],
+  got_to_credits: Set<Episode> = Set(),
   sightings: List<Sighting> = [],
   presses: List<Moment> = [],
   removals: List<Moment> = [],
@@ -76,6 +77,7 @@ fn Household.send(edit self, device: Device, state: State = :playing) {
   }
 
   player.seq += 1
+  if player.position_ms >= 80_000 { @got_to_credits.add(player.episode) }
   @reports.push(:playback(Playback {
     viewer: "ann",
     title: "harbor",
@@ -193,9 +195,8 @@ fn Household.card(self) -> Card {
 
   place = last_place(@sightings) else return :no_place
   episode = Episode.from_name(place.episode) else panic("it came from an Episode")
-  watched = @watched(episode)
-  before_credits = watched.sum(((from, to)) => max(min(to, 80_000) - from, 0))
-  is_finished = watched.any(((_, to)) => to >= 80_000) and before_credits >= 60_000
+  before_credits = @watched(episode).sum(((from, to)) => max(min(to, 80_000) - from, 0))
+  is_finished = @got_to_credits.has(episode) and before_credits >= 60_000
   if not is_finished or place.position_ms < 80_000 { return :resume(place) }
   if episode is :e2 { return :caught_up }
 

@@ -26,12 +26,13 @@ fn keeper(arguments: Str, input: Str = "") -> CommandResult {
   run_command("{arguments} {places}", input: input)
 }
 
+data HistoryFile { viewer: Text, title: Text, history: History }
+
+HistoryFile is json.Json { is_saved = true }
+
 fn put_history(title: Str, playbacks: [Playback]) {
-  history = json.encode(history_of(playbacks))
-  write_file(
-    "db/ann/{title}.json",
-    "\{\"viewer\":\"ann\",\"title\":\"{title}\",\"history\":{history}}",
-  )
+  file = HistoryFile { viewer: "ann", title, history: history_of(playbacks) }
+  write_file("db/ann/{title}.json", json.encode(file))
 }
 
 const harbor_line = `{"title":"harbor","card":{"status":"next","episode":"e2","position_ms":0},`

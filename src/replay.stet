@@ -111,6 +111,12 @@ spec fn History.has_stretches_of(self, heard: [Report]) -> Bool {
   }
 }
 
+spec fn History.has_got_as_far_as(self, heard: [Report]) -> Bool {
+  every episode: Text, ms: Int {
+    @has_reached(episode, ms) == shows_reaching(heard, episode, ms)
+  }
+}
+
 spec fn Resume.is_in(self, episode: Text, name: Text) -> Bool {
   @episode == episode and @session_name() == name
 }
@@ -251,6 +257,19 @@ proof fn stretches_follow(
   claim now.has_stretches_of(heard)
 }
 
+proof fn reach_follows(
+  was: History,
+  now: History,
+  earlier: [Report],
+  heard: [Report],
+  playback: Playback,
+) {
+  require was.has_got_as_far_as(earlier),
+    adds(earlier, heard, playback),
+    reaches(was, now, playback)
+  claim now.has_got_as_far_as(heard)
+}
+
 proof fn viewing_follows(earlier: [Report], heard: [Report], playback: Playback, steps: [Step]) {
   require adds(earlier, heard, playback), finds_pairs(heard, playback, steps)
   claim gains_viewing(earlier, heard, playback, steps)
@@ -345,6 +364,7 @@ proof fn presses_follow(earlier: [Report], heard: [Report], playback: Playback, 
 pub spec fn History.sums_up(self, heard: [Report]) -> Bool {
   @remembers(heard)
     and @has_stretches_of(heard)
+    and @has_got_as_far_as(heard)
     and @has_sessions_left_by(heard)
     and @resumes_newest_sessions()
     and @has_last_press_of(heard)
@@ -378,6 +398,7 @@ pub fn History.after(self, report: Report) -> History {
           sessions_follow(self, next, earlier, heard, playback, name, steps)
           every_pair_is_found(self, next, earlier, heard, playback, name, steps)
           stretches_follow(self, next, earlier, heard, playback, steps)
+          reach_follows(self, next, earlier, heard, playback)
           viewing_follows(earlier, heard, playback, steps)
           resume_points_follow(self, next, earlier, heard, playback, name, steps)
           presses_follow(earlier, heard, playback, steps)
@@ -495,6 +516,10 @@ pub proof fn arrival_does_not_matter(one: [Report], other: [Report]) {
 
   claim every episode: Text, ms: Int {
     replay(one).has_watched(episode, ms) == replay(other).has_watched(episode, ms)
+  }
+
+  claim every episode: Text, ms: Int {
+    replay(one).has_reached(episode, ms) == replay(other).has_reached(episode, ms)
   }
 
   resume_points_agree(replay(one), replay(other), one, other)

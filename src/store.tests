@@ -1,6 +1,7 @@
 import format
 import system { FakeDisk }
-import ./helpers { history_of, report }
+import ./cards
+import ./helpers { harbor, history_of, report }
 
 with Fs, Disk, FileInfo, FileControl = FakeDisk.new()
 
@@ -36,6 +37,21 @@ test "a history in the first saved layout is read, and its session carries on" {
   _ = history.play(report(3, 30, 30))
   expect history
     == history_of([report(0, 0, 0), report(1, 10, 10), report(2, 20, 20), report(3, 30, 30)])
+}
+
+test "an episode that an earlier build saved as finished is still finished" {
+  resume = `{"at":"1970-01-01T00:09:00.000Z","goes_on":true,"device":"tv","session":"s","seq":4,`
+    + `"episode":"e1","position_ms":5000}`
+  file = `{"viewer":"ann","title":"harbor","history":{"resume":RESUME,"episodes":{"e1":{`
+    + `"watched":{"spans":[{"from":0,"to":10000},{"from":30000,"to":80000}]},"resume":RESUME,`
+    + `"sessions":{"tv/s":{"seen":{"spans":[{"from":0,"to":5}]}}},"left_off":{"tv/s":RESUME}}}}}`
+  io.make_folders("db/ann")
+  io.save("db/ann/harbor.json", file.replace("RESUME", resume))
+
+  history = test_store().load(key_of("ann"))
+  expect cards.has_finished(history, harbor().episodes[0]) and history.resume?.position_ms == 5000
+  test_store().save(key_of("ann"), history)
+  expect test_store().load(key_of("ann")) == history
 }
 
 test "a file that's cut short or belongs to someone else is damaged, and not empty" {

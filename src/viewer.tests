@@ -26,6 +26,7 @@ type Evening {
   position: Int = 0,
   // What really happened.
   watched: Set<Int> = Set(),
+  furthest: Int = 0,
   left_off_at: Int = 0,
   is_removed: Bool = false,
 }
@@ -33,6 +34,7 @@ type Evening {
 fn Evening.send(edit self, state: State) {
   @reports.push(:playback(report(@seq, @now, @position, state, "d{@device}")))
   @seq += 1
+  @furthest = max(@furthest, @position)
 }
 
 // Time passes with the player where it is.
@@ -76,7 +78,7 @@ fn Evening.act(edit self, act: Act) {
 }
 
 fn Evening.card(self) -> cards.Card {
-  is_finished = @watched.any(second => second >= 79) and @watched.count(second => second < 80) >= 60
+  is_finished = @furthest >= 80 and @watched.count(second => second < 80) >= 60
   if @is_removed {
     :removed
   } else if is_finished and @left_off_at >= 80 {
