@@ -627,3 +627,54 @@ test "a skip to the credits finishes an episode, but not if either is a millisec
     ]
   })
 }
+
+fn first_ten_minutes() -> Text {
+  session("ann", [(0, "20:00:00", 0, :playing), (1, "20:10:00", 600_000, :playing)])
+}
+
+test "a stop sets the resume point though the report before it is lost" with scenarios {
+  with_keeper(() => {
+    stop = session("ann", [(3, "20:10:20", 620_000, :stopped)])
+    expect saves_of(first_ten_minutes() + stop) == [urgent_save("ann", resume_card(620_000))]
+    expect keeper("list ann") == CommandResult {
+      stdout: `{"title":"harbor","card":{"status":"resume","episode":"s1e1","position_ms":620000},`
+        + `"viewed_at":"2026-03-04T20:10:00.000Z"}`
+        + "\n",
+    }
+  })
+}
+
+test "a stop sets the resume point after a drag during a pause, heard backward" with scenarios {
+  with_keeper(() => {
+    backward = session("ann", [
+      (3, "20:10:06", 1_200_000, :stopped),
+      (2, "20:10:05", 1_200_000, :paused),
+      (1, "20:10:00", 600_000, :paused),
+      (0, "20:00:00", 0, :playing),
+    ])
+    expect saves_of(backward) == [urgent_save("ann", resume_card(1_200_000))]
+  })
+}
+
+test "a stop doesn't undo newer viewing, and gives no place to a session without any"
+    with scenarios {
+  with_keeper(() => {
+    on_phone = session(
+      "ann",
+      [(0, "21:00:00", 600_000, :playing), (1, "21:05:00", 900_000, :stopped)],
+      device: "phone",
+    )
+    late_stop = session("ann", [(3, "23:00:00", 620_000, :stopped)])
+    lone_stop = session("bob", [(7, "20:01:10", 70_000, :stopped)])
+    expect saves_of(first_ten_minutes() + on_phone + late_stop + lone_stop)
+      == [urgent_save("ann", resume_card(900_000)), urgent_save("bob", `{"status":"no_place"}`)]
+  })
+}
+
+test "a saved stop counts, urgently, when its session's viewing arrives" with scenarios {
+  with_keeper(() => {
+    stop = session("ann", [(3, "20:10:20", 620_000, :stopped)])
+    expect saves_of(stop) == [urgent_save("ann", `{"status":"no_place"}`)]
+    expect saves_of(first_ten_minutes()) == [urgent_save("ann", resume_card(620_000))]
+  })
+}
