@@ -543,6 +543,41 @@ pub proof fn never_lags_its_session(reports: [Report], seen: Resume) {
   prove left is some(own) and is_within(seen, own)
 }
 
+// The report was heard, and is a stop or shows viewing.
+spec fn gives_place(heard: [Report], playback: Playback) -> Bool {
+  was_heard(heard, playback)
+    and (playback.sample.value.state is :stopped or any seen: Resume {
+      shows_viewing(heard, seen) and points_to(seen, playback, playback.sample.value)
+    })
+}
+
+// It has the position of its session's highest-numbered such report, and the time of some viewing.
+spec fn is_where_it_was_left(heard: [Report], resume: Resume) -> Bool {
+  (any last: Playback {
+    gives_place(heard, last)
+      and is_from(resume, last)
+      and resume.seq == last.sample.value.seq
+      and resume.position_ms == last.sample.value.position_ms
+  })
+    and (every other: Playback {
+      if gives_place(heard, other) and is_from(resume, other) {
+        other.sample.value.seq <= resume.seq
+      }
+    })
+    and any seen: Resume {
+      shows_viewing(heard, seen) and is_same_session(seen, resume) and is_same_time(seen, resume)
+    }
+}
+
+// A stop sets the place whatever came before it, and never makes its session any newer.
+pub proof fn resumes_where_it_was_left(reports: [Report], episode: Text) {
+  require is_consistent(reports)
+  claim if replay(reports).resume is some(resume) { is_where_it_was_left(reports, resume) }
+  claim if replay(reports).resume_of(episode) is some(resume) {
+    is_where_it_was_left(reports, resume)
+  }
+}
+
 // A title is gone exactly when it has a removal that no press of play came after.
 pub proof fn stays_gone_until_played(reports: [Report]) {
   require is_consistent(reports)
