@@ -50,12 +50,14 @@ The proofs cover calls that return. They don't rule out a panic.
 **A history, after any run of reports** (src/replay.stet). These start from an empty history that stays in memory. They assume that no two different reports have the same number in the same session and episode. If two do, the first to arrive stands.
 - What's watched, what's finished, the resume points and whether the title is removed come out the same, however late, how often or in what order the reports arrive.
 - Exactly those milliseconds are watched that lie between two consecutive reports of one session whose position kept pace with the clock, to within half a second, and went no more than twice as far as there was time for. Every such pair is found. So neither a skip of a second or more nor a quick run of small ones counts, unless something else between the same two reports, such as a stall, cancels it out.
-- The title's resume point is in the session whose viewing has the latest time. It has the episode and position of that session's highest-numbered report that shows viewing, even if the device's clock was set back. Each episode's own is chosen in the same way.
+- The title's resume point is in the session whose viewing has the latest time. It has the episode and position of that session's highest-numbered report that shows viewing or is a stop, even if the device's clock was set back or the report before the stop is missing. Its time is always that of some viewing, so a stop alone never makes a session newer. Each episode's own is chosen in the same way.
 - An episode is finished exactly when some report has a position in its credits, and three quarters of what comes before them is watched.
+- A report that makes a stop the title's resume point is ranked as urgent.
 - A title is gone exactly when it has a removal that no press of play came after. A press is dated by the first report that shows the player playing.
 
 **Any history, and any report that's applied to it.**
 - A title's resume point is never replaced by one with an earlier time. A late report leaves it as it was, unless it links up with a newer report of its own session, or moves it on within the session that it's already in.
+- A report replaces another device's resume point only if it shows viewing that's at least as new, however late a stop is dated.
 - Two sessions are never taken for one, whether they're on the same device or not.
 - An episode's watched time counts each millisecond once.
 - No episode is finished with under three quarters of what comes before its credits watched.
@@ -72,7 +74,8 @@ The proofs cover calls that return. They don't rule out a panic.
 ## What's only tested
 - Reading reports and the catalog, and the lines that the commands print.
 - That saving and loading a history changes nothing. An acted-out household, with devices that overlap, two episodes and several speeds, has its reports shuffled, repeated and lost, and its history saved and loaded between them.
-- That other progress is ranked as routine, and the late report that completes a stop as urgent.
+- That histories which earlier builds saved keep their resume points and finished episodes.
+- That other progress is ranked as routine, and the late report that completes a stop as urgent. Priorities and resume points are compared with a slow model, after each of a run of drawn reports.
 - That the last of a run of playbacks wins, even if it starts as the one before it stops. The proofs take the order of tied resume points from the code.
 - Skipping a line that's too long, and that a save which isn't printed is reported.
 - The order within each priority, against a plain model, and that a failed write is tried again.

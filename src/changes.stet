@@ -22,6 +22,11 @@ pub fn apply(edit history: History, report: Report, title: Title) -> Priority? {
 
   claim if history.is_removed() != (old history).is_removed() { result == :urgent }
 
+  // Nor is any report that makes a stop the title's resume point.
+  claim if history.resumed_stop() is some(stop) and (old history).resumed_stop() != stop {
+    result == :urgent
+  }
+
   // Nor is finishing an episode, or getting to the end of one that was finished before.
   claim if report is :playback(playback) and title.episode(playback.episode) is some(episode) {
     if cards.has_finished(history, episode) and not cards.has_finished(old history, episode) {
@@ -44,6 +49,7 @@ fn play(edit history: History, playback: Playback, title: Title) -> Priority? {
   was_removed = history.is_removed()
   was_finished = cards.has_finished(history, episode)
   was_at_end = is_at_end(history, title)
+  was_at_stop = history.resumed_stop()
 
   steps = try history.play(playback)
 
@@ -51,11 +57,18 @@ fn play(edit history: History, playback: Playback, title: Title) -> Priority? {
   is_stop =
     playback.sample.value.state is :stopped or steps.any(step => step.after.state is :stopped)
 
+  // So does any late viewing that makes the stop the title's resume point.
+  moves_to_stop = history.resumed_stop() is some(stop) and was_at_stop != stop
+
   // An episode that's being rewatched was finished already, but reaching its end is still news.
   finishes = (not was_finished and cards.has_finished(history, episode))
     or (not was_at_end and is_at_end(history, title))
 
-  if is_stop or finishes or history.is_removed() != was_removed { :urgent } else { :routine }
+  if is_stop or moves_to_stop or finishes or history.is_removed() != was_removed {
+    :urgent
+  } else {
+    :routine
+  }
 }
 
 fn is_at_end(history: History, title: Title) -> Bool {

@@ -17,6 +17,14 @@ test "a stop is urgent, and so is the late report that completes it" {
   expect priority_of(report(0, 0, 0), [report(1, 10, 10, :stopped)]) == :urgent
 }
 
+test "late viewing is urgent when it makes a stop the resume point, and only then" {
+  known = [report(0, 0, 0), report(5, 60, 50, :stopped), report(1, 10, 10)]
+  on_phone = report(0, each(15, 25), 5, device: "phone")
+  expect priority_of(report(2, 20, 20), known) == :routine
+  expect priority_of(report(2, 20, 20), known + [on_phone])
+    == if on_phone.sample.value.at < Moment.from_seconds(20) { Priority.urgent } else { :routine }
+}
+
 test "finishing is urgent, and the credits that follow are routine" {
   expect priority_of(report(1, 80, 80), [report(0, 0, 0)]) == :urgent
   expect priority_of(report(2, 90, 90), [report(0, 0, 0), report(1, 80, 80)]) == :routine

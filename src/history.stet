@@ -8,7 +8,8 @@ import ./reports { Playback, Report, Sample }
 import ./sessions { Session, Step, kept_pace }
 import ./spans { Point, Spans, covers }
 
-// Where some viewing ended. The newer of two wins, and the fields after `at` break a tie.
+// Where a session was left, and when it was last viewed. The newer of two wins, and the fields
+// after `at` break a tie.
 pub data Resume {
   at: Moment,
   goes_on: Bool = false,  // The viewing went on from `at`, so it's newer than any that ended then.
@@ -21,13 +22,19 @@ pub data Resume {
 
 Resume is Ordered
 
+// A stop has a place but no time, since it may be sent hours after the viewing ended.
+data Stop { seq: u32, position_ms: Point }
+
+Stop is Ordered
+
 // What the viewer has seen of one episode.
 pub type Viewing {
   pub readonly watched: Spans = Spans(),
   pub readonly furthest_ms: Point = 0,  // the highest position in any report, watched or not
   pub readonly resume: Resume? = none,
   sessions: Map<Text, Session> = Map(),
-  left_off: Map<Text, Resume> = Map(),  // each session's own resume point
+  left_off: Map<Text, Resume> = Map(),  // where each session's viewing ended
+  stops: Map<Text, Stop> = Map(),       // each session's highest-numbered stop
 }
   claim every name, own in @left_off {
     name == own.session_name() and @resume is some(newest) and own <= newest
@@ -49,15 +56,19 @@ pub History is Json
 pub Viewing is Json {
   version = 2
 
-  // Stretches and resume points end at the positions of reports, so the viewer got that far.
   fn upgrade(take old: ViewingV1) -> Viewing {
+    // The first layout had no `left_off`, which a stop needs to find its session's viewing.
+    var left_off = old.left_off
+    if old.resume is some(resume) { left_off[resume.session_name()] = resume }
+
+    // Stretches and resume points end at the positions of reports, so the viewer got that far.
     furthest_ms = max(old.watched.spans.last()?.to else 0, old.resume?.position_ms else 0)
     Viewing {
       watched: old.watched,
       furthest_ms,
       resume: old.resume,
       sessions: old.sessions,
-      left_off: old.left_off,
+      left_off,
     }
   }
 }
@@ -83,7 +94,7 @@ fn latest<T: Ordered + Copy + Owned>(known: T?, take other: T) -> T {
 
 fn session_name(playback: Playback) -> Text { "{playback.device}/{playback.session}" }
 
-spec fn Resume.session_name(self) -> Text { "{@device}/{@session}" }
+fn Resume.session_name(self) -> Text { "{@device}/{@session}" }
 
 // Two sessions never share a name, because no id has a slash in it.
 pub proof fn sessions_are_kept_apart(a: Playback, b: Playback) {
@@ -108,6 +119,11 @@ fn joined(known: Resume, seen: Resume) -> Resume {
   (at, goes_on) = max((known.at, known.goes_on), (seen.at, seen.goes_on))
   (seq, position_ms) = max((known.seq, known.position_ms), (seen.seq, seen.position_ms))
   Resume { ..known, at, goes_on, seq, position_ms }
+}
+
+// A stop that comes after a session's viewing gives it its place, and leaves its time alone.
+fn stopped_at(viewed: Resume, stop: Stop) -> Resume {
+  joined(viewed, Resume { ..viewed, seq: stop.seq, position_ms: stop.position_ms })
 }
 
 fn starts_playing(sample: Sample) -> Bool { sample.seq == 0 and sample.state is :playing }
@@ -213,7 +229,7 @@ spec fn is_newest(now: Resume?, was: Resume?, other: Resume?) -> Bool {
   now == if other is some(own) and not (was is some(known) and own < known) { other } else { was }
 }
 
-// Moves the session's own resume point on, and the episode's too unless that's newer.
+// Moves the session's viewing on, and the episode's resume point too unless that's newer.
 fn Viewing.note(edit self, name: Str, seen: Resume) {
   proved require name == seen.session_name()
 
@@ -223,6 +239,21 @@ fn Viewing.note(edit self, name: Str, seen: Resume) {
 }
 
 spec fn Viewing.left_off_in(self, name: Text) -> Resume? { @left_off.get(name) }
+
+fn Viewing.stop_in(self, name: Str) -> Stop? { @stops.get(name) }
+
+spec fn resume_from(viewed: Resume?, stop: Stop?) -> Resume? {
+  if viewed is some(own) and stop is some(last) { stopped_at(own, last) } else { viewed }
+}
+
+spec fn stop_of(sample: Sample) -> Stop? {
+  if sample.state is not :stopped { return none }
+  Stop { seq: sample.seq, position_ms: sample.position_ms }
+}
+
+spec fn notes_stop(was: Stop?, now: Stop?, sample: Sample) -> Bool {
+  now == if stop_of(sample) is some(stop) { max(was else stop, stop) } else { was }
+}
 
 // Takes in what a report shows, along with the steps that it completes.
 fn Viewing.add(edit self, playback: Playback, steps: [Step]) {
@@ -234,9 +265,14 @@ fn Viewing.add(edit self, playback: Playback, steps: [Step]) {
 
   spec own_name = session_name(playback)
   claim moves_on((old self).left_off_in(own_name), @left_off_in(own_name), playback, steps)
-  claim is_newest(@resume, old @resume, @left_off_in(own_name))
+  claim notes_stop((old self).stop_in(own_name), @stop_in(own_name), playback.sample.value)
+  claim is_newest(@resume, old @resume, resume_from(@left_off_in(own_name), @stop_in(own_name)))
   claim every other: Text {
     other == own_name or @left_off_in(other) == (old self).left_off_in(other)
+  }
+
+  claim every other: Text {
+    other == own_name or @stop_in(other) == (old self).stop_in(other)
   }
 
   claim every step in steps {
@@ -255,6 +291,16 @@ fn Viewing.add(edit self, playback: Playback, steps: [Step]) {
     if step.motion() is :steady(span) { @watched.add(span) }
     if viewed_at(step) is some(at) { @note(name, resume_at(playback, step.after, at)) }
   }
+
+  if sample.state is :stopped {
+    stop = Stop { seq: sample.seq, position_ms: sample.position_ms }
+    @stops[name] = latest(@stop_in(name), stop)
+  }
+
+  // The stop and the viewing may have come in either order.
+  if @stops.get(name) is some(stop) and @left_off.get(name) is some(viewed) {
+    @resume = latest(@resume, stopped_at(viewed, stop))
+  }
 }
 
 fn History.has(self, playback: Playback) -> Bool {
@@ -268,6 +314,14 @@ pub fn History.is_removed(self) -> Bool {
   removed_at = @removed_at else return false
   pressed_play_at = @pressed_play_at else return true
   pressed_play_at <= removed_at
+}
+
+// If the title resumes at a stop, returns that report's episode, session and number.
+pub fn History.resumed_stop(self) -> (Text, Text, u32)? {
+  resume = try @resume
+  name = resume.session_name()
+  stop = try (try @episodes.get(resume.episode)).stop_in(name)
+  if stop.seq == resume.seq { (resume.episode, name, stop.seq) } else { none }
 }
 
 pub spec fn History.has_watched(self, episode: Text, ms: Int) -> Bool {
@@ -286,6 +340,16 @@ pub spec fn History.resume_of(self, episode: Text) -> Resume? {
 spec fn History.left_off_in(self, episode: Text, name: Text) -> Resume? {
   viewing = @episodes.get(episode) else return none
   viewing.left_off_in(name)
+}
+
+spec fn History.stop_in(self, episode: Text, name: Text) -> Stop? {
+  viewing = @episodes.get(episode) else return none
+  viewing.stop_in(name)
+}
+
+// A session's own resume point.
+spec fn History.resume_in(self, episode: Text, name: Text) -> Resume? {
+  resume_from(@left_off_in(episode, name), @stop_in(episode, name))
 }
 
 spec fn History.has_seen(self, episode: Text, name: Text, seq: Int) -> Bool {
@@ -343,8 +407,11 @@ spec fn takes_place(
   name: Text,
   steps: [Step],
 ) -> Bool {
-  spec own = now.left_off_in(playback.episode, name)
-  moves_on(was.left_off_in(playback.episode, name), own, playback, steps)
+  spec viewed = now.left_off_in(playback.episode, name)
+  spec stop = now.stop_in(playback.episode, name)
+  spec own = now.resume_in(playback.episode, name)
+  moves_on(was.left_off_in(playback.episode, name), viewed, playback, steps)
+    and notes_stop(was.stop_in(playback.episode, name), stop, playback.sample.value)
     and is_newest(now.resume_of(playback.episode), was.resume_of(playback.episode), own)
     and is_newest(now.resume, was.resume, own)
     and (every episode: Text {
@@ -352,7 +419,8 @@ spec fn takes_place(
     })
     and every episode: Text, other: Text {
       (episode == playback.episode and other == name)
-        or now.left_off_in(episode, other) == was.left_off_in(episode, other)
+        or (now.left_off_in(episode, other) == was.left_off_in(episode, other)
+          and now.stop_in(episode, other) == was.stop_in(episode, other))
     }
 }
 
@@ -402,6 +470,11 @@ pub fn History.play(edit self, playback: Playback) -> List<Step>? {
           and was.device == playback.device
           and was.session == playback.session)
     }
+  }
+
+  // However late a stop is dated, it takes newer viewing to replace another device's resume point.
+  claim if old @resume is some(was) and was.device != playback.device and result is some(steps) {
+    @resume == was or any seen: Resume { offers(playback, steps, seen) and seen.at >= was.at }
   }
 
   // Steady viewing moves it, unless there has been newer viewing.

@@ -146,18 +146,38 @@ spec fn History.has_sessions_left_by(self, heard: [Report]) -> Bool {
   }
 }
 
+// The session has the highest-numbered of its stops.
+spec fn is_last_stop(heard: [Report], episode: Text, name: Text, last: Stop?) -> Bool {
+  (if last is not none {
+    any playback: Playback {
+      was_heard(heard, playback)
+        and belongs(playback, episode, name)
+        and stop_of(playback.sample.value) == last
+    }
+  })
+    and every playback: Playback {
+      if was_heard(heard, playback)
+          and belongs(playback, episode, name)
+          and stop_of(playback.sample.value) is some(stop) {
+        last is some(known) and stop <= known
+      }
+    }
+}
+
+spec fn History.has_stops_of(self, heard: [Report]) -> Bool {
+  every episode: Text, name: Text { is_last_stop(heard, episode, name, @stop_in(episode, name)) }
+}
+
 // The title and each episode resume where the newest of their sessions was left.
 spec fn History.resumes_newest_sessions(self) -> Bool {
-  (if @resume is some(newest) {
-    @left_off_in(newest.episode, newest.session_name()) == newest
-  })
+  (if @resume is some(newest) { @resume_in(newest.episode, newest.session_name()) == newest })
     and (every episode: Text {
       if @resume_of(episode) is some(newest) {
-        @left_off_in(episode, newest.session_name()) == newest
+        @resume_in(episode, newest.session_name()) == newest
       }
     })
     and every episode: Text, name: Text {
-      if @left_off_in(episode, name) is some(own) {
+      if @resume_in(episode, name) is some(own) {
         @resume is some(newest)
           and own <= newest
           and @resume_of(episode) is some(last)
@@ -343,13 +363,25 @@ proof fn resume_points_follow(
     )
   }
 
-  prove if was.left_off_in(playback.episode, name) is some(known) {
-    now.left_off_in(playback.episode, name) is some(own) and known <= own
+  prove if was.resume_in(playback.episode, name) is some(known) {
+    now.resume_in(playback.episode, name) is some(own) and known <= own
   }
 
-  prove if now.left_off_in(playback.episode, name) is some(own) {
-    own.is_in(playback.episode, name)
-  }
+  prove if now.resume_in(playback.episode, name) is some(own) { own.is_in(playback.episode, name) }
+}
+
+proof fn stops_follow(
+  was: History,
+  now: History,
+  earlier: [Report],
+  heard: [Report],
+  playback: Playback,
+  name: Text,
+  steps: [Step],
+) {
+  require was.has_stops_of(earlier), adds(earlier, heard, playback)
+  require name == session_name(playback), takes_place(was, now, playback, name, steps)
+  claim now.has_stops_of(heard)
 }
 
 proof fn presses_follow(earlier: [Report], heard: [Report], playback: Playback, steps: [Step]) {
@@ -366,6 +398,7 @@ pub spec fn History.sums_up(self, heard: [Report]) -> Bool {
     and @has_stretches_of(heard)
     and @has_got_as_far_as(heard)
     and @has_sessions_left_by(heard)
+    and @has_stops_of(heard)
     and @resumes_newest_sessions()
     and @has_last_press_of(heard)
     and @has_last_removal_of(heard)
@@ -401,6 +434,7 @@ pub fn History.after(self, report: Report) -> History {
           reach_follows(self, next, earlier, heard, playback)
           viewing_follows(earlier, heard, playback, steps)
           resume_points_follow(self, next, earlier, heard, playback, name, steps)
+          stops_follow(self, next, earlier, heard, playback, name, steps)
           presses_follow(earlier, heard, playback, steps)
         } else {
           repeat_adds_nothing(self, earlier, heard, playback, name)
@@ -486,6 +520,7 @@ proof fn is_left_at_one_place(
 
 proof fn resume_points_agree(a: History, b: History, one: [Report], other: [Report]) {
   require a.has_sessions_left_by(one), b.has_sessions_left_by(other)
+  require a.has_stops_of(one), b.has_stops_of(other)
   require a.resumes_newest_sessions(), b.resumes_newest_sessions()
   require every report: Report { one.has(report) == other.has(report) }
   claim a.resume == b.resume
@@ -503,6 +538,8 @@ proof fn resume_points_agree(a: History, b: History, one: [Report], other: [Repo
       b.left_off_in(episode, name),
     )
   }
+
+  prove every episode: Text, name: Text { a.stop_in(episode, name) == b.stop_in(episode, name) }
 }
 
 // It makes no difference how late, how often or in what order the same reports arrive.
@@ -569,6 +606,26 @@ spec fn is_where_it_was_left(heard: [Report], resume: Resume) -> Bool {
     }
 }
 
+proof fn session_resumes_where_it_was_left(
+  history: History,
+  heard: [Report],
+  episode: Text,
+  resume: Resume,
+) {
+  require is_consistent(heard), history.has_sessions_left_by(heard), history.has_stops_of(heard)
+  require history.resume_in(episode, resume.session_name()) == resume
+  claim is_where_it_was_left(heard, resume)
+
+  spec name = resume.session_name()
+  prove is_left_at(heard, episode, name, history.left_off_in(episode, name))
+  prove is_last_stop(heard, episode, name, history.stop_in(episode, name))
+  prove every playback: Playback {
+    belongs(playback, episode, name) == is_from(resume, playback)
+  }
+
+  prove every seen: Resume { seen.is_in(episode, name) == is_same_session(seen, resume) }
+}
+
 // A stop sets the place whatever came before it, and never makes its session any newer.
 pub proof fn resumes_where_it_was_left(reports: [Report], episode: Text) {
   require is_consistent(reports)
@@ -576,6 +633,36 @@ pub proof fn resumes_where_it_was_left(reports: [Report], episode: Text) {
   claim if replay(reports).resume_of(episode) is some(resume) {
     is_where_it_was_left(reports, resume)
   }
+
+  spec history = replay(reports)
+  if history.resume is some(resume) {
+    session_resumes_where_it_was_left(history, reports, resume.episode, resume)
+  }
+
+  if history.resume_of(episode) is some(resume) {
+    session_resumes_where_it_was_left(history, reports, episode, resume)
+  }
+}
+
+// `resumed_stop`, by which such a move is ranked, is right about whether the title is at a stop.
+pub proof fn tells_a_stop_from_viewing(reports: [Report], resume: Resume, last: Playback) {
+  require is_consistent(reports), replay(reports).resume == resume
+  require was_heard(reports, last), is_from(resume, last), resume.seq == last.sample.value.seq
+  claim (replay(reports).resumed_stop() is not none) == (last.sample.value.state is :stopped)
+  claim if replay(reports).resumed_stop() is some(stop) {
+    stop.0 == last.episode and stop.1 == session_name(last) and stop.2 == resume.seq
+  }
+
+  spec history = replay(reports)
+  spec name = resume.session_name()
+  prove history.resume_in(resume.episode, name) == resume
+  prove is_last_stop(reports, resume.episode, name, history.stop_in(resume.episode, name))
+  prove every playback: Playback {
+    belongs(playback, resume.episode, name) == is_from(resume, playback)
+  }
+
+  prove (history.stop_in(resume.episode, name) is some(stop) and stop.seq == resume.seq)
+    == (last.sample.value.state is :stopped)
 }
 
 // A title is gone exactly when it has a removal that no press of play came after.

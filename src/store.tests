@@ -20,7 +20,8 @@ test "a history reads back as it was saved" (samples: List<reports.Sample>, remo
   expect test_store().load(key_of("bob")) == History()
 }
 
-test "a history in the first saved layout is read, and its session carries on" {
+// A television's reports 1 and 2, at 10 s and 20 s, as the first build saved them.
+fn load_first_layout() -> History {
   resume = `{"at":"1970-01-01T00:00:20.000Z","device":"tv","session":"s","seq":2,"episode":"e1",`
     + `"position_ms":20000}`
   session = `{"seen":{"spans":[{"from":1,"to":3}]},"loose_ends":[`
@@ -30,13 +31,23 @@ test "a history in the first saved layout is read, and its session carries on" {
     + `"watched":{"spans":[{"from":10000,"to":20000}]},"resume":RESUME,"sessions":{"tv/s":SESSION}}}}}`
   io.make_folders("db/ann")
   io.save("db/ann/harbor.json", file.replace("RESUME", resume).replace("SESSION", session))
+  test_store().load(key_of("ann"))
+}
 
-  var history = test_store().load(key_of("ann"))
+test "a history in the first saved layout is read, and its session carries on" {
+  var history = load_first_layout()
   _ = history.play(report(0, 0, 0))
   expect history.resume?.position_ms == 20_000
   _ = history.play(report(3, 30, 30))
   expect history
     == history_of([report(0, 0, 0), report(1, 10, 10), report(2, 20, 20), report(3, 30, 30)])
+}
+
+test "a new stop moves a resume point that was saved in the first layout" {
+  var history = load_first_layout()
+  if each(true, false) { _ = history.play(report(0, 0, 0)) }
+  _ = history.play(report(4, 9000, 40, :stopped))
+  expect history.resume?.position_ms == 40_000 and history.resume?.at == Moment.from_seconds(20)
 }
 
 test "an episode that an earlier build saved as finished is still finished" {
