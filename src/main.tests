@@ -678,3 +678,21 @@ test "a saved stop counts, urgently, when its session's viewing arrives" with sc
     expect saves_of(first_ten_minutes()) == [urgent_save("ann", resume_card(620_000))]
   })
 }
+
+fn pause_notice(max_waiting: Int) -> Text {
+  "keeper: the feeds are paused, because the backlog is full (--max-waiting {max_waiting})\n"
+}
+
+test "a full backlog is reported once it makes a report wait, and isn't a failure" with scenarios {
+  with_keeper(() => {
+    write_file("catalog.json", full_length_catalog)
+    viewers = ["ann", "bob", "cy"]
+    input = viewers.map(viewer => session(viewer, [(0, "20:00:00", 0, :playing)])).join("")
+    saves = viewers.map(viewer => urgent_save(viewer, resume_card(0)).replace("urgent", "routine"))
+    (max_waiting, notice) = each((1, pause_notice(1)), (2, pause_notice(2)), (3, ""))
+    expect keeper("run --writes-per-second 2 --max-waiting {max_waiting}", input) == CommandResult {
+      stdout: saves.join("\n") + "\n",
+      stderr: notice + "keeper: reports: 3 new, 0 repeated, 0 refused; writes: 3; unsaved: 0\n",
+    }
+  })
+}
