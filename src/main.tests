@@ -696,3 +696,47 @@ test "a full backlog is reported once it makes a report wait, and isn't a failur
     }
   })
 }
+
+type Few = Int where 1 <= it <= 4
+type Burst = Int where 0 <= it <= 70  // At a write a second, some take over a minute to save.
+type Lull = Int where 1 <= it <= 130
+
+// Some new viewers report on standard input, and then this many seconds pass.
+data Spell { viewers: Burst, is_disk_full: Bool, seconds: Lull }
+
+type Spells = List<Spell> where it.size <= 4
+
+test "the operator hears of waiting reports at once and every minute, and at no other time" (
+  max_waiting: Few,
+  files: Few,
+  spells: Spells,
+) with scenarios {
+  with_keeper(() => {
+    feeds = List.filled_by(files, i => "f{i}")
+    for feed in feeds { write_file(feed, line(feed, 0, 0, 0)) }
+    worker = start_command(
+      "run - {feeds.join(" ")} --writes-per-second 1 --max-waiting {max_waiting} {places}"
+    )
+
+    // Each report is of a new viewer, so one has to wait if more are unsaved than the backlog
+    // holds.
+    var sent: Int = files, told = 0, since_told = 60
+    for spell in [Spell { viewers: 0, is_disk_full: false, seconds: 1 }] + spells {
+      set_disk_fault(if spell.is_disk_full { :full } else { :ok })
+      worker.type_text(List.filled_by(spell.viewers, i => line("v{sent + i}", 0, 0, 0)).join(""))
+      sent += spell.viewers
+      for _ in 0..spell.seconds {
+        was_waiting = sent - worker.stdout().count("\n") > max_waiting
+        wait(1s)
+        since_told += 1
+        notices = worker.stderr().count(pause_notice(max_waiting))
+        if notices > told {
+          expect notices == told + 1 and was_waiting and since_told >= 60
+          (told, since_told) = (notices, 0)
+        }
+
+        if sent - worker.stdout().count("\n") > max_waiting { expect since_told <= 60 }
+      }
+    }
+  })
+}
