@@ -2,7 +2,6 @@
 
 ## Open questions about the spec
 - **What is the store?** The spec names none. Here it's a folder with a file for each viewer and title, and its throttle is a number of writes per second that the operator gives.
-- **What should give way when the backlog is full?** Rule 6 can't be kept then without dropping progress or using more memory. Here the feeds are paused, so a stop in any feed waits behind the routine progress that was sent before it, for as long as the store takes to make room for that. It can't happen if `--max-waiting` is at least the number of histories that change, at about 1 KB of memory for a short one. The alternatives are to drop routine progress, or to spool it to a disk.
 - **What does a device send?** Here it numbers the reports of each playback session from 0. Without numbers, nobody could tell a missing report from a quiet spell, and a seek could hide in the gap.
 - **Can devices report each seek and each press of play as it happens?** Rules 2 and 4 need that. Otherwise a 10 s skip followed by 10 s of buffering looks just like viewing, and counts. And a press of play just before a removal is dated by the next report, so it brings the title back.
 - **Does a television that's still playing bring back a title that was just removed on a phone?** Here it doesn't. "Play it again" is taken to mean pressing play after the removal: starting a session, or going on from a pause. But a new session that the television starts by itself, for the next episode, does bring it back. Devices would have to mark those.
@@ -14,7 +13,7 @@
 3. Seconds that I watched twice count once.
 4. A title that I removed stays gone until I play it again.
 5. My history comes out the same however late, how often or in what order my reports arrive.
-6. My stops and finished episodes are saved ahead of routine progress, and the store never gets more writes than it allows. (A full backlog can hold a stop up: see the open questions.)
+6. My stops and finished episodes are saved ahead of routine progress, and the store never gets more writes than it allows. (A full backlog pauses the feeds, and so can hold a stop up.)
 7. Nothing that I watched is dropped without a word, and a crash never damages what was saved.
 8. A look at the ending never finishes an episode of which I've watched under three quarters.
 
@@ -37,6 +36,7 @@
 - Writes start evenly spaced. A worker waits for one such space before its first write, so that runs which follow each other keep to the rate too.
 - Urgent changes are saved in the order that they became urgent, except that one whose history is being written joins the line when that write ends. Routine ones wait for as long as there are urgent ones.
 - A failed save is tried again after 1 s, doubling up to 30 s, and others go ahead meanwhile. Once the feeds have ended, it's given up if it has failed five times in a row.
+- When a full backlog makes a report wait, standard error says that the feeds are paused, and gives `--max-waiting` and its value. That's repeated once a minute while reports have to wait, and never sooner, even for a new pause or another feed. It doesn't change the exit code.
 - If a full backlog pauses the feeds for an hour on end, the worker stops.
 - Reports about a history that's damaged or can't be read are refused, and its file is left alone.
 - A history that an earlier build saved keeps its resume points and finished episodes, but may not gain from a stop or a position in the credits that it took in then. Sending those again doesn't help, since they're repeats. An earlier build can't read a history that this one has saved.

@@ -36,7 +36,9 @@ The catalog lists each title's episodes in order, as in demo/catalog.json. A fil
 | `--max-waiting` | 100000 | how many histories may be unsaved before the feeds are paused |
 | `--grace` | 30s | how long it goes on saving after SIGINT, SIGTERM or SIGHUP |
 
-**Set `--max-waiting` above the number of histories that may be changing at once.** A stop can only go ahead once it has been read. While the backlog is full, every feed is paused, so a stop waits there behind routine progress. If reports keep coming faster than the store makes room, that wait keeps growing.
+**Set `--max-waiting` above the number of histories that may be changing at once.** A stop can only go ahead once it has been read. While the backlog is full, every feed is paused, so a stop waits there behind routine progress. If reports keep coming faster than the store makes room, that wait keeps growing. A short history takes about 1 KB of memory. Standard error says when a report first has to wait, and again once a minute for as long as they do:
+
+    keeper: the feeds are paused, because the backlog is full (--max-waiting 100000)
 
 Every feed is open at once, so keep their number well under `ulimit -n`. A session is slow if it has tens of thousands of gaps in its numbers, and a history grows by some 400 bytes with each session.
 
@@ -78,6 +80,7 @@ The proofs cover calls that return. They don't rule out a panic.
 - That other progress is ranked as routine, and the late report that completes a stop as urgent. Priorities and resume points are compared with a slow model, after each of a run of drawn reports.
 - That the last of a run of playbacks wins, even if it starts as the one before it stops. The proofs take the order of tied resume points from the code.
 - Skipping a line that's too long, and that a save which isn't printed is reported.
+- When the operator is told that the feeds are paused, under drawn loads from several feeds.
 - The order within each priority, against a plain model, and that a failed write is tried again.
 - The way from a feed to the backlog, the worker's use of the clock, and the exit code. The whole program is run on a simulated machine with several feeds at once, a full backlog, one run after another, signals, a slow or full disk, kills and power cuts.
 - The built program is run on named pipes, with its output left unread, and on half a million reports from 1,000 viewers.

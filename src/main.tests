@@ -390,7 +390,8 @@ test "every line that was read is saved or counted, even with a full backlog" wi
 
     // Two were saved. Three are in the backlog, 1,024 in the queue and one in the reader's hands.
     expect worker.stderr()
-      == "keeper: feed: stopped after line 1030\n"
+      == pause_notice(2)
+        + "keeper: feed: stopped after line 1030\n"
         + "keeper: reports: 5 new, 0 repeated, 0 refused; writes: 2; unsaved: 1028\n"
   })
 }
@@ -505,6 +506,7 @@ test "a worker whose backlog can't move stops after an hour" with scenarios {
     worker.type_text(line("ann", 0, 0, 0) + line("bob", 0, 0, 0) + line("cy", 0, 0, 0))
     expect worker.wait_for_exit(59m) is none
     expect worker.wait_for_exit(2m) == 1
+    expect worker.stderr().count(pause_notice(1)) == 60
     expect worker.stderr().contains("stopping, because the backlog has been full")
     expect worker.stderr().ends_with("writes: 0; unsaved: 3\n")
   })

@@ -28,6 +28,9 @@ const max_unprinted = 100_000
 // leaves the rest of the feeds unread.
 const max_pause = 1h
 
+// How often the operator is told that the feeds are paused.
+const notice_spacing = 1m
+
 // Woken when a writer may have something new to do, or the backlog may have room.
 const backlog_changed = tasks.Notify.new()
 
@@ -174,33 +177,49 @@ fn Worker.read_feeds(self, feeds: [Path?]) {
   queue.close(arrivals)
 }
 
-fn Worker.wait_for_room(self) {
-  has_room = backlog_changed.wait_until(max_pause, () => Unsaved.size() < @max_waiting)
-  if has_room or tasks.is_canceled() { return }
+fn Worker.has_room(self) -> Bool { Unsaved.size() < @max_waiting }
 
-  Log.line("keeper: stopping, because the backlog has been full for {max_pause}")
-  Counts.count(:got_stuck)
-  told_to_stop.wake_all()
+// `next_notice_at` outlasts the call, since a busy store makes many short waits in a row.
+fn Worker.wait_for_room(self, edit next_notice_at: MonotonicTime) {
+  give_up_at = Clock.monotonic() + max_pause
+  while not @has_room() and not tasks.is_canceled() {
+    now = Clock.monotonic()
+    if now >= give_up_at {
+      Log.line("keeper: stopping, because the backlog has been full for {max_pause}")
+      Counts.count(:got_stuck)
+      return told_to_stop.wake_all()
+    }
+
+    if now >= next_notice_at {
+      Log.line(
+        "keeper: the feeds are paused, because the backlog is full (--max-waiting {@max_waiting})"
+      )
+      next_notice_at = Clock.monotonic() + notice_spacing
+    }
+
+    _ = backlog_changed.wait_until(min(next_notice_at, give_up_at) - now, () => @has_room())
+  }
 }
 
 // Returns false for a repeat. Only one task may call this: a history that isn't in the backlog has
 // no write under way, so what's loaded stays current only as long as nobody else can add it.
-fn Worker.fold(self, report: Report) -> Bool {
+fn Worker.fold(self, report: Report, edit next_notice_at: MonotonicTime) -> Bool {
   key = report.key()
   title = @titles.title(key.title) else panic("the report was checked against the catalog")
   if Unsaved.has(key) { return Unsaved.fold(report, title) }
 
   var history = @store.load(key)
   priority = changes.apply(edit history, report, title) else return false
-  @wait_for_room()
+  @wait_for_room(edit next_notice_at)
   Unsaved.hold(key, history, priority)
   backlog_changed.wake_all()
   true
 }
 
 fn Worker.fold_arrivals(self) {
+  var next_notice_at = Clock.monotonic()
   while tasks.yield_now() and queue.pop(arrivals) is :ok(arrival) {
-    is_new = @fold(arrival.report) catch e {
+    is_new = @fold(arrival.report, edit next_notice_at) catch e {
       refuse(arrival.feed, arrival.line_number, "{e}")
       continue
     }
