@@ -1,11 +1,7 @@
 # Notes
 
 ## Open questions about the spec
-- **What is the store?** The spec names none. Here it's a folder with a file for each viewer and title, and its throttle is a number of writes per second that the operator gives.
-- **What does a device send?** Here it numbers the reports of each playback session from 0. Without numbers, nobody could tell a missing report from a quiet spell, and a seek could hide in the gap.
-- **Can devices report each seek and each press of play as it happens?** Rules 2 and 4 need that. Otherwise a 10 s skip followed by 10 s of buffering looks just like viewing, and counts. And a press of play just before a removal is dated by the next report, so it brings the title back.
-- **Does a television that's still playing bring back a title that was just removed on a phone?** Here it doesn't. "Play it again" is taken to mean pressing play after the removal: starting a session, or going on from a pause. But a new session that the television starts by itself, for the next episode, does bring it back. Devices would have to mark those.
-- **Whose clock says which viewing is newer?** The devices', since the order of arrival says nothing. Two devices whose clocks differ by a minute can have their order wrong within that minute, and so can a removal and a press of play.
+None.
 
 ## Rules that must always hold
 1. A late report of earlier viewing never replaces my newer resume point, and a late stop never replaces my newer one on another device.
@@ -18,14 +14,18 @@
 8. A look at the ending never finishes an episode of which I've watched under three quarters.
 
 ## Other rules
+- The store is a folder with a file for each viewer and title. Its throttle is a number of writes per second that the operator gives.
+- Two consecutive reports show steady viewing if the position kept pace with the clock to within half a second, and went no more than twice as far as there was time for.
 - Nothing counts as watched across a missing report, or between two reports whose positions show a seek or a stall.
 - Viewing is shown by a session's first report if it's playing, or by two consecutive reports between which a playing player moved.
 - A session's place is the position of its highest-numbered report that shows viewing or is a stop, even if the report before that stop is missing or paused. So a seek during a pause counts once playing goes on or stops.
 - A session's time comes from its viewing alone. So a device that's left paused or frozen, or that sends its stop hours later, doesn't undo viewing elsewhere or change `viewed_at`.
 - A session that has shown no viewing has no resume point. If its viewing arrives later, its stop counts then.
 - A late report is urgent if it makes a stop the title's resume point, or is the one just before a stop.
+- Between sessions, the devices' clocks say which viewing is newer. The order of arrival says nothing.
 - Within a session, the numbers say which viewing is newer. A session whose clock was set back keeps the latest time that it showed.
 - Viewing that goes on from an instant is newer than viewing that ended then. Any other tie is settled by the ids of the devices and sessions. A removal wins a tie with pressing play.
+- "Play it again" means pressing play after the removal: starting a session, or going on from a pause. A television that plays on doesn't bring a removed title back, and a new session does, even one that it starts by itself.
 - If the report that shows the press of play never arrives, a removed title stays gone until the next press.
 - Removing a title keeps what was watched of it.
 - The first report with a given device, session and number in an episode stands. Any other is a repeat, whatever it says.
@@ -42,4 +42,4 @@
 - A history that an earlier build saved keeps its resume points and finished episodes, but may not gain from a stop or a position in the credits that it took in then. Sending those again doesn't help, since they're repeats. An earlier build can't read a history that this one has saved.
 - Only one worker may use a store at a time. `list` and `show` can run beside it, and see only what has been saved.
 - Saving never waits for standard output. If that's closed, or falls 100,000 lines behind, no later save is printed. Otherwise the worker waits for its lines to be read before it ends, though not past a signal's grace period.
-- If standard error is a pipe that's open but isn't being read, the whole worker waits once the pipe is full.
+- Standard error has to be read. If it's a pipe that's open but isn't being read, the whole worker waits once the pipe is full.

@@ -40,11 +40,20 @@ The catalog lists each title's episodes in order, as in demo/catalog.json. A fil
 
     keeper: the feeds are paused, because the backlog is full (--max-waiting 100000)
 
-Every feed is open at once, so keep their number well under `ulimit -n`. A session is slow if it has tens of thousands of gaps in its numbers, and a history grows by some 400 bytes with each session.
+Every feed is open at once, so keep their number well under `ulimit -n`. A session is slow if it has tens of thousands of gaps in its numbers, and a history grows by some 450 bytes with each session.
 
 It ends when every feed has ended and everything is saved and printed. A signal stops the feeds, and a second one ends the grace period. A kill loses what was still waiting, so send the recent reports again afterward. Repeats are harmless.
 
 The exit code is 1 if a line was refused, a feed or a history couldn't be read, or something wasn't saved or printed, and standard error says what. It's 2 if the command couldn't start. After a clean stop, it ends by the signal that it got.
+
+## Limits
+- The store is a folder, which one worker uses at a time.
+- Devices don't report each seek. So a skip counts as watched if buffering cancels it out between the same two reports, such as 10 s of each. So does a skip of up to half a second.
+- Nor do they report each press of play, which is dated by the next report. So a press just before a removal can bring the title back.
+- A television that plays on doesn't bring a removed title back. A new session does, even if the television starts it by itself for the next episode.
+- The devices' clocks say which viewing is newer. Two that differ by a minute can have their order wrong within that minute, and so can a removal and a press of play.
+- Standard error has to be read. If it's a pipe that fills up, the whole worker waits.
+- Histories that earlier builds saved still open, but may not gain from the stops and the positions in the credits that they took in then. An earlier build can't read what this one saves.
 
 ## What's proved
 The proofs cover calls that return. They don't rule out a panic.
