@@ -57,7 +57,7 @@ fn play(edit history: History, playback: Playback, title: Title) -> Priority? {
   is_stop =
     playback.sample.value.state is :stopped or steps.any(step => step.after.state is :stopped)
 
-  // So does any late viewing that makes the stop the title's resume point.
+  // A stop that was saved earlier becomes the title's resume point if its viewing arrives late.
   moves_to_stop = history.resumed_stop() is some(stop) and was_at_stop != stop
 
   // An episode that's being rewatched was finished already, but reaching its end is still news.

@@ -644,7 +644,7 @@ pub proof fn resumes_where_it_was_left(reports: [Report], episode: Text) {
   }
 }
 
-// `resumed_stop`, by which such a move is ranked, is right about whether the title is at a stop.
+// `changes.apply` ranks a move to a stop by `resumed_stop`, so that has to agree with the reports.
 pub proof fn tells_a_stop_from_viewing(reports: [Report], resume: Resume, last: Playback) {
   require is_consistent(reports), replay(reports).resume == resume
   require was_heard(reports, last), is_from(resume, last), resume.seq == last.sample.value.seq
