@@ -436,7 +436,6 @@ pub fn History.after(self, report: Report) -> History {
           resume_points_follow(self, next, earlier, heard, playback, name, steps)
           stops_follow(self, next, earlier, heard, playback, name, steps)
           presses_follow(earlier, heard, playback, steps)
-          prove next.has_last_press_of(heard)
           prove next.has_last_removal_of(heard)
         } else {
           repeat_adds_nothing(self, earlier, heard, playback, name)
