@@ -29,6 +29,7 @@ expect_text out usage
 echo '{"titles":[{"id":"dune","episodes":[{"id":"e1","length_ms":9000,"credits_ms":8000}]}]}' \
   > catalog.json
 mkfifo unopened silent busy
+rm out err  # Or the wait below could take the last command's output for the worker's.
 "$PROGRAM" run unopened silent busy --catalog catalog.json --store db > out 2> err &
 worker=$!
 trap 'kill -9 $worker 2> /dev/null || true' EXIT
