@@ -5,13 +5,15 @@ None.
 
 ## Rules that must always hold
 1. A late report of earlier viewing never replaces my newer resume point, and a late stop never replaces my newer one on another device.
-2. Seconds that I skipped never count as watched.
+2. Seconds that I skipped never count as watched, whatever I mark.
 3. Seconds that I watched twice count once.
 4. A title that I removed stays gone until I play it again.
-5. My history comes out the same however late, how often or in what order my reports arrive.
+5. My history comes out the same however late, how often or in what order my marks and other reports arrive.
 6. My stops and finished episodes are saved ahead of routine progress, and the store never gets more writes than it allows. (A full backlog pauses the feeds, and so can hold a stop up.)
 7. Nothing that I watched is dropped without a word, and a crash never damages what was saved.
 8. A look at the ending never finishes an episode of which I've watched under three quarters.
+9. An episode that I marked unwatched stays unwatched until I view it again or mark it watched, whatever old reports turn up.
+10. A late mark never undoes viewing that's newer than it.
 
 ## Other rules
 - The store is a folder with a file for each viewer and title. Its throttle is a number of writes per second that the operator gives.
@@ -29,9 +31,16 @@ None.
 - If the report that shows the press of play never arrives, a removed title stays gone until the next press.
 - Removing a title keeps what was watched of it.
 - The first report with a given device, session and number in an episode stands. Any other is a repeat, whatever it says.
-- A report is refused if it's dated over five minutes ahead of the worker's clock, names what isn't in the catalog, or has a position past the episode's end. So is a line of over 1 MiB. Blank lines are skipped.
-- An episode is finished once three quarters of what comes before its credits has been watched, and some report of it has a position at or past `credits_ms`. Either may come first, and that report may be in any session and state, though a repeat doesn't count.
-- The next episode comes up when the resume point is in a finished episode's credits. It starts where it was last left, or at 0 if that was in its credits.
+- A report is refused if it's dated over five minutes ahead of the worker's clock, names what isn't in the catalog, or has a position past the episode's end. So is a line of over 1 MiB, and the whole of a mark that lists no episode, or is neither `watched` nor `unwatched`. Blank lines are skipped.
+- An episode is finished once three quarters of what comes before its credits has been watched, and some report of it has a position at or past `credits_ms`. Either may come first, and that report may be in any session and state, though a repeat doesn't count. It's also finished while a watched mark stands, even during a rewatch.
+- The next episode comes up when the resume point is in a finished episode's credits. It starts where it was last left, or at 0 if that was in its credits or it was marked watched at or after its last viewing.
+- A mark is urgent. It's a repeat if each of its episodes already has a mark of the same kind that's at least as late. Marks have no bearing on whether a title is removed, so a press of play brings one back even in a session that doesn't count.
+- Once an episode has an unwatched mark, only its sessions with viewing later than the latest such mark count, each as a whole. The others give no stretches, no position in the credits and no resume point, even if a watched mark follows. The episode and the title resume at the newest session that counts.
+- A mark wins a tie with viewing, even with a session that starts at that instant.
+- A new report of a session that doesn't count is still saved, since that session may go on. Its stop is urgent like any other.
+- A watched mark stands unless its episode has an unwatched mark that's at least as late. It adds no stretches, and moves no resume point. Only marks that stand affect the card.
+- If the resume point's episode, or the one that would come next, was marked watched at or after the title's `viewed_at`, the card has the first later episode that's unfinished, or is `caught_up`.
+- With no resume point, the card has the episode after the furthest one that's marked watched, or is `caught_up`. Its `viewed_at` is that one's latest watched mark. Marks of episodes that have left the catalog are passed over.
 - A worker reads the catalog once, at its start. A title is left off the list while its current episode is missing from the catalog.
 - Writes start evenly spaced. A worker waits for one such space before its first write, so that runs which follow each other keep to the rate too.
 - Urgent changes are saved in the order that they became urgent, except that one whose history is being written joins the line when that write ends. Routine ones wait for as long as there are urgent ones.
@@ -40,6 +49,7 @@ None.
 - If a full backlog pauses the feeds for an hour on end, the worker stops.
 - Reports about a history that's damaged or can't be read are refused, and its file is left alone.
 - A history that an earlier build saved keeps its resume points and finished episodes, but may not gain from a stop or a position in the credits that it took in then. Sending those again doesn't help, since they're repeats. An earlier build can't read a history that this one has saved.
+- All that an episode had in a history from before marks is kept or forgotten together, by its latest viewing then. If one of those sessions goes on after an unwatched mark, what it had watched before the upgrade doesn't come back.
 - Only one worker may use a store at a time. `list` and `show` can run beside it, and see only what has been saved.
 - Saving never waits for standard output. If that's closed, or falls 100,000 lines behind, no later save is printed. Otherwise the worker waits for its lines to be read before it ends, though not past a signal's grace period.
 - Standard error has to be read. If it's a pipe that's open but isn't being read, the whole worker waits once the pipe is full.
