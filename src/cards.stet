@@ -21,14 +21,14 @@ pub Card is Json { tag = :member("status") }
 // Skipping the opening titles or the start of the credits doesn't keep an episode from being
 // finished, but a look at its ending doesn't finish it.
 pub fn is_finished(viewing: Viewing, episode: Episode) -> Bool {
-  spec watched = viewing.watched.spans
+  spec watched = viewing.progress.watched.spans
   claim result
-    == (viewing.furthest_ms >= episode.credits_ms
+    == (viewing.progress.furthest_ms >= episode.credits_ms
       and range_list(0, episode.credits_ms).count(ms => covers(watched, ms)) * 4
         >= episode.credits_ms * 3)
 
-  viewing.furthest_ms >= episode.credits_ms
-    and viewing.watched.count_below(episode.credits_ms) * 4 >= episode.credits_ms * 3
+  viewing.progress.furthest_ms >= episode.credits_ms
+    and viewing.progress.watched.count_below(episode.credits_ms) * 4 >= episode.credits_ms * 3
 }
 
 pub fn has_finished(history: History, episode: Episode) -> Bool {

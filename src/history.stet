@@ -4,9 +4,10 @@ part replay
 
 import json { Json }
 import ./ids { Id }
+import ./progress { Progress, plays }
 import ./reports { Playback, Report, Sample }
 import ./sessions { Session, Step, kept_pace }
-import ./spans { Point, Spans, covers }
+import ./spans { Point, Spans }
 
 // Where a session was left, and when it was last viewed. The newer of two wins, and the fields
 // after `at` break a tie.
@@ -27,14 +28,18 @@ data Stop { seq: u32, position_ms: Point }
 
 Stop is Ordered
 
+// All that an episode had when an earlier build saved it, which can't be split up by session.
+data Inherited { progress: Progress, viewed_at: Moment? }
+
 // What the viewer has seen of one episode.
 pub type Viewing {
-  pub readonly watched: Spans = Spans(),
-  pub readonly furthest_ms: Point = 0,  // the highest position in any report, watched or not
+  pub readonly progress: Progress = Progress {},
   pub readonly resume: Resume? = none,
   sessions: Map<Text, Session> = Map(),
   left_off: Map<Text, Resume> = Map(),  // where each session's viewing ended
   stops: Map<Text, Stop> = Map(),       // each session's highest-numbered stop
+  shares: Map<Text, Progress> = Map(),  // each session's own progress
+  inherited: Inherited? = none,
 }
   claim every name, own in @left_off {
     name == own.session_name() and @resume is some(newest) and own <= newest
@@ -54,16 +59,45 @@ pub type History {
 pub History is Json
 
 pub Viewing is Json {
+  version = 3
+
+  fn upgrade(take old: ViewingV2) -> Viewing {
+    progress = Progress { watched: old.watched, furthest_ms: old.furthest_ms }
+    Viewing {
+      progress,
+      inherited: Inherited { progress, viewed_at: old.resume?.at },
+      resume: old.resume,
+      sessions: old.sessions,
+      left_off: old.left_off,
+      stops: old.stops,
+    }
+  }
+}
+
+// A Viewing as it was saved before sessions had their own progress.
+type ViewingV2 {
+  watched: Spans = Spans(),
+  furthest_ms: Point = 0,
+  resume: Resume? = none,
+  sessions: Map<Text, Session> = Map(),
+  left_off: Map<Text, Resume> = Map(),
+  stops: Map<Text, Stop> = Map(),
+}
+  claim every name, own in @left_off {
+    name == own.session_name() and @resume is some(newest) and own <= newest
+  }
+
+pub ViewingV2 is Json {
   version = 2
 
-  fn upgrade(take old: ViewingV1) -> Viewing {
+  fn upgrade(take old: ViewingV1) -> ViewingV2 {
     // The first layout had no `left_off`, which a stop needs to find its session's viewing.
     var left_off = old.left_off
     if old.resume is some(resume) { left_off[resume.session_name()] = resume }
 
     // Stretches and resume points end at the positions of reports, so the viewer got that far.
     furthest_ms = max(old.watched.spans.last()?.to else 0, old.resume?.position_ms else 0)
-    Viewing {
+    ViewingV2 {
       watched: old.watched,
       furthest_ms,
       resume: old.resume,
@@ -73,7 +107,7 @@ pub Viewing is Json {
   }
 }
 
-// A Viewing as earlier builds saved it.
+// A Viewing as the first builds saved it.
 type ViewingV1 {
   watched: Spans = Spans(),
   resume: Resume? = none,
@@ -147,12 +181,6 @@ fn viewed_at(step: Step) -> Moment? {
     // The later report may be from hours afterward, when a sleeping device woke up.
     :seek | :stall => min(step.before.at, step.after.at)
     :idle => none
-  }
-}
-
-spec fn plays(steps: [Step], ms: Int) -> Bool {
-  any step in steps {
-    kept_pace(step.before, step.after) and step.before.position_ms <= ms < step.after.position_ms
   }
 }
 
@@ -258,9 +286,9 @@ spec fn notes_stop(was: Stop?, now: Stop?, sample: Sample) -> Bool {
 // Takes in what a report shows, along with the steps that it completes.
 fn Viewing.add(edit self, playback: Playback, steps: [Step]) {
   claim identical(@sessions, old @sessions)
-  claim @furthest_ms == max(old @furthest_ms, playback.sample.value.position_ms)
+  claim @progress.furthest_ms == max(old @progress.furthest_ms, playback.sample.value.position_ms)
   claim every ms: Int {
-    covers(@watched.spans, ms) == (covers((old @watched).spans, ms) or plays(steps, ms))
+    @progress.has_watched(ms) == ((old @progress).has_watched(ms) or plays(steps, ms))
   }
 
   spec own_name = session_name(playback)
@@ -281,14 +309,14 @@ fn Viewing.add(edit self, playback: Playback, steps: [Step]) {
 
   sample = playback.sample.value
   name = session_name(playback)
-  @furthest_ms = max(@furthest_ms, sample.position_ms)
+  @shares.get_or_insert(name, Progress {}).add(sample, steps)
+  @progress.add(sample, steps)
   if starts_playing(sample) { @note(name, resume_at(playback, sample, sample.at)) }
 
   for done, step in steps {
     invariant moves_on((old self).left_off_in(name), @left_off_in(name), playback, steps[..done])
     invariant is_newest(@resume, old @resume, @left_off_in(name))
 
-    if step.motion() is :steady(span) { @watched.add(span) }
     if viewed_at(step) is some(at) { @note(name, resume_at(playback, step.after, at)) }
   }
 
@@ -325,11 +353,11 @@ pub fn History.resumed_stop(self) -> (Text, Text, u32)? {
 }
 
 pub spec fn History.has_watched(self, episode: Text, ms: Int) -> Bool {
-  @episodes.get(episode) is some(viewing) and covers(viewing.watched.spans, ms)
+  @episodes.get(episode) is some(viewing) and viewing.progress.has_watched(ms)
 }
 
 pub spec fn History.has_reached(self, episode: Text, ms: Int) -> Bool {
-  @episodes.get(episode) is some(viewing) and viewing.furthest_ms >= ms
+  @episodes.get(episode) is some(viewing) and viewing.progress.furthest_ms >= ms
 }
 
 pub spec fn History.resume_of(self, episode: Text) -> Resume? {

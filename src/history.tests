@@ -3,7 +3,7 @@ import random
 import ./helpers { history_of, in_seconds, report }
 import ./reports { State }
 
-fn History.watched(self) -> List<(Int, Int)> { in_seconds(@episodes["e1"].watched) }
+fn History.watched(self) -> List<(Int, Int)> { in_seconds(@episodes["e1"].progress.watched) }
 
 fn History.position(self) -> Int? { @resume.map(resume => resume.position_ms / 1000) }
 
@@ -171,6 +171,15 @@ test "a second evening on the same television isn't taken for repeats" {
     report(1, 86_410, 40, :stopped, session: "tuesday"),
   ])
   expect history.watched() == [(0, 10), (30, 40)] and history.position() == 40
+}
+
+test "each session keeps its own progress, in one stretch however long it plays" {
+  steady = List.filled_by(61, i => report(u32(i), i, i))
+  history =
+    history_of(steady + [report(0, 70, 50, device: "phone"), report(1, 90, 70, device: "phone")])
+  shares = history.episodes["e1"].shares.values()
+  expect shares.map(share => in_seconds(share.watched)) == [[(0, 60)], [(50, 70)]]
+  expect shares.map(share => share.furthest_ms) == [60_000, 70_000]
 }
 
 test "reports of different sessions are neither repeats nor a pair, however alike their ids" {

@@ -239,8 +239,9 @@ fn expect_history_matches(household: Household, seed: u32) {
   expect cards.card(folded, harbor()) == household.card()
   for episode in Episode.all {
     viewing = folded.episodes.get(episode.name)
-    spans =
-      viewing.map(seen => seen.watched.spans.map(span => (Int(span.from), Int(span.to)))) else []
+    spans = viewing.map(
+      seen => seen.progress.watched.spans.map(span => (Int(span.from), Int(span.to)))
+    ) else []
     expect spans == household.watched(episode)
     expect viewing?.resume?.position_ms == household.left_off(episode)
   }
@@ -282,7 +283,7 @@ test "with reports missing, the order still doesn't matter and nothing skipped c
   expect folded == fold(delivered, edit rng)
   for episode in Episode.all {
     viewing = folded.episodes.get(episode.name) else continue
-    for span in viewing.watched.spans {
+    for span in viewing.progress.watched.spans {
       expect household.watched(episode).any(((from, to)) => from <= span.from and span.to <= to)
     }
   }

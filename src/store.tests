@@ -34,13 +34,16 @@ fn load_first_layout() -> History {
   test_store().load(key_of("ann"))
 }
 
+// A history of one episode as JSON, up to where it says which session watched what.
+fn without_shares(history: History) -> Text { copy json.encode(history).cut_text(`"shares"`).0 }
+
 test "a history in the first saved layout is read, and its session carries on" {
   var history = load_first_layout()
   _ = history.play(report(0, 0, 0))
   expect history.resume?.position_ms == 20_000
   _ = history.play(report(3, 30, 30))
-  expect history
-    == history_of([report(0, 0, 0), report(1, 10, 10), report(2, 20, 20), report(3, 30, 30)])
+  fresh = history_of([report(0, 0, 0), report(1, 10, 10), report(2, 20, 20), report(3, 30, 30)])
+  expect without_shares(history) == without_shares(fresh)
 }
 
 test "a new stop moves a resume point that was saved in the first layout" {
@@ -61,6 +64,39 @@ test "an episode that an earlier build saved as finished is still finished" {
 
   history = test_store().load(key_of("ann"))
   expect cards.has_finished(history, harbor().episodes[0]) and history.resume?.position_ms == 5000
+  test_store().save(key_of("ann"), history)
+  expect test_store().load(key_of("ann")) == history
+}
+
+// A phone's first 40 s, and a television's next 50 s, as they were saved before there were marks.
+fn load_second_layout() -> History {
+  on_phone = `{"at":"1970-01-01T00:00:40.000Z","goes_on":false,"device":"phone","session":"s",`
+    + `"seq":1,"episode":"e1","position_ms":40000}`
+  on_tv = `{"at":"1970-01-01T00:02:30.000Z","goes_on":false,"device":"tv","session":"s",`
+    + `"seq":1,"episode":"e1","position_ms":90000}`
+  file = `{"viewer":"ann","title":"harbor","history":{"resume":ON_TV,`
+    + `"pressed_play_at":"1970-01-01T00:01:40.000Z","episodes":{"e1":{"stet_version":2,`
+    + `"watched":{"spans":[{"from":0,"to":90000}]},"furthest_ms":90000,"resume":ON_TV,"sessions":{`
+    + `"phone/s":{"seen":{"spans":[{"from":0,"to":2}]},"loose_ends":[{"seq":1,`
+    + `"at":"1970-01-01T00:00:40.000Z","position_ms":40000,"state":"stopped","speed_percent":100}]},`
+    + `"tv/s":{"seen":{"spans":[{"from":0,"to":2}]},"loose_ends":[{"seq":1,`
+    + `"at":"1970-01-01T00:02:30.000Z","position_ms":90000,"state":"paused","speed_percent":100}]}},`
+    + `"left_off":{"phone/s":ON_PHONE,"tv/s":ON_TV},`
+    + `"stops":{"phone/s":{"seq":1,"position_ms":40000}}}}}}`
+  io.make_folders("db/ann")
+  io.save("db/ann/harbor.json", file.replace("ON_PHONE", on_phone).replace("ON_TV", on_tv))
+  test_store().load(key_of("ann"))
+}
+
+test "a history from before marks has all that it had, and reads back once it's saved again" {
+  history = load_second_layout()
+  fresh = history_of([
+    report(0, 0, 0, device: "phone"),
+    report(1, 40, 40, :stopped, "phone"),
+    report(0, 100, 40),
+    report(1, 150, 90, :paused),
+  ])
+  expect without_shares(history) == without_shares(fresh)
   test_store().save(key_of("ann"), history)
   expect test_store().load(key_of("ann")) == history
 }

@@ -112,7 +112,7 @@ test "the history is what really happened, however the reports arrive" (
   expect folded == fold(evening.reports)
   expect cards.card(folded, harbor()) == evening.card()
 
-  watched = folded.episodes["e1"].watched
+  watched = folded.episodes["e1"].progress.watched
   expect watched.count_below(100_000) == evening.watched.size * 1000
   for second in 0..100 {
     expect watched.has(second * 1000) == evening.watched.has(second)
@@ -128,6 +128,6 @@ test "no skipped second counts, whichever reports are still missing" (acts: List
   folded = fold(evening.reports.filter(_ => rng.below(3) > 0))
   viewing = folded.episodes.get("e1") else return
   for second in 0..100 {
-    if viewing.watched.has(second * 1000) { expect evening.watched.has(second) }
+    if viewing.progress.watched.has(second * 1000) { expect evening.watched.has(second) }
   }
 }

@@ -52,8 +52,8 @@ pub fn episode_lines(title: Title, history: History) -> List<Text> {
       episode: episode.id,
       finished: cards.is_finished(viewing, episode),
       position_ms: viewing.resume?.position_ms,
-      watched_ms: viewing.watched.count_below(episode.length_ms),
-      stretches: viewing.watched.spans,
+      watched_ms: viewing.progress.watched.count_below(episode.length_ms),
+      stretches: viewing.progress.watched.spans,
     }
 
     json.encode(line)
