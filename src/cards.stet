@@ -23,9 +23,12 @@ pub Card is Json { tag = :member("status") }
 pub fn is_finished(viewing: Viewing, episode: Episode) -> Bool {
   spec watched = viewing.progress.watched.spans
   claim result
-    == (viewing.progress.furthest_ms >= episode.credits_ms
-      and range_list(0, episode.credits_ms).count(ms => covers(watched, ms)) * 4
-        >= episode.credits_ms * 3)
+    == (viewing.marked_watched_at() is not none
+      or (viewing.progress.furthest_ms >= episode.credits_ms
+        and range_list(0, episode.credits_ms).count(ms => covers(watched, ms)) * 4
+          >= episode.credits_ms * 3))
+
+  if viewing.marked_watched_at() is not none { return true }
 
   viewing.progress.furthest_ms >= episode.credits_ms
     and viewing.progress.watched.count_below(episode.credits_ms) * 4 >= episode.credits_ms * 3
@@ -33,9 +36,10 @@ pub fn is_finished(viewing: Viewing, episode: Episode) -> Bool {
 
 pub fn has_finished(history: History, episode: Episode) -> Bool {
   claim result
-    == (history.has_reached(episode.id, episode.credits_ms)
-      and range_list(0, episode.credits_ms).count(ms => history.has_watched(episode.id, ms)) * 4
-        >= episode.credits_ms * 3)
+    == (history.marked_watched_at(episode.id) is not none
+      or (history.has_reached(episode.id, episode.credits_ms)
+        and range_list(0, episode.credits_ms).count(ms => history.has_watched(episode.id, ms)) * 4
+          >= episode.credits_ms * 3))
 
   history.episodes.get(episode.id) is some(viewing) and is_finished(viewing, episode)
 }

@@ -1,4 +1,4 @@
-import ./helpers { harbor, history_of, report }
+import ./helpers { harbor, history_of, mark, report }
 import ./reports
 
 // Watches each stretch in turn, in a session of its own.
@@ -70,4 +70,13 @@ test "the card follows the catalog as episodes come and go" {
   watched = after_watching([("e1", 0, 90)])
   expect card(watched, Title { ..harbor(), episodes: [harbor().episodes[0]] }) == :caught_up
   expect card(watched, Title { ..harbor(), episodes: [] }) == :no_place
+}
+
+test "a watched mark finishes an episode, even during a rewatch, and adds nothing to it" {
+  var watched = history_of([report(0, 10, 0), report(1, 40, 30)])
+  before = watched.episodes["e1"].progress
+  _ = watched.mark(mark(:watched, 5))
+  expect harbor().episodes.map(episode => has_finished(watched, episode)) == [true, false]
+  expect watched.episodes["e1"].progress == before
+  expect card(watched, harbor()) == :resume(place("e1", 30))
 }

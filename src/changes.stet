@@ -22,6 +22,9 @@ pub fn apply(edit history: History, report: Report, title: Title) -> Priority? {
 
   claim if history.is_removed() != (old history).is_removed() { result == :urgent }
 
+  // Nor is a mark.
+  claim if report is :mark(_) { result != :routine }
+
   // Nor is any report that makes a stop the title's resume point.
   claim if history.resumed_stop() is some(stop) and (old history).resumed_stop() != stop {
     result == :urgent
@@ -41,6 +44,7 @@ pub fn apply(edit history: History, report: Report, title: Title) -> Priority? {
   match report {
     :playback(playback) => play(edit history, playback, title)
     :remove(removal) => if history.remove(removal.at) { :urgent } else { none }
+    :mark(mark) => if history.mark(mark) { :urgent } else { none }
   }
 }
 

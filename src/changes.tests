@@ -1,4 +1,4 @@
-import ./helpers { harbor, history_of, report }
+import ./helpers { harbor, history_of, mark, report }
 import ./reports { Removal }
 
 fn priority_of(last: Playback, after: [Playback]) -> Priority? {
@@ -47,4 +47,14 @@ test "a title's going and coming back are urgent" {
   expect apply(edit folded, removal, harbor()) == :urgent
   expect apply(edit folded, removal, harbor()) is none
   expect apply(edit folded, :playback(report(0, 10, 0)), harbor()) == :urgent
+}
+
+test "a mark is urgent, unless each of its episodes has one that's at least as late" {
+  var folded = History()
+  status = each(reports.Status.all)
+  expect apply(edit folded, :mark(mark(status, 5)), harbor()) == :urgent
+  expect apply(edit folded, :mark(mark(status, each(4, 5))), harbor()) is none
+  expect apply(edit folded, :mark(mark(status, 4, ["e1", "e2"])), harbor()) == :urgent
+  expect apply(edit folded, :mark(mark(status, 5)), harbor()) is none
+  expect apply(edit folded, :mark(mark(status, 6)), harbor()) == :urgent
 }

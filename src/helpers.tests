@@ -2,7 +2,7 @@
 import format
 import ./catalog { Episode, Title }
 import ./history { History }
-import ./reports { Playback, Sample, State }
+import ./reports { Mark, Playback, Sample, State, Status }
 import ./spans { Spans }
 
 pub fn report(
@@ -16,6 +16,10 @@ pub fn report(
 ) -> Playback {
   sample = Sample { seq, at: Moment.from_seconds(at), position_ms: position * 1000, state }
   Playback { viewer: "ann", title: "harbor", episode, device, session, sample: format.Flat(sample) }
+}
+
+pub fn mark(status: Status, at: Int, take episodes: reports.Episodes = ["e1"]) -> Mark {
+  Mark { viewer: "ann", title: "harbor", episodes, status, at: Moment.from_seconds(at) }
 }
 
 pub fn in_seconds(set: Spans) -> List<(Int, Int)> {

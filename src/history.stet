@@ -5,7 +5,7 @@ part replay
 import json { Json }
 import ./ids { Id }
 import ./progress { Progress, plays }
-import ./reports { Playback, Report, Sample }
+import ./reports { Mark, Playback, Report, Sample, Status }
 import ./sessions { Session, Step, kept_pace }
 import ./spans { Point, Spans }
 
@@ -35,6 +35,7 @@ data Inherited { progress: Progress, viewed_at: Moment? }
 pub type Viewing {
   pub readonly progress: Progress = Progress {},
   pub readonly resume: Resume? = none,
+  watched_mark: Moment? = none,  // the latest one
   sessions: Map<Text, Session> = Map(),
   left_off: Map<Text, Resume> = Map(),  // where each session's viewing ended
   stops: Map<Text, Stop> = Map(),       // each session's highest-numbered stop
@@ -331,6 +332,27 @@ fn Viewing.add(edit self, playback: Playback, steps: [Step]) {
   }
 }
 
+fn Viewing.last_mark(self, status: Status) -> Moment? {
+  match status {
+    :watched => @watched_mark
+  }
+}
+
+// Returns the time of the latest watched mark.
+pub fn Viewing.marked_watched_at(self) -> Moment? { @watched_mark }
+
+fn Viewing.has_mark(self, status: Status, at: Moment) -> Bool {
+  @last_mark(status) is some(known) and known >= at
+}
+
+fn Viewing.mark(edit self, status: Status, at: Moment) {
+  if @has_mark(status, at) { return }
+
+  match status {
+    :watched => @watched_mark = at
+  }
+}
+
 fn History.has(self, playback: Playback) -> Bool {
   viewing = @episodes.get(playback.episode) else return false
   session = viewing.sessions.get(session_name(playback)) else return false
@@ -342,6 +364,10 @@ pub fn History.is_removed(self) -> Bool {
   removed_at = @removed_at else return false
   pressed_play_at = @pressed_play_at else return true
   pressed_play_at <= removed_at
+}
+
+pub fn History.marked_watched_at(self, episode: Str) -> Moment? {
+  (try @episodes.get(episode)).marked_watched_at()
 }
 
 // If the title resumes at a stop, returns that report's episode, session and number.
@@ -574,5 +600,20 @@ pub fn History.remove(edit self, at: Moment) -> Bool {
 
   if @removed_at is some(known) and known >= at { return false }
   @removed_at = at
+  true
+}
+
+fn History.has_mark(self, episode: Str, status: Status, at: Moment) -> Bool {
+  @episodes.get(episode) is some(viewing) and viewing.has_mark(status, at)
+}
+
+// Returns false if each of the episodes already has such a mark, or a later one.
+pub fn History.mark(edit self, mark: Mark) -> Bool {
+  if mark.episodes.all(episode => @has_mark(episode, mark.status, mark.at)) { return false }
+
+  for episode in mark.episodes {
+    @episodes.get_or_insert(episode, Viewing {}).mark(mark.status, mark.at)
+  }
+
   true
 }

@@ -7,7 +7,7 @@ import server/scenarios {
 }
 import time
 import unix
-import ./helpers { harbor, history_of, report }
+import ./helpers { harbor, history_of, mark, report }
 import ./reports { Playback, Report, Sample, State }
 
 // Harbor has two episodes and Dune has one. Each is 100 s long, with credits from 80 s.
@@ -69,6 +69,18 @@ test "show gives each episode its own position, in the catalog's order" with sce
     expect keeper("show ann harbor").stdout.lines() == [
       `{"episode":"e1","finished":false,"position_ms":30000,"watched_ms":0,"stretches":[]}`,
       `{"episode":"e2","finished":false,"position_ms":70000,"watched_ms":0,"stretches":[]}`,
+    ]
+  })
+}
+
+test "show says which episodes are marked watched, even one that has had nothing else"
+    with scenarios {
+  with_keeper(() => {
+    put_history("harbor", [report(0, 50, 30)])
+    expect keeper("run", json.encode(Report.mark(mark(:watched, 60, ["e2", "e1"])))).exit_code == 0
+    expect keeper("show ann harbor").stdout.lines() == [
+      `{"episode":"e1","finished":true,"marked":true,"position_ms":30000,"watched_ms":0,"stretches":[]}`,
+      `{"episode":"e2","finished":true,"marked":true,"watched_ms":0,"stretches":[]}`,
     ]
   })
 }

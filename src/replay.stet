@@ -450,6 +450,7 @@ pub fn History.after(self, report: Report) -> History {
         same_viewing_leaves_sessions(self, next, earlier, heard)
       }
     }
+    :mark(mark) => _ = next.mark(mark)
   }
 
   next

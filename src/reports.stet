@@ -34,7 +34,16 @@ pub data Playback {
 // The viewer took the title off their list.
 pub data Removal { viewer: Id, title: Id, at: Moment }
 
-pub type Report = playback(Playback) | remove(Removal)
+pub type Status = watched
+
+pub type Episodes = List<Id> where not it.is_empty(), "can't be empty"
+
+// The viewer put their history of these episodes right.
+pub data Mark { viewer: Id, title: Id, episodes: Episodes, status: Status, at: Moment }
+
+pub Mark is Json { status as "as" }
+
+pub type Report = playback(Playback) | remove(Removal) | mark(Mark)
 
 pub Report is Json { tag = :member("type") }
 
@@ -49,6 +58,7 @@ pub fn Report.key(self) -> Key {
   match self {
     :playback(playback) => Key { viewer: playback.viewer, title: playback.title }
     :remove(removal) => Key { viewer: removal.viewer, title: removal.title }
+    :mark(mark) => Key { viewer: mark.viewer, title: mark.title }
   }
 }
 
@@ -56,6 +66,7 @@ fn Report.at(self) -> Moment {
   match self {
     :playback(playback) => playback.sample.value.at
     :remove(removal) => removal.at
+    :mark(mark) => mark.at
   }
 }
 
@@ -80,6 +91,11 @@ pub fn parse(line: [u8], titles: Catalog, now: Moment) -> Report {
   if report is :playback(playback) {
     episode = title.episode(playback.episode) else fail Refusal.unknown_episode
     if playback.sample.value.position_ms > episode.length_ms { fail Refusal.past_the_end }
+  }
+
+  if report is :mark(mark) {
+    listed = Set.of(title.episodes.map(episode => episode.id))
+    if not mark.episodes.all(id => listed.has(id)) { fail Refusal.unknown_episode }
   }
 
   report

@@ -41,14 +41,48 @@ test "a removal from the future is refused, or no press of play could undo it" {
   expect parse_at(removal, evening() - 5m - 1ms) fails Refusal.in_the_future
 }
 
+const marking = `{"type":"mark","viewer":"ann","title":"harbor","episodes":["e1","e1"],`
+  + `"as":"watched","at":"2026-03-01T20:00:00Z"}`
+
+test "a mark is read, and may list an episode twice" {
+  expect parse_at(marking) == :mark(Mark {
+    viewer: "ann",
+    title: "harbor",
+    episodes: ["e1", "e1"],
+    status: :watched,
+    at: evening(),
+  })
+}
+
+test "a mark has to fit the catalog and the clock" {
+  expect parse_at(marking.replace("harbor", "other")) fails Refusal.unknown_title
+  expect parse_at(marking.replace(`"e1"]`, `"e2"]`)) fails Refusal.unknown_episode
+  expect parse_at(marking, evening() - 5m) is :mark(_)
+  expect parse_at(marking, evening() - 5m - 1ms) fails Refusal.in_the_future
+}
+
+test "a mark has to list some episode, and say what it is" {
+  expect parse_at(marking.replace(`["e1","e1"]`, each("[]", "null", `"e1"`))) fails json.Error {
+    ..,
+  }
+
+  status =
+    each(`"seen"`, `"Watched"`, "null", "0", `["watched"]`, `{"watched":null}`, `{"watched":[]}`)
+  expect parse_at(marking.replace(`"watched"`, status)) fails json.Error { .. }
+}
+
 test "a value that's out of range is refused" {
   (good, bad) = each((":100", ":-1"), (":3", ":-1"), ("ann", "../bob"), ("playing", "dancing"))
   expect parse_at(playing.replace(good, bad)) fails json.Error { .. }
 }
 
-test "a damaged line is refused, or still fits the catalog" (position: u16, byte: u8) {
-  var line = copy playing.bytes
-  line[Int(position) % line.size] = byte
-  report = parse_at(line.utf8_lossy()) catch _ { return }
-  expect report.key().title == "harbor"
+test "a damaged line is refused, or still fits the catalog" (byte: u8) {
+  for whole in [playing, marking] {
+    for position in 0..whole.size {
+      var line = copy whole.bytes
+      line[position] = byte
+      report = parse_at(line.utf8_lossy()) catch _ { continue }
+      expect report.key().title == "harbor"
+    }
+  }
 }

@@ -39,18 +39,20 @@ pub fn list_lines(histories: [(Title, History)]) -> List<Text> {
 data EpisodeLine is Json {
   episode: Text,
   finished: Bool,
+  marked: Bool?,  // It's left out unless it's true.
   position_ms: Int?,
   watched_ms: Int,
   stretches: List<Span>,
 }
 
-// A line for each episode that has had a report, in the catalog's order.
+// A line for each episode that has had a report or a mark, in the catalog's order.
 pub fn episode_lines(title: Title, history: History) -> List<Text> {
   title.episodes.filter_map(episode => {
     viewing = try history.episodes.get(episode.id)
     line = EpisodeLine {
       episode: episode.id,
       finished: cards.is_finished(viewing, episode),
+      marked: viewing.marked_watched_at().map(_ => true),
       position_ms: viewing.resume?.position_ms,
       watched_ms: viewing.progress.watched.count_below(episode.length_ms),
       stretches: viewing.progress.watched.spans,
