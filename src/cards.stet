@@ -14,7 +14,7 @@ pub type Card =
   | next(Place)    // They finished the episode before this one.
   | caught_up      // They finished the last episode.
   | removed
-  | no_place  // They haven't been seen viewing, or their episode has left the catalog.
+  | no_place  // They have no viewing or watched mark, or their episode has left the catalog.
 
 pub Card is Json { tag = :member("status") }
 
@@ -53,11 +53,31 @@ pub proof fn is_finished_by_its_reports(heard: [Report], episode: Episode) {
         >= episode.credits_ms * 3)
 }
 
-// An episode starts where it was left, unless that was in its credits.
+fn is_marked_since(history: History, episode: Episode, time: Moment) -> Bool {
+  history.marked_watched_at(episode.id) is some(at) and at >= time
+}
+
+fn furthest_marked(history: History, title: Title) -> read Episode? {
+  title.episodes.last_where(episode => history.marked_watched_at(episode.id) is not none)
+}
+
+// The time by which the title is listed.
+pub fn viewed_at(history: History, title: Title) -> Moment? {
+  if history.resume is some(resume) { return resume.at }
+  history.marked_watched_at((try furthest_marked(history, title)).id)
+}
+
+// An episode starts where it was left, unless that was in its credits or it has since been marked.
 fn start_of(history: History, episode: Episode) -> Point {
   viewing = history.episodes.get(episode.id) else return 0
   resume = viewing.resume else return 0
+  if is_marked_since(history, episode, resume.at) { return 0 }
   if resume.position_ms < episode.credits_ms { resume.position_ms } else { 0 }
+}
+
+fn offer(history: History, next: read Episode?) -> Card {
+  episode = next else return :caught_up
+  :next(Place { episode: episode.id, position_ms: start_of(history, episode) })
 }
 
 spec fn starts(place: Place, episode: Episode, history: History) -> Bool {
@@ -107,12 +127,23 @@ pub fn card(history: History, title: Title) -> Card {
 
   if history.is_removed() { return :removed }
 
-  resume = history.resume else return :no_place
+  resume = history.resume else {
+    marked = furthest_marked(history, title) else return :no_place
+    return offer(history, title.episodes_after(marked.id).first())
+  }
+
   episode = title.episode(resume.episode) else return :no_place
-  if resume.position_ms < episode.credits_ms or not has_finished(history, episode) {
+  is_marked = is_marked_since(history, episode, resume.at)
+  if not is_marked
+      and (resume.position_ms < episode.credits_ms or not has_finished(history, episode)) {
     return :resume(Place { episode: episode.id, position_ms: resume.position_ms })
   }
 
-  next = title.episode_after(episode.id) else return :caught_up
-  :next(Place { episode: next.id, position_ms: start_of(history, next) })
+  // An older mark skips nothing, so that a series can be watched again.
+  later = title.episodes_after(episode.id)
+  if is_marked or (later.first() is some(next) and is_marked_since(history, next, resume.at)) {
+    return offer(history, later.first_where(other => not has_finished(history, other)))
+  }
+
+  offer(history, later.first())
 }

@@ -80,3 +80,56 @@ test "a watched mark finishes an episode, even during a rewatch, and adds nothin
   expect watched.episodes["e1"].progress == before
   expect card(watched, harbor()) == :resume(place("e1", 30))
 }
+
+// Four episodes like Harbor's.
+fn series() -> Title {
+  Title {
+    ..harbor(),
+    episodes: ["e1", "e2", "e3", "e4"].map(id => Episode { ..harbor().episodes[0], id }),
+  }
+}
+
+fn with_marks(take history: History, marks: [reports.Mark]) -> History {
+  var marked = history
+  for made in marks { _ = marked.mark(made) }
+  marked
+}
+
+test "a mark at or after the last viewing moves the viewer on, and an earlier one doesn't" {
+  (at, expected) = each((29, Card.resume(place("e1", 30))), (30, :next(place("e2", 0))))
+  marked = with_marks(after_watching([("e1", 0, 30)]), [mark(:watched, at)])
+  expect card(marked, series()) == expected
+  expect viewed_at(marked, series()) == Moment.from_seconds(30)
+}
+
+test "a viewer who has marked an episode gets the first later one that's unfinished" {
+  watched = after_watching([("e2", 0, 90), ("e3", 0, 20), ("e1", 0, 3)])
+  expect card(with_marks(watched, [mark(:watched, 9000)]), series()) == :next(place("e3", 20))
+  expect card(with_marks(watched, [mark(:watched, 9000, ["e1", "e3", "e4"])]), series())
+    == :caught_up
+}
+
+test "a new mark skips the episode that would be next, and an old one starts it again" {
+  watched = after_watching([("e2", 0, 20), ("e3", 0, 90), ("e1", 0, 90)])
+  (at, expected) = each(
+    (2090, place("e4", 0)),
+    (2089, place("e2", 0)),
+    (20, place("e2", 0)),
+    (19, place("e2", 20)),
+  )
+  expect card(with_marks(watched, [mark(:watched, at, ["e2"])]), series()) == :next(expected)
+}
+
+test "a mark of another episode leaves the viewer where they are" {
+  marked = with_marks(after_watching([("e2", 0, 30)]), [mark(:watched, 9000, ["e1", "e3"])])
+  expect card(marked, series()) == :resume(place("e2", 30))
+}
+
+test "with no resume point, the card follows the furthest marked episode in the catalog" {
+  marks = [mark(:watched, 5, ["e2"]), mark(:watched, 7, ["e2"]), mark(:watched, 9)]
+  marked = with_marks(History(), marks)
+  expect card(marked, series()) == :next(place("e3", 0))
+  expect viewed_at(marked, series()) == Moment.from_seconds(7)
+  expect card(marked, harbor()) == :caught_up
+  expect card(marked, Title { ..series(), episodes: series().episodes[2..] }) == :no_place
+}

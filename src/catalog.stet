@@ -50,7 +50,7 @@ pub fn Title.episode(self, id: Str) -> read Episode? {
   @episodes.first_where(episode => episode.id == id)
 }
 
-pub fn Title.episode_after(self, id: Str) -> read Episode? {
-  at = try @episodes.find_where(episode => episode.id == id)
-  @episodes.get(at + 1)
+pub fn Title.episodes_after(self, id: Str) -> [Episode] {
+  at = @episodes.find_where(episode => episode.id == id) else return []
+  @episodes[at + 1..]
 }

@@ -12,8 +12,8 @@ test "episodes follow each other in the order that they're listed" {
   catalog = parse_titles([title_json("harbor", [episode_json("z"), episode_json("a")])])
   harbor = catalog.title("harbor") else panic("it's listed")
   expect harbor.episode("a")?.credits_ms == 90
-  expect harbor.episode_after("z")?.id == "a"
-  expect harbor.episode_after("a") is none and harbor.episode_after("unknown") is none
+  expect harbor.episodes_after("z").map(episode => episode.id) == ["a"]
+  expect harbor.episodes_after("a").is_empty() and harbor.episodes_after("unknown").is_empty()
   expect catalog.title("unknown") is none
 }
 

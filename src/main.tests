@@ -52,6 +52,14 @@ test "the list has the most recently viewed title first" with scenarios {
   })
 }
 
+test "a title that has only been marked is listed by the time of its mark" with scenarios {
+  with_keeper(() => {
+    put_history("dune", [report(0, 0, 30)])
+    expect keeper("run", json.encode(Report.mark(mark(:watched, 990)))).exit_code == 0
+    expect keeper("list ann").stdout.starts_with(harbor_line)
+  })
+}
+
 test "a finished film leaves the list, and show still has it" with scenarios {
   with_keeper(() => {
     put_history("dune", [report(0, 0, 10), report(1, 80, 90)])

@@ -27,8 +27,8 @@ pub fn list_lines(histories: [(Title, History)]) -> List<Text> {
   for (title, history) in histories {
     card = cards.card(history, title)
     if card is :resume(_) | :next(_) {
-      resume = history.resume else panic("a card with a place comes from a resume point")
-      lines.push(ListLine { title: title.id, card, viewed_at: resume.at })
+      viewed_at = cards.viewed_at(history, title) else panic("a place comes from viewing or a mark")
+      lines.push(ListLine { title: title.id, card, viewed_at })
     }
   }
 
