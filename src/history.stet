@@ -1,5 +1,5 @@
-// One viewer's history of one title. Each part is a union or a latest value, so it doesn't depend
-// on the order of the reports or on how often they're repeated.
+// One viewer's history of one title. Each part is a union or a latest value, or is worked out from
+// those, so it doesn't depend on the order of the reports or on how often they're repeated.
 part replay
 
 import json { Json }
@@ -31,11 +31,13 @@ Stop is Ordered
 // All that an episode had when an earlier build saved it, which can't be split up by session.
 data Inherited { progress: Progress, viewed_at: Moment? }
 
-// What the viewer has seen of one episode.
+// What the viewer has seen of one episode. `progress` and `resume` come from the sessions that
+// count. The others are kept too, since one of them may go on viewing.
 pub type Viewing {
   pub readonly progress: Progress = Progress {},
   pub readonly resume: Resume? = none,
-  watched_mark: Moment? = none,  // the latest one
+  watched_mark: Moment? = none,    // the latest one, whether or not it stands
+  unwatched_mark: Moment? = none,  // the latest one
   sessions: Map<Text, Session> = Map(),
   left_off: Map<Text, Resume> = Map(),  // where each session's viewing ended
   stops: Map<Text, Stop> = Map(),       // each session's highest-numbered stop
@@ -43,8 +45,11 @@ pub type Viewing {
   inherited: Inherited? = none,
 }
   claim every name, own in @left_off {
-    name == own.session_name() and @resume is some(newest) and own <= newest
+    name == own.session_name()
+      and if outlasts(own.at, @unwatched_mark) { @resume is some(newest) and own <= newest }
   }
+
+  claim if @resume is some(newest) { outlasts(newest.at, @unwatched_mark) }
 
 pub type History {
   pub readonly resume: Resume? = none,
@@ -125,6 +130,12 @@ pub fn History.new() -> History { History {} }
 
 fn latest<T: Ordered + Copy + Owned>(known: T?, take other: T) -> T {
   if known is some(value) and other < value { value } else { other }
+}
+
+// An unwatched mark undoes all that has no later time than its own.
+fn outlasts(time: Moment?, unwatched_mark: Moment?) -> Bool {
+  marked_at = unwatched_mark else return true
+  time is some(at) and at > marked_at
 }
 
 fn session_name(playback: Playback) -> Text { "{playback.device}/{playback.session}" }
@@ -258,16 +269,19 @@ spec fn is_newest(now: Resume?, was: Resume?, other: Resume?) -> Bool {
   now == if other is some(own) and not (was is some(known) and own < known) { other } else { was }
 }
 
-// Moves the session's viewing on, and the episode's resume point too unless that's newer.
+// Moves the session's viewing on, and the episode's resume point too unless that or a mark is
+// newer.
 fn Viewing.note(edit self, name: Str, seen: Resume) {
   proved require name == seen.session_name()
 
   own = if @left_off.get(name) is some(known) { joined(known, seen) } else { seen }
-  @resume = latest(@resume, own)
+  if outlasts(own.at, @unwatched_mark) { @resume = latest(@resume, own) }
   @left_off[name] = own
 }
 
 spec fn Viewing.left_off_in(self, name: Text) -> Resume? { @left_off.get(name) }
+
+fn Viewing.counts(self, name: Str) -> Bool { outlasts(@left_off.get(name)?.at, @unwatched_mark) }
 
 fn Viewing.stop_in(self, name: Str) -> Stop? { @stops.get(name) }
 
@@ -310,8 +324,8 @@ fn Viewing.add(edit self, playback: Playback, steps: [Step]) {
 
   sample = playback.sample.value
   name = session_name(playback)
+  did_count = @counts(name)
   @shares.get_or_insert(name, Progress {}).add(sample, steps)
-  @progress.add(sample, steps)
   if starts_playing(sample) { @note(name, resume_at(playback, sample, sample.at)) }
 
   for done, step in steps {
@@ -326,6 +340,11 @@ fn Viewing.add(edit self, playback: Playback, steps: [Step]) {
     @stops[name] = latest(@stop_in(name), stop)
   }
 
+  if not @counts(name) { return }
+
+  // A session that has just got past the mark brings along all that it watched before.
+  if did_count { @progress.add(sample, steps) } else { @progress.include(@shares[name]) }
+
   // The stop and the viewing may have come in either order.
   if @stops.get(name) is some(stop) and @left_off.get(name) is some(viewed) {
     @resume = latest(@resume, stopped_at(viewed, stop))
@@ -335,14 +354,28 @@ fn Viewing.add(edit self, playback: Playback, steps: [Step]) {
 fn Viewing.last_mark(self, status: Status) -> Moment? {
   match status {
     :watched => @watched_mark
+    :unwatched => @unwatched_mark
   }
 }
 
-// Returns the time of the latest watched mark.
-pub fn Viewing.marked_watched_at(self) -> Moment? { @watched_mark }
+// Returns the time of the latest watched mark, if it stands.
+pub fn Viewing.marked_watched_at(self) -> Moment? {
+  if outlasts(@watched_mark, @unwatched_mark) { @watched_mark } else { none }
+}
 
 fn Viewing.has_mark(self, status: Status, at: Moment) -> Bool {
   @last_mark(status) is some(known) and known >= at
+}
+
+// Adds up the progress that outlasts an unwatched mark.
+fn Viewing.progress_since(self, mark_at: Moment) -> Progress {
+  var total = Progress {}
+  if @inherited is some(whole) and outlasts(whole.viewed_at, mark_at) { total = whole.progress }
+  for name, share in @shares {
+    if outlasts(@left_off.get(name)?.at, mark_at) { total.include(share) }
+  }
+
+  total
 }
 
 fn Viewing.mark(edit self, status: Status, at: Moment) {
@@ -350,6 +383,13 @@ fn Viewing.mark(edit self, status: Status, at: Moment) {
 
   match status {
     :watched => @watched_mark = at
+    :unwatched => {
+      @progress = @progress_since(at)
+
+      // The resume point is in the newest session, so if that one doesn't count, none does.
+      if not outlasts(@resume?.at, at) { @resume = none }
+      @unwatched_mark = at
+    }
   }
 }
 
@@ -613,6 +653,10 @@ pub fn History.mark(edit self, mark: Mark) -> Bool {
 
   for episode in mark.episodes {
     @episodes.get_or_insert(episode, Viewing {}).mark(mark.status, mark.at)
+  }
+
+  if mark.status is :unwatched and not outlasts(@resume?.at, mark.at) {
+    @resume = @episodes.filter_map((_, viewing) => viewing.resume).max()
   }
 
   true

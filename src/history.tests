@@ -1,6 +1,6 @@
 import format
 import random
-import ./helpers { history_of, in_seconds, report }
+import ./helpers { history_of, in_seconds, mark, report }
 import ./reports { State }
 
 fn History.watched(self) -> List<(Int, Int)> { in_seconds(@episodes["e1"].progress.watched) }
@@ -236,4 +236,64 @@ test "a late or repeated removal doesn't hide a title that was played since" {
   expect history.remove(Moment.from_seconds(100)) and not history.remove(Moment.from_seconds(100))
   expect not history.is_removed()
   expect history.remove(Moment.from_seconds(300)) and history.is_removed()
+}
+
+// Folds the reports, with a mark that e1 is unwatched at 100 s arriving at each point among them.
+fn unwatched_among(playbacks: [Playback]) -> History {
+  arrivals = each(playbacks, playbacks.reversed()[..])
+  split = each(0..=arrivals.size)
+  var history = history_of(arrivals[..split])
+  _ = history.mark(mark(:unwatched, 100))
+  for playback in arrivals[split..] { _ = history.play(playback) }
+  history
+}
+
+test "an unwatched mark forgets the sessions up to its time, and keeps those after it" {
+  history = unwatched_among([
+    report(0, 10, 0),
+    report(1, 100, 90, :stopped),
+    report(0, 91, 20, device: "phone"),
+    report(1, 101, 30, device: "phone"),
+  ])
+  expect history.watched() == [(20, 30)] and history.position() == 30
+  expect history.episodes["e1"].progress.furthest_ms == 30_000
+}
+
+test "a session that goes on viewing after an unwatched mark keeps what it watched before" {
+  history = unwatched_among([
+    report(0, 0, 0),
+    report(1, 20, 20, :paused),
+    report(2, 200, 50),
+    report(3, 210, 60),
+  ])
+  expect history.watched() == [(0, 20), (50, 60)] and history.position() == 60
+}
+
+test "neither a stop, a frozen player nor a start at the same instant outlasts an unwatched mark" {
+  last = each(report(2, 200, 90, :stopped), report(2, 200, 20), report(0, 100, 90, device: "phone"))
+  history = unwatched_among([report(0, 0, 0), report(1, 20, 20), last])
+  expect history.episodes["e1"].progress == Progress {} and history.resume is none
+}
+
+test "after an unwatched mark, the title resumes at older viewing of another episode" {
+  history = unwatched_among([report(0, 5, 40, episode: "e2"), report(0, 50, 70)])
+  expect history.position() == 40 and history.resume?.at == Moment.from_seconds(5)
+  expect history.episodes["e1"].resume is none
+}
+
+test "a watched mark stands only if it's later than every unwatched one, and brings nothing back" {
+  var history = unwatched_among([report(0, 0, 0), report(1, 20, 20)])
+  (at, stands) = each((99, false), (100, false), (101, true))
+  expect history.mark(mark(:watched, at))
+  expect (history.marked_watched_at("e1") is not none) == stands
+  expect history.watched() == [] and history.resume is none
+}
+
+test "marks neither bring a title back nor undo the press of play that did" {
+  var history = History()
+  _ = history.remove(Moment.from_seconds(10))
+  _ = history.mark(mark(each(Status.all), 30))
+  expect history.is_removed()
+  _ = history.play(report(0, 20, 0))
+  expect not history.is_removed()
 }

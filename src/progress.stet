@@ -31,3 +31,13 @@ pub fn Progress.add(edit self, sample: Sample, steps: [Step]) {
     if step.motion() is :steady(span) { @watched.add(span) }
   }
 }
+
+pub fn Progress.include(edit self, other: Progress) {
+  claim @furthest_ms == max(old @furthest_ms, other.furthest_ms)
+  claim every ms: Int {
+    @has_watched(ms) == ((old self).has_watched(ms) or other.has_watched(ms))
+  }
+
+  @furthest_ms = max(@furthest_ms, other.furthest_ms)
+  for span in other.watched.spans { @watched.add(span) }
+}

@@ -34,7 +34,7 @@ pub data Playback {
 // The viewer took the title off their list.
 pub data Removal { viewer: Id, title: Id, at: Moment }
 
-pub type Status = watched
+pub type Status = watched | unwatched
 
 pub type Episodes = List<Id> where not it.is_empty(), "can't be empty"
 

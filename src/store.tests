@@ -1,20 +1,26 @@
 import format
 import system { FakeDisk }
 import ./cards
-import ./helpers { harbor, history_of, report }
+import ./progress
+import ./helpers { harbor, history_of, in_seconds, mark, report }
 
 with Fs, Disk, FileInfo, FileControl = FakeDisk.new()
 
 fn test_store() -> Store { Store { folder: "db" } }
 fn key_of(viewer: Str) -> Key { Key { viewer, title: "harbor" } }
 
-test "a history reads back as it was saved" (samples: List<reports.Sample>, removed_at: Moment) {
+test "a history reads back as it was saved" (
+  samples: List<reports.Sample>,
+  removed_at: Moment,
+  marks: List<(reports.Status, Moment)>,
+) {
   var history = history_of(samples.map(sample => reports.Playback {
     ..report(0, 0, 0),
     sample: format.Flat(sample),
   }))
 
   _ = history.remove(removed_at)
+  for (status, at) in marks { _ = history.mark(reports.Mark { ..mark(status, 0), at }) }
   test_store().save(key_of("ann"), history)
   expect test_store().load(key_of("ann")) == history
   expect test_store().load(key_of("bob")) == History()
@@ -99,6 +105,24 @@ test "a history from before marks has all that it had, and reads back once it's 
   expect without_shares(history) == without_shares(fresh)
   test_store().save(key_of("ann"), history)
   expect test_store().load(key_of("ann")) == history
+}
+
+test "what an episode had before marks is kept or forgotten together, by its latest viewing then" {
+  var history = load_second_layout()
+  (at, expected) = each((149, [(0, 90), (95, 100)][..]), (150, [(95, 100)][..]))
+  _ = history.play(report(0, 500, 95, device: "tablet"))
+  _ = history.play(report(1, 505, 100, device: "tablet"))
+  test_store().save(key_of("ann"), history)
+  history = test_store().load(key_of("ann"))
+  _ = history.mark(mark(:unwatched, at))
+  expect in_seconds(history.episodes["e1"].progress.watched) == expected
+}
+
+test "an old episode that's marked unwatched stays so when its late reports arrive" {
+  var history = each(load_first_layout(), load_second_layout())
+  _ = history.mark(mark(:unwatched, 150))
+  for late in [report(0, 0, 0), report(3, 9000, 20, :stopped)] { _ = history.play(late) }
+  expect history.episodes["e1"].progress == progress.Progress {} and history.resume is none
 }
 
 test "a file that's cut short or belongs to someone else is damaged, and not empty" {
