@@ -27,13 +27,13 @@ fn series() -> Title {
 
 fn pick_reports(edit rng: random.Rng) -> List<Report> {
   var sent = List<Report>()
-  for session in 0..rng.below(5) {
+  for session in 0..rng.below(7) {
     episode = Episode.all[rng.below(3)].name
     var at = rng.below(12), position = rng.below(2) * rng.below(6)
     for seq in 0..1 + rng.below(4) {
       state = if rng.below(3) == 0 { State.all[rng.below(3)] } else { :playing }
       sent.push(:playback(report(u32(seq), at, position, state, "tv", episode, "s{session}")))
-      seconds = rng.below(6 - position)
+      seconds = if rng.below(2) == 0 { 5 - position } else { rng.below(6 - position) }
       at += if rng.below(8) == 0 { -1 } else { seconds }
       position = if rng.below(4) == 0 { rng.below(6) } else { position + seconds }
     }
@@ -41,7 +41,7 @@ fn pick_reports(edit rng: random.Rng) -> List<Report> {
 
   for _ in 0..rng.below(5) {
     episodes = List.filled_by(1 + rng.below(2), _ => Episode.all[rng.below(3)].name)
-    sent.push(:mark(mark(Status.all[rng.below(2)], rng.below(18), episodes.map(id => id))))
+    sent.push(:mark(mark(Status.all[rng.below(2)], rng.below(15), episodes.map(id => id))))
   }
 
   sent
