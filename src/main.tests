@@ -590,9 +590,9 @@ fn session(
   lines
 }
 
-// Runs a worker on that catalog, and returns the saves that it prints.
-fn saves_of(input: Str) -> List<Text> {
-  write_file("catalog.json", full_length_catalog)
+// Runs a worker on that catalog or another, and returns the saves that it prints.
+fn saves_of(input: Str, listing: Str = full_length_catalog) -> List<Text> {
+  write_file("catalog.json", listing)
   ran = keeper("run --writes-per-second 2", input)
   expect ran.exit_code == 0
   ran.stdout.lines().map(save => copy save)
@@ -760,5 +760,171 @@ test "the operator hears of waiting reports at once and every minute, and at no 
         if sent - worker.stdout().count("\n") > max_waiting { expect since_told <= 60 }
       }
     }
+  })
+}
+
+// Harbor has four episodes here, of the same length.
+fn four_episode_catalog() -> Text {
+  more = ["s1e3", "s1e4"].map(
+    id => `,{"id":"ID","length_ms":1500000,"credits_ms":1440000}`.replace("ID", id)
+  )
+  full_length_catalog.replace(`]},`, more.join("") + `]},`)
+}
+
+// Two reports in a row of a television's session of Harbor, which plays from a day and time in
+// March 2026. Positions are in seconds.
+fn viewing(
+  viewer: Str,
+  episode: Str,
+  name: Str,
+  start: Str,
+  from: Int,
+  to: Int,
+  last_state: State = :stopped,
+  seq: u32 = 0,
+) -> Text {
+  at = (time.parse("2026-03-{start}:00Z") else panic("it's a day and a time")).seconds()
+  playbacks = [
+    report(seq, at, from, :playing, "tv", episode, name),
+    report(seq + 1, at + to - from, to, last_state, "tv", episode, name),
+  ]
+  playbacks.map(sent => json.encode(Report.playback(Playback { ..sent, viewer })) + "\n").join("")
+}
+
+fn mark_line(
+  viewer: Str,
+  episodes: [Str],
+  status: Str,
+  at: Str = "05T09:00",
+  title: Str = "harbor",
+) -> Text {
+  listed = episodes.map(episode => json.quote(episode)).join(",")
+  "\{\"type\":\"mark\",\"viewer\":\"{viewer}\",\"title\":\"{title}\",\"episodes\":[{listed}],"
+    + "\"as\":\"{status}\",\"at\":\"2026-03-{at}:00.000Z\"}\n"
+}
+
+fn card_at(status: Str, episode: Str, seconds: Int = 0) -> Text {
+  "\{\"status\":\"{status}\",\"episode\":\"{episode}\",\"position_ms\":{seconds * 1000}}"
+}
+
+test "watched marks move viewers on, and show and list have them" with scenarios {
+  with_keeper(() => {
+    input = viewing("ann", "s1e1", "a", "04T20:00", 900, 1500)
+      + mark_line("ann", ["s1e2", "s1e1", "s1e2"], "watched")
+      + mark_line("bob", ["s1e2"], "watched")
+      + mark_line("bob", ["s1e1"], "watched", "05T10:00")
+      + viewing("cy", "s1e3", "a", "04T20:00", 0, 600)
+      + mark_line("cy", ["s1e1"], "watched")
+      + viewing("di", "s1e1", "a", "04T20:00", 0, 1500)
+      + viewing("di", "s1e2", "b", "04T21:00", 0, 1500)
+      + viewing("di", "s1e3", "c", "04T22:00", 0, 300)
+      + viewing("di", "s1e1", "d", "04T23:00", 0, 3)
+      + mark_line("di", ["s1e1"], "watched")
+      + viewing("ed", "s1e1", "a", "04T20:00", 0, 1500)
+      + mark_line("ed", ["s1e2", "s1e3"], "watched")
+      + mark_line("flo", ["film"], "watched", title: "dunes")
+    expect saves_of(input, four_episode_catalog()) == [
+      urgent_save("ann", card_at("next", "s1e3")),
+      urgent_save("bob", card_at("next", "s1e3")),
+      urgent_save("cy", card_at("resume", "s1e3", 600)),
+      urgent_save("di", card_at("next", "s1e3", 300)),
+      urgent_save("ed", card_at("next", "s1e4")),
+      urgent_save("flo", `{"status":"caught_up"}`, "dunes"),
+    ]
+    expect keeper("show ann harbor") == CommandResult {
+      stdout: `{"episode":"s1e1","finished":true,"marked":true,"position_ms":1500000,`
+        + `"watched_ms":600000,"stretches":[{"from":900000,"to":1500000}]}`
+        + "\n"
+        + `{"episode":"s1e2","finished":true,"marked":true,"watched_ms":0,"stretches":[]}`
+        + "\n",
+    }
+
+    expect keeper("list bob") == CommandResult {
+      stdout: `{"title":"harbor","card":{"status":"next","episode":"s1e3","position_ms":0},`
+        + `"viewed_at":"2026-03-05T09:00:00.000Z"}`
+        + "\n",
+    }
+  })
+}
+
+test "unwatched marks forget whole sessions, and hold from one run to the next" with scenarios {
+  with_keeper(() => {
+    late_stop = `{"type":"playback","viewer":"cy","title":"harbor","episode":"s1e1","device":"tv",`
+      + `"session":"a","seq":2,"at":"2026-03-05T10:00:00Z","position_ms":1200000,"state":"stopped"}`
+    first = viewing("ann", "s1e1", "a", "04T20:00", 0, 1500)
+      + mark_line("ann", ["s1e2", "s1e3"], "unwatched")
+      + viewing("ann", "s1e2", "b", "04T20:26", 0, 1500)
+      + viewing("bob", "s1e1", "a", "04T20:00", 0, 1200, :paused)
+      + mark_line("bob", ["s1e1"], "unwatched")
+      + viewing("bob", "s1e1", "a", "05T10:00", 1200, 1500, seq: 2)
+      + viewing("cy", "s1e1", "a", "04T20:00", 0, 1200, :paused)
+      + mark_line("cy", ["s1e1"], "unwatched")
+      + "{late_stop}\n"
+      + viewing("di", "s1e1", "a", "05T09:00", 0, 600)
+      + mark_line("di", ["s1e1"], "unwatched", "04T20:00")
+    expect saves_of(first, four_episode_catalog()) == [
+      urgent_save("ann", card_at("next", "s1e2")),
+      urgent_save("bob", card_at("next", "s1e2")),
+      urgent_save("cy", `{"status":"no_place"}`),
+      urgent_save("di", card_at("resume", "s1e1", 600)),
+    ]
+
+    second = mark_line("di", ["s1e1"], "unwatched", "04T20:00")
+      + mark_line("cy", ["s1e1"], "unwatched", "05T08:00")
+      + viewing("ann", "s1e3", "c", "04T20:52", 0, 720)
+      + viewing("ann", "s1e2", "d", "05T10:00", 0, 300)
+    expect saves_of(second, four_episode_catalog())
+      == [urgent_save("ann", card_at("resume", "s1e2", 300))]
+    expect keeper("show ann harbor").stdout.lines() == [
+      `{"episode":"s1e1","finished":true,"position_ms":1500000,"watched_ms":1500000,`
+        + `"stretches":[{"from":0,"to":1500000}]}`,
+      `{"episode":"s1e2","finished":false,"position_ms":300000,"watched_ms":300000,`
+        + `"stretches":[{"from":0,"to":300000}]}`,
+      `{"episode":"s1e3","finished":false,"watched_ms":0,"stretches":[]}`,
+    ]
+  })
+}
+
+test "marks win ties, leave a removal alone, and skip nothing in a later rewatch" with scenarios {
+  with_keeper(() => {
+    removal = `{"type":"remove","viewer":"di","title":"harbor","at":"2026-03-04T21:00:00Z"}`
+    input = mark_line("ann", ["s1e1"], "unwatched")
+      + mark_line("ann", ["s1e1"], "watched")
+      + viewing("bob", "s1e1", "a", "04T20:00", 0, 600)
+      + mark_line("bob", ["s1e1"], "watched", "04T20:10")
+      + viewing("cy", "s1e1", "a", "04T20:00", 0, 600)
+      + mark_line("cy", ["s1e1"], "unwatched", "04T20:10")
+      + viewing("di", "s1e1", "a", "04T20:00", 0, 600)
+      + "{removal}\n"
+      + mark_line("di", ["s1e1"], "watched")
+      + viewing("ed", "s1e2", "a", "04T20:00", 0, 600)
+      + mark_line("ed", ["s1e1", "s1e2", "s1e3"], "watched", "04T21:00")
+      + viewing("ed", "s1e1", "b", "05T09:00", 0, 1500)
+      + viewing("flo", "s1e1", "a", "05T09:00", 0, 600)
+      + mark_line("flo", ["s1e1"], "watched", "04T20:00")
+    expect saves_of(input, four_episode_catalog()) == [
+      urgent_save("ann", `{"status":"no_place"}`),
+      urgent_save("bob", card_at("next", "s1e2")),
+      urgent_save("cy", `{"status":"no_place"}`),
+      urgent_save("di", `{"status":"removed"}`),
+      urgent_save("ed", card_at("next", "s1e2")),
+      urgent_save("flo", card_at("resume", "s1e1", 600)),
+    ]
+  })
+}
+
+test "a mark that's wrong in any part is refused whole" with scenarios {
+  with_keeper(() => {
+    write_file("catalog.json", four_episode_catalog())
+    input = mark_line("ann", ["s1e1", "s1e9"], "watched")
+      + mark_line("ann", [], "watched")
+      + mark_line("ann", ["s1e1"], "seen")
+      + mark_line("ann", ["s1e1"], "unwatched").replace("2026-03-05T09", "2126-02-08T20")
+      + mark_line("ann", ["s1e1"], "watched", title: "nowhere")
+      + first_ten_minutes()
+    ran = keeper("run --writes-per-second 2", input)
+    expect ran.exit_code == 1 and ran.stderr.contains("2 new, 0 repeated, 5 refused")
+    expect ran.stdout.lines()
+      == [urgent_save("ann", resume_card(600_000)).replace("urgent", "routine")]
   })
 }
