@@ -4,8 +4,8 @@ part replay
 
 import json { Json }
 import ./ids { Id }
-import ./progress { Progress, plays }
-import ./reports { Mark, Playback, Report, Sample, Status }
+import ./progress { Progress, grows_by, is_union, plays }
+import ./reports { Mark, Playback, Removal, Report, Sample, Status }
 import ./sessions { Session, Step, kept_pace }
 import ./spans { Point, Spans }
 
@@ -281,6 +281,8 @@ fn Viewing.note(edit self, name: Str, seen: Resume) {
 
 spec fn Viewing.left_off_in(self, name: Text) -> Resume? { @left_off.get(name) }
 
+spec fn Viewing.share_in(self, name: Text) -> Progress { @shares.get(name) else Progress {} }
+
 fn Viewing.counts(self, name: Str) -> Bool { outlasts(@left_off.get(name)?.at, @unwatched_mark) }
 
 fn Viewing.stop_in(self, name: Str) -> Stop? { @stops.get(name) }
@@ -300,16 +302,26 @@ spec fn notes_stop(was: Stop?, now: Stop?, sample: Sample) -> Bool {
 
 // Takes in what a report shows, along with the steps that it completes.
 fn Viewing.add(edit self, playback: Playback, steps: [Step]) {
-  claim identical(@sessions, old @sessions)
-  claim @progress.furthest_ms == max(old @progress.furthest_ms, playback.sample.value.position_ms)
-  claim every ms: Int {
-    @progress.has_watched(ms) == ((old @progress).has_watched(ms) or plays(steps, ms))
-  }
+  claim identical(@sessions, old @sessions) and @inherited == old @inherited
+  claim @watched_mark == old @watched_mark and @unwatched_mark == old @unwatched_mark
 
   spec own_name = session_name(playback)
+  claim grows_by((old self).share_in(own_name), @share_in(own_name), playback.sample.value, steps)
+  claim if not @counts(own_name) {
+    @progress == old @progress
+  } else if (old self).counts(own_name) {
+    grows_by(old @progress, @progress, playback.sample.value, steps)
+  } else {
+    is_union(@progress, old @progress, @share_in(own_name))
+  }
+
   claim moves_on((old self).left_off_in(own_name), @left_off_in(own_name), playback, steps)
   claim notes_stop((old self).stop_in(own_name), @stop_in(own_name), playback.sample.value)
-  claim is_newest(@resume, old @resume, resume_from(@left_off_in(own_name), @stop_in(own_name)))
+  claim is_newest(
+    @resume,
+    old @resume,
+    if @counts(own_name) { resume_from(@left_off_in(own_name), @stop_in(own_name)) } else { none },
+  )
   claim every other: Text {
     other == own_name or @left_off_in(other) == (old self).left_off_in(other)
   }
@@ -318,8 +330,14 @@ fn Viewing.add(edit self, playback: Playback, steps: [Step]) {
     other == own_name or @stop_in(other) == (old self).stop_in(other)
   }
 
+  claim every other: Text {
+    other == own_name or @share_in(other) == (old self).share_in(other)
+  }
+
   claim every step in steps {
-    if kept_pace(step.before, step.after) { @resume is some(now) and now.at >= step.after.at }
+    if kept_pace(step.before, step.after) and outlasts(step.after.at, @unwatched_mark) {
+      @resume is some(now) and now.at >= step.after.at
+    }
   }
 
   sample = playback.sample.value
@@ -330,7 +348,7 @@ fn Viewing.add(edit self, playback: Playback, steps: [Step]) {
 
   for done, step in steps {
     invariant moves_on((old self).left_off_in(name), @left_off_in(name), playback, steps[..done])
-    invariant is_newest(@resume, old @resume, @left_off_in(name))
+    invariant is_newest(@resume, old @resume, if @counts(name) { @left_off_in(name) } else { none })
 
     if viewed_at(step) is some(at) { @note(name, resume_at(playback, step.after, at)) }
   }
@@ -367,11 +385,81 @@ fn Viewing.has_mark(self, status: Status, at: Moment) -> Bool {
   @last_mark(status) is some(known) and known >= at
 }
 
+// The total has the progress of each session that outlasts the mark, and what was inherited if that
+// does, and nothing else.
+spec fn Viewing.leaves(self, mark_at: Moment, total: Progress) -> Bool {
+  spec kept = kept_of(@inherited, mark_at)
+  (every ms: Int {
+    total.has_watched(ms)
+      == (kept.has_watched(ms) or any name: Text {
+        outlasts(@left_off_in(name)?.at, mark_at) and @share_in(name).has_watched(ms)
+      })
+  })
+    and every ms: Int {
+      total.has_reached(ms)
+        == (kept.has_reached(ms) or any name: Text {
+          outlasts(@left_off_in(name)?.at, mark_at) and @share_in(name).has_reached(ms)
+        })
+    }
+}
+
+spec fn kept_of(inherited: Inherited?, mark_at: Moment) -> Progress {
+  if inherited is some(whole) and outlasts(whole.viewed_at, mark_at) {
+    whole.progress
+  } else {
+    Progress {}
+  }
+}
+
+// What a mark does to an episode. It leaves the sessions alone, and only a new unwatched one
+// changes what they add up to.
+spec fn takes_mark(was: Viewing, now: Viewing, status: Status, at: Moment) -> Bool {
+  identical(now.sessions, was.sessions)
+    and identical(now.left_off, was.left_off)
+    and identical(now.stops, was.stops)
+    and identical(now.shares, was.shares)
+    and now.inherited == was.inherited
+    and now.watched_mark
+      == (if status is :watched { max(was.watched_mark else at, at) } else { was.watched_mark })
+    and now.unwatched_mark
+      == (if status is :unwatched {
+        max(was.unwatched_mark else at, at)
+      } else {
+        was.unwatched_mark
+      })
+    and now.resume == (if outlasts(was.resume?.at, now.unwatched_mark) { was.resume } else { none })
+    and if now.unwatched_mark == was.unwatched_mark {
+      now.progress == was.progress
+    } else {
+      was.leaves(at, now.progress)
+    }
+}
+
 // Adds up the progress that outlasts an unwatched mark.
 fn Viewing.progress_since(self, mark_at: Moment) -> Progress {
+  claim @leaves(mark_at, result)
+
   var total = Progress {}
   if @inherited is some(whole) and outlasts(whole.viewed_at, mark_at) { total = whole.progress }
   for name, share in @shares {
+    invariant every ms: Int {
+      total.has_watched(ms)
+        == (kept_of(@inherited, mark_at).has_watched(ms) or any done: Text {
+          not _rest.has(done)
+            and outlasts(@left_off_in(done)?.at, mark_at)
+            and @share_in(done).has_watched(ms)
+        })
+    }
+
+    invariant every ms: Int {
+      total.has_reached(ms)
+        == (kept_of(@inherited, mark_at).has_reached(ms) or any done: Text {
+          not _rest.has(done)
+            and outlasts(@left_off_in(done)?.at, mark_at)
+            and @share_in(done).has_reached(ms)
+        })
+    }
+
     if outlasts(@left_off.get(name)?.at, mark_at) { total.include(share) }
   }
 
@@ -379,6 +467,9 @@ fn Viewing.progress_since(self, mark_at: Moment) -> Progress {
 }
 
 fn Viewing.mark(edit self, status: Status, at: Moment) {
+  claim takes_mark(old self, self, status, at)
+  claim if (old self).has_mark(status, at) { identical(self, old self) }
+
   if @has_mark(status, at) { return }
 
   match status {
@@ -423,7 +514,7 @@ pub spec fn History.has_watched(self, episode: Text, ms: Int) -> Bool {
 }
 
 pub spec fn History.has_reached(self, episode: Text, ms: Int) -> Bool {
-  @episodes.get(episode) is some(viewing) and viewing.progress.furthest_ms >= ms
+  @episodes.get(episode) is some(viewing) and viewing.progress.has_reached(ms)
 }
 
 pub spec fn History.resume_of(self, episode: Text) -> Resume? {
@@ -441,8 +532,26 @@ spec fn History.stop_in(self, episode: Text, name: Text) -> Stop? {
   viewing.stop_in(name)
 }
 
-// A session's own resume point.
+// An episode that has had no report is as good as an empty one.
+spec fn History.viewing_of(self, episode: Text) -> Viewing {
+  @episodes.get(episode) else Viewing {}
+}
+
+spec fn History.share_in(self, episode: Text, name: Text) -> Progress {
+  @viewing_of(episode).share_in(name)
+}
+
+spec fn History.last_mark(self, episode: Text, status: Status) -> Moment? {
+  @viewing_of(episode).last_mark(status)
+}
+
+spec fn History.counts(self, episode: Text, name: Text) -> Bool {
+  outlasts(@left_off_in(episode, name)?.at, @last_mark(episode, :unwatched))
+}
+
+// A session's own resume point, if it counts.
 spec fn History.resume_in(self, episode: Text, name: Text) -> Resume? {
+  if not @counts(episode, name) { return none }
   resume_from(@left_off_in(episode, name), @stop_in(episode, name))
 }
 
@@ -518,12 +627,44 @@ spec fn takes_place(
     }
 }
 
-spec fn reaches(was: History, now: History, playback: Playback) -> Bool {
-  every episode: Text, ms: Int {
-    now.has_reached(episode, ms)
-      == (was.has_reached(episode, ms)
-        or (episode == playback.episode and playback.sample.value.position_ms >= ms))
-  }
+// What a new report does to progress: its own session's grows. So does its episode's if the session
+// counts, and by all that the session has if it has only now come to.
+spec fn makes_progress(
+  was: History,
+  now: History,
+  playback: Playback,
+  name: Text,
+  steps: [Step],
+) -> Bool {
+  spec sample = playback.sample.value
+  spec share = now.share_in(playback.episode, name)
+  spec before = was.viewing_of(playback.episode).progress
+  spec after = now.viewing_of(playback.episode).progress
+  grows_by(was.share_in(playback.episode, name), share, sample, steps)
+    and (if not now.counts(playback.episode, name) {
+      after == before
+    } else if was.counts(playback.episode, name) {
+      grows_by(before, after, sample, steps)
+    } else {
+      is_union(after, before, share)
+    })
+    and (every episode: Text {
+      episode == playback.episode
+        or now.viewing_of(episode).progress == was.viewing_of(episode).progress
+    })
+    and every episode: Text, other: Text {
+      (episode == playback.episode and other == name)
+        or now.share_in(episode, other) == was.share_in(episode, other)
+    }
+}
+
+spec fn keeps_marks(was: History, now: History) -> Bool {
+  (every episode: Text, status: Status {
+    now.last_mark(episode, status) == was.last_mark(episode, status)
+  })
+    and every episode: Text {
+      now.viewing_of(episode).inherited == was.viewing_of(episode).inherited
+    }
 }
 
 spec fn is_press_between(before: Sample, after: Sample, at: Moment) -> Bool {
@@ -571,10 +712,13 @@ pub fn History.play(edit self, playback: Playback) -> List<Step>? {
     @resume == was or any seen: Resume { offers(playback, steps, seen) and seen.at >= was.at }
   }
 
-  // Steady viewing moves it, unless there has been newer viewing.
+  // Steady viewing moves it, unless there has been newer viewing or an unwatched mark since.
   claim if result is some(steps) {
     every step in steps {
-      if kept_pace(step.before, step.after) { @resume is some(now) and now.at >= step.after.at }
+      if kept_pace(step.before, step.after)
+          and outlasts(step.after.at, @last_mark(playback.episode, :unwatched)) {
+        @resume is some(now) and now.at >= step.after.at
+      }
     }
   }
 
@@ -582,17 +726,13 @@ pub fn History.play(edit self, playback: Playback) -> List<Step>? {
     takes_place(old self, self, playback, session_name(playback), steps)
   }
 
-  // Exactly the milliseconds that were played at the clock's pace become watched.
+  // Exactly the milliseconds that were played at the clock's pace become watched, and any new
+  // report shows how far the viewer has got, whatever its state.
   claim if result is some(steps) {
-    every episode: Text, ms: Int {
-      @has_watched(episode, ms)
-        == ((old self).has_watched(episode, ms)
-          or (episode == playback.episode and plays(steps, ms)))
-    }
+    makes_progress(old self, self, playback, session_name(playback), steps)
   }
 
-  // Any new report shows how far the viewer has got, whatever its state.
-  claim if result is not none { reaches(old self, self, playback) }
+  claim keeps_marks(old self, self) and gains_episodes(old self, self, :playback(playback))
 
   // A report is a repeat only if its own session has had that number in this episode.
   claim (result is none)
@@ -647,11 +787,49 @@ fn History.has_mark(self, episode: Str, status: Status, at: Moment) -> Bool {
   @episodes.get(episode) is some(viewing) and viewing.has_mark(status, at)
 }
 
+spec fn lists(episodes: [Id], episode: Text) -> Bool {
+  any id in episodes { id == episode }
+}
+
+spec fn marks_only(was: History, now: History, episodes: [Id], status: Status, at: Moment) -> Bool {
+  every episode: Text {
+    if lists(episodes, episode) {
+      now.episodes.has(episode)
+        and takes_mark(was.viewing_of(episode), now.viewing_of(episode), status, at)
+    } else {
+      identical(now.episodes.get(episode), was.episodes.get(episode))
+    }
+  }
+}
+
+// The title's resume point stays, unless an unwatched mark is at least as late. Then it's one of
+// the episodes' own, and so the newest of them.
+spec fn falls_back(was: History, now: History, mark: Mark) -> Bool {
+  if mark.status is :watched or (was.resume is some(known) and known.at > mark.at) {
+    now.resume == was.resume
+  } else {
+    now.resume is none or any episode: Text { now.resume_of(episode) == now.resume }
+  }
+}
+
 // Returns false if each of the episodes already has such a mark, or a later one.
 pub fn History.mark(edit self, mark: Mark) -> Bool {
+  claim result == any episode in mark.episodes {
+    not ((old self).last_mark(episode, mark.status) is some(known) and known >= mark.at)
+  }
+
+  claim marks_only(old self, self, mark.episodes, mark.status, mark.at)
+  claim gains_episodes(old self, self, :mark(mark))
+  claim if result { falls_back(old self, self, mark) } else { identical(self, old self) }
+
+  // A mark has no bearing on whether the title is removed.
+  claim @removed_at == old @removed_at and @pressed_play_at == old @pressed_play_at
+
   if mark.episodes.all(episode => @has_mark(episode, mark.status, mark.at)) { return false }
 
-  for episode in mark.episodes {
+  for done, episode in mark.episodes {
+    invariant marks_only(old self, self, mark.episodes[..done], mark.status, mark.at)
+
     @episodes.get_or_insert(episode, Viewing {}).mark(mark.status, mark.at)
   }
 

@@ -13,18 +13,29 @@ pub Progress is Json
 
 pub spec fn Progress.has_watched(self, ms: Int) -> Bool { covers(@watched.spans, ms) }
 
+pub spec fn Progress.has_reached(self, ms: Int) -> Bool { 0 < ms <= @furthest_ms }
+
 pub spec fn plays(steps: [Step], ms: Int) -> Bool {
   any step in steps {
     kept_pace(step.before, step.after) and step.before.position_ms <= ms < step.after.position_ms
   }
 }
 
+pub spec fn grows_by(was: Progress, now: Progress, sample: Sample, steps: [Step]) -> Bool {
+  now.furthest_ms == max(was.furthest_ms, sample.position_ms) and every ms: Int {
+    now.has_watched(ms) == (was.has_watched(ms) or plays(steps, ms))
+  }
+}
+
+pub spec fn is_union(both: Progress, a: Progress, b: Progress) -> Bool {
+  both.furthest_ms == max(a.furthest_ms, b.furthest_ms) and every ms: Int {
+    both.has_watched(ms) == (a.has_watched(ms) or b.has_watched(ms))
+  }
+}
+
 // Takes in a report, along with the steps that it completes.
 pub fn Progress.add(edit self, sample: Sample, steps: [Step]) {
-  claim @furthest_ms == max(old @furthest_ms, sample.position_ms)
-  claim every ms: Int {
-    @has_watched(ms) == ((old self).has_watched(ms) or plays(steps, ms))
-  }
+  claim grows_by(old self, self, sample, steps)
 
   @furthest_ms = max(@furthest_ms, sample.position_ms)
   for step in steps {
@@ -33,10 +44,7 @@ pub fn Progress.add(edit self, sample: Sample, steps: [Step]) {
 }
 
 pub fn Progress.include(edit self, other: Progress) {
-  claim @furthest_ms == max(old @furthest_ms, other.furthest_ms)
-  claim every ms: Int {
-    @has_watched(ms) == ((old self).has_watched(ms) or other.has_watched(ms))
-  }
+  claim is_union(self, old self, other)
 
   @furthest_ms = max(@furthest_ms, other.furthest_ms)
   for span in other.watched.spans { @watched.add(span) }

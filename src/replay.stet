@@ -30,20 +30,20 @@ pub spec fn is_pair(heard: [Report], a: Playback, b: Playback) -> Bool {
     and Int(a.sample.value.seq) + 1 == b.sample.value.seq
 }
 
-pub spec fn shows_watched(heard: [Report], episode: Text, ms: Int) -> Bool {
+spec fn session_watched(heard: [Report], episode: Text, name: Text, ms: Int) -> Bool {
   any a: Playback, b: Playback {
     is_pair(heard, a, b)
-      and a.episode == episode
+      and belongs(a, episode, name)
       and kept_pace(a.sample.value, b.sample.value)
       and a.sample.value.position_ms <= ms < b.sample.value.position_ms
   }
 }
 
-pub spec fn shows_reaching(heard: [Report], episode: Text, ms: Int) -> Bool {
+spec fn session_reached(heard: [Report], episode: Text, name: Text, ms: Int) -> Bool {
   any playback: Playback {
     was_heard(heard, playback)
-      and playback.episode == episode
-      and playback.sample.value.position_ms >= ms
+      and belongs(playback, episode, name)
+      and 0 < ms <= playback.sample.value.position_ms
   }
 }
 
@@ -71,6 +71,45 @@ pub spec fn shows_press(heard: [Report], at: Moment) -> Bool {
 
 pub spec fn shows_removal(heard: [Report], at: Moment) -> Bool {
   any report in heard { report is :remove(removal) and removal.at == at }
+}
+
+pub spec fn shows_mark(heard: [Report], episode: Text, status: Status, at: Moment) -> Bool {
+  any report in heard {
+    report is :mark(mark)
+      and lists(mark.episodes, episode)
+      and mark.status == status
+      and mark.at == at
+  }
+}
+
+// A watched mark stands unless its episode has an unwatched one that's at least as late.
+pub spec fn shows_standing_mark(heard: [Report], episode: Text, at: Moment) -> Bool {
+  shows_mark(heard, episode, :watched, at) and every other: Moment {
+    if shows_mark(heard, episode, :unwatched, other) { other < at }
+  }
+}
+
+// A session counts if it has viewing that's later than each of its episode's unwatched marks.
+spec fn session_counts(heard: [Report], episode: Text, name: Text) -> Bool {
+  every at: Moment {
+    if shows_mark(heard, episode, :unwatched, at) {
+      any seen: Resume {
+        shows_viewing(heard, seen) and seen.is_in(episode, name) and seen.at > at
+      }
+    }
+  }
+}
+
+pub spec fn shows_watched(heard: [Report], episode: Text, ms: Int) -> Bool {
+  any name: Text {
+    session_counts(heard, episode, name) and session_watched(heard, episode, name, ms)
+  }
+}
+
+pub spec fn shows_reaching(heard: [Report], episode: Text, ms: Int) -> Bool {
+  any name: Text {
+    session_counts(heard, episode, name) and session_reached(heard, episode, name, ms)
+  }
 }
 
 spec fn belongs(playback: Playback, episode: Text, name: Text) -> Bool {
@@ -105,16 +144,58 @@ spec fn History.remembers(self, heard: [Report]) -> Bool {
     })
 }
 
+spec fn is_about(report: Report, episode: Text) -> Bool {
+  match report {
+    :playback(playback) => playback.episode == episode
+    :mark(mark) => lists(mark.episodes, episode)
+    :remove(_) => false
+  }
+}
+
+spec fn History.has_episodes_of(self, heard: [Report]) -> Bool {
+  opaque
+  every episode: Text {
+    @episodes.has(episode) == any report in heard { is_about(report, episode) }
+  }
+}
+
 spec fn History.has_stretches_of(self, heard: [Report]) -> Bool {
-  every episode: Text, ms: Int {
-    @has_watched(episode, ms) == shows_watched(heard, episode, ms)
+  every episode: Text, name: Text, ms: Int {
+    @share_in(episode, name).has_watched(ms) == session_watched(heard, episode, name, ms)
   }
 }
 
 spec fn History.has_got_as_far_as(self, heard: [Report]) -> Bool {
-  every episode: Text, ms: Int {
-    @has_reached(episode, ms) == shows_reaching(heard, episode, ms)
+  every episode: Text, name: Text, ms: Int {
+    @share_in(episode, name).has_reached(ms) == session_reached(heard, episode, name, ms)
   }
+}
+
+// Each episode has the progress of its sessions that count, and no other.
+spec fn History.adds_up(self) -> Bool {
+  opaque
+  (every episode: Text { @viewing_of(episode).inherited is none })
+    and (every episode: Text, ms: Int {
+      @has_watched(episode, ms) == any name: Text {
+        @counts(episode, name) and @share_in(episode, name).has_watched(ms)
+      }
+    })
+    and every episode: Text, ms: Int {
+      @has_reached(episode, ms) == any name: Text {
+        @counts(episode, name) and @share_in(episode, name).has_reached(ms)
+      }
+    }
+}
+
+spec fn History.has_last_marks_of(self, heard: [Report]) -> Bool {
+  (every episode: Text, status: Status {
+    if @last_mark(episode, status) is some(last) { shows_mark(heard, episode, status, last) }
+  })
+    and every episode: Text, status: Status, at: Moment {
+      if shows_mark(heard, episode, status, at) {
+        @last_mark(episode, status) is some(last) and at <= last
+      }
+    }
 }
 
 spec fn Resume.is_in(self, episode: Text, name: Text) -> Bool {
@@ -168,7 +249,7 @@ spec fn History.has_stops_of(self, heard: [Report]) -> Bool {
   every episode: Text, name: Text { is_last_stop(heard, episode, name, @stop_in(episode, name)) }
 }
 
-// The title and each episode resume where the newest of their sessions was left.
+// The title and each episode resume where the newest of their sessions that count was left.
 spec fn History.resumes_newest_sessions(self) -> Bool {
   (if @resume is some(newest) { @resume_in(newest.episode, newest.session_name()) == newest })
     and (every episode: Text {
@@ -258,36 +339,64 @@ proof fn every_pair_is_found(
   }
 }
 
-proof fn stretches_follow(
+proof fn shares_follow(
   was: History,
   now: History,
   earlier: [Report],
   heard: [Report],
   playback: Playback,
+  name: Text,
   steps: [Step],
 ) {
-  require was.has_stretches_of(earlier),
-    adds(earlier, heard, playback),
-    finds_pairs(heard, playback, steps)
-  require every episode: Text, ms: Int {
-    now.has_watched(episode, ms)
-      == (was.has_watched(episode, ms) or (episode == playback.episode and plays(steps, ms)))
-  }
-
+  require was.has_stretches_of(earlier), was.has_got_as_far_as(earlier)
+  require adds(earlier, heard, playback), finds_pairs(heard, playback, steps)
+  require name == session_name(playback), makes_progress(was, now, playback, name, steps)
   claim now.has_stretches_of(heard)
+  claim now.has_got_as_far_as(heard)
 }
 
-proof fn reach_follows(
+proof fn totals_follow(was: History, now: History, playback: Playback, name: Text, steps: [Step]) {
+  require was.adds_up(), keeps_marks(was, now)
+  require takes_place(was, now, playback, name, steps),
+    makes_progress(was, now, playback, name, steps)
+  claim now.adds_up()
+
+  prove if was.counts(playback.episode, name) { now.counts(playback.episode, name) }
+  prove every episode: Text, other: Text {
+    (episode == playback.episode and other == name)
+      or now.counts(episode, other) == was.counts(episode, other)
+  }
+}
+
+spec fn gains_episodes(was: History, now: History, report: Report) -> Bool {
+  every episode: Text {
+    now.episodes.has(episode) == (was.episodes.has(episode) or is_about(report, episode))
+  }
+}
+
+proof fn episodes_follow(
   was: History,
   now: History,
   earlier: [Report],
   heard: [Report],
-  playback: Playback,
+  report: Report,
 ) {
-  require was.has_got_as_far_as(earlier),
-    adds(earlier, heard, playback),
-    reaches(was, now, playback)
-  claim now.has_got_as_far_as(heard)
+  require was.has_episodes_of(earlier),
+    gains(earlier, heard, report),
+    gains_episodes(was, now, report)
+  claim now.has_episodes_of(heard)
+}
+
+proof fn marks_stay(
+  was: History,
+  now: History,
+  earlier: [Report],
+  heard: [Report],
+  report: Report,
+) {
+  require was.has_last_marks_of(earlier), keeps_marks(was, now)
+  require gains(earlier, heard, report), report is not :mark(_)
+  claim now.has_last_marks_of(heard)
 }
 
 proof fn viewing_follows(earlier: [Report], heard: [Report], playback: Playback, steps: [Step]) {
@@ -344,7 +453,7 @@ proof fn resume_points_follow(
 ) {
   require was.has_sessions_left_by(earlier), was.resumes_newest_sessions()
   require name == session_name(playback), takes_place(was, now, playback, name, steps)
-  require gains_viewing(earlier, heard, playback, steps)
+  require gains_viewing(earlier, heard, playback, steps), keeps_marks(was, now)
   claim now.has_sessions_left_by(heard)
   claim now.resumes_newest_sessions()
 
@@ -395,10 +504,13 @@ proof fn presses_follow(earlier: [Report], heard: [Report], playback: Playback, 
 // The history holds all that these reports show, and nothing else.
 pub spec fn History.sums_up(self, heard: [Report]) -> Bool {
   @remembers(heard)
+    and @has_episodes_of(heard)
     and @has_stretches_of(heard)
     and @has_got_as_far_as(heard)
     and @has_sessions_left_by(heard)
     and @has_stops_of(heard)
+    and @has_last_marks_of(heard)
+    and @adds_up()
     and @resumes_newest_sessions()
     and @has_last_press_of(heard)
     and @has_last_removal_of(heard)
@@ -430,8 +542,10 @@ pub fn History.after(self, report: Report) -> History {
         if found is some(steps) {
           sessions_follow(self, next, earlier, heard, playback, name, steps)
           every_pair_is_found(self, next, earlier, heard, playback, name, steps)
-          stretches_follow(self, next, earlier, heard, playback, steps)
-          reach_follows(self, next, earlier, heard, playback)
+          shares_follow(self, next, earlier, heard, playback, name, steps)
+          totals_follow(self, next, playback, name, steps)
+          episodes_follow(self, next, earlier, heard, report)
+          marks_stay(self, next, earlier, heard, report)
           viewing_follows(earlier, heard, playback, steps)
           resume_points_follow(self, next, earlier, heard, playback, name, steps)
           stops_follow(self, next, earlier, heard, playback, name, steps)
@@ -445,28 +559,145 @@ pub fn History.after(self, report: Report) -> History {
     :remove(removal) => {
       _ = next.remove(removal.at)
       prove every earlier: [Report], heard: [Report] {
-        if @sums_up(earlier) and gains(earlier, heard, report) { next.has_sessions_left_by(heard) }
+        if @sums_up(earlier) and gains(earlier, heard, report) { next.sums_up(heard) }
       } by {
-        same_viewing_leaves_sessions(self, next, earlier, heard)
+        removal_follows(self, next, earlier, heard, removal)
       }
     }
-    :mark(mark) => _ = next.mark(mark)
+    :mark(mark) => {
+      _ = next.mark(mark)
+      prove every earlier: [Report], heard: [Report] {
+        if @sums_up(earlier) and gains(earlier, heard, report) { next.sums_up(heard) }
+      } by {
+        mark_follows(self, next, earlier, heard, mark)
+      }
+    }
   }
 
   next
 }
 
-proof fn same_viewing_leaves_sessions(
+spec fn has_same_sessions(was: History, now: History) -> Bool {
+  every episode: Text {
+    identical(now.viewing_of(episode).sessions, was.viewing_of(episode).sessions)
+      and identical(now.viewing_of(episode).left_off, was.viewing_of(episode).left_off)
+      and identical(now.viewing_of(episode).stops, was.viewing_of(episode).stops)
+      and identical(now.viewing_of(episode).shares, was.viewing_of(episode).shares)
+  }
+}
+
+proof fn same_playbacks_leave_sessions(
   was: History,
   now: History,
   earlier: [Report],
   heard: [Report],
 ) {
-  require was.has_sessions_left_by(earlier), identical(now.episodes, was.episodes)
+  require was.sums_up(earlier),
+    has_same_sessions(was, now),
+    now.pressed_play_at == was.pressed_play_at
   require every playback: Playback { was_heard(heard, playback) == was_heard(earlier, playback) }
+  claim now.remembers(heard)
+  claim now.has_stretches_of(heard)
+  claim now.has_got_as_far_as(heard)
   claim now.has_sessions_left_by(heard)
+  claim now.has_stops_of(heard)
+  claim now.has_last_press_of(heard)
 
   prove every seen: Resume { shows_viewing(heard, seen) == shows_viewing(earlier, seen) }
+}
+
+proof fn removal_follows(
+  was: History,
+  now: History,
+  earlier: [Report],
+  heard: [Report],
+  removal: Removal,
+) {
+  require was.sums_up(earlier), gains(earlier, heard, :remove(removal))
+  require identical(now.episodes, was.episodes), now.resume == was.resume
+  require now.pressed_play_at == was.pressed_play_at
+  require now.removed_at == max(was.removed_at else removal.at, removal.at)
+  claim now.sums_up(heard)
+
+  same_playbacks_leave_sessions(was, now, earlier, heard)
+  episodes_follow(was, now, earlier, heard, :remove(removal))
+  marks_stay(was, now, earlier, heard, :remove(removal))
+}
+
+proof fn marks_follow(was: History, now: History, earlier: [Report], heard: [Report], mark: Mark) {
+  require was.has_last_marks_of(earlier), gains(earlier, heard, :mark(mark))
+  require marks_only(was, now, mark.episodes, mark.status, mark.at)
+  claim now.has_last_marks_of(heard)
+
+  prove every episode: Text, status: Status, at: Moment {
+    shows_mark(heard, episode, status, at)
+      == (shows_mark(earlier, episode, status, at)
+        or (lists(mark.episodes, episode) and status == mark.status and at == mark.at))
+  }
+}
+
+proof fn totals_follow_a_mark(was: History, now: History, mark: Mark) {
+  require was.adds_up(), marks_only(was, now, mark.episodes, mark.status, mark.at)
+  claim now.adds_up()
+}
+
+proof fn resume_points_follow_a_mark(was: History, now: History, earlier: [Report], mark: Mark) {
+  require was.resumes_newest_sessions(), was.has_sessions_left_by(earlier)
+  require marks_only(was, now, mark.episodes, mark.status, mark.at), falls_back(was, now, mark)
+  claim now.resumes_newest_sessions()
+
+  prove every episode: Text, name: Text {
+    if was.resume_in(episode, name) is some(own) { own.episode == episode }
+  } by {
+    prove is_left_at(earlier, episode, name, was.left_off_in(episode, name))
+  }
+
+  prove every episode: Text, name: Text {
+    now.resume_in(episode, name)
+      == if was.resume_in(episode, name) is some(own)
+          and outlasts(own.at, now.last_mark(episode, :unwatched)) {
+            was.resume_in(episode, name)
+          } else {
+            none
+          }
+  }
+}
+
+proof fn mark_follows(was: History, now: History, earlier: [Report], heard: [Report], mark: Mark) {
+  require was.sums_up(earlier), gains(earlier, heard, :mark(mark))
+  require marks_only(was, now, mark.episodes, mark.status, mark.at)
+  require falls_back(was, now, mark) or identical(now, was), gains_episodes(was, now, :mark(mark))
+  require now.removed_at == was.removed_at, now.pressed_play_at == was.pressed_play_at
+  claim now.sums_up(heard)
+
+  same_playbacks_leave_sessions(was, now, earlier, heard)
+  episodes_follow(was, now, earlier, heard, :mark(mark))
+  marks_follow(was, now, earlier, heard, mark)
+  totals_follow_a_mark(was, now, mark)
+  if falls_back(was, now, mark) { resume_points_follow_a_mark(was, now, earlier, mark) }
+}
+
+proof fn repeat_was_heard(
+  history: History,
+  earlier: [Report],
+  heard: [Report],
+  playback: Playback,
+  name: Text,
+) {
+  require history.remembers(earlier), adds(earlier, heard, playback), is_consistent(heard)
+  require name == session_name(playback),
+    history.has_seen(playback.episode, name, playback.sample.value.seq)
+  claim was_heard(earlier, playback)
+
+  prove every other: Playback {
+    if session_name(other) == name {
+      other.device == playback.device and other.session == playback.session
+    }
+  } by {
+    sessions_are_kept_apart(other, playback)
+  }
+
+  prove was_heard(heard, playback)
 }
 
 proof fn repeat_adds_nothing(
@@ -481,9 +712,11 @@ proof fn repeat_adds_nothing(
     history.has_seen(playback.episode, name, playback.sample.value.seq)
   claim history.sums_up(heard)
 
-  prove was_heard(earlier, playback)
-
-  same_viewing_leaves_sessions(history, history, earlier, heard)
+  repeat_was_heard(history, earlier, heard, playback, name)
+  same_playbacks_leave_sessions(history, history, earlier, heard)
+  prove every at: Moment { shows_removal(heard, at) == shows_removal(earlier, at) }
+  episodes_follow(history, history, earlier, heard, :playback(playback))
+  marks_stay(history, history, earlier, heard, :playback(playback))
 }
 
 // The history after a whole run of reports, for the rules below.
@@ -499,6 +732,62 @@ pub fn replay(reports: [Report]) -> History {
   }
 
   history
+}
+
+proof fn counts_by_its_reports(history: History, heard: [Report], episode: Text, name: Text) {
+  require history.has_sessions_left_by(heard), history.has_last_marks_of(heard)
+  claim history.counts(episode, name) == session_counts(heard, episode, name)
+
+  prove is_left_at(heard, episode, name, history.left_off_in(episode, name))
+  prove if history.last_mark(episode, :unwatched) is some(last) {
+    shows_mark(heard, episode, :unwatched, last)
+  }
+}
+
+proof fn adds_up_by_its_reports(history: History, heard: [Report], episode: Text) {
+  require history.has_sessions_left_by(heard), history.has_last_marks_of(heard), history.adds_up()
+  require history.has_stretches_of(heard), history.has_got_as_far_as(heard)
+  claim every ms: Int {
+    history.has_watched(episode, ms) == shows_watched(heard, episode, ms)
+  }
+
+  claim every ms: Int {
+    history.has_reached(episode, ms) == shows_reaching(heard, episode, ms)
+  }
+
+  prove every name: Text {
+    history.counts(episode, name) == session_counts(heard, episode, name)
+  } by {
+    counts_by_its_reports(history, heard, episode, name)
+  }
+}
+
+// An episode has the stretches and positions of exactly those sessions that count.
+pub proof fn has_what_counts(reports: [Report], episode: Text) {
+  require is_consistent(reports)
+  claim every ms: Int {
+    replay(reports).has_watched(episode, ms) == shows_watched(reports, episode, ms)
+  }
+
+  claim every ms: Int {
+    replay(reports).has_reached(episode, ms) == shows_reaching(reports, episode, ms)
+  }
+
+  if replay(reports) returns history { adds_up_by_its_reports(history, reports, episode) }
+}
+
+// An episode is marked watched as of the latest such mark that stands.
+pub proof fn has_the_mark_that_stands(reports: [Report], episode: Text) {
+  require is_consistent(reports)
+  claim if replay(reports).marked_watched_at(episode) is some(at) {
+    shows_standing_mark(reports, episode, at)
+  }
+
+  claim every at: Moment {
+    if shows_standing_mark(reports, episode, at) {
+      replay(reports).marked_watched_at(episode) is some(last) and at <= last
+    }
+  }
 }
 
 proof fn names_tell_sessions_apart(a: Resume, b: Resume) {
@@ -520,11 +809,51 @@ proof fn is_left_at_one_place(
   if left is some(a) and other_left is some(b) { names_tell_sessions_apart(a, b) }
 }
 
+proof fn episodes_agree(a: History, b: History, one: [Report], other: [Report]) {
+  require a.has_episodes_of(one), b.has_episodes_of(other)
+  require every report: Report { one.has(report) == other.has(report) }
+  claim every episode: Text { a.episodes.has(episode) == b.episodes.has(episode) }
+}
+
+proof fn marks_agree(a: History, b: History, one: [Report], other: [Report]) {
+  require a.has_last_marks_of(one), b.has_last_marks_of(other)
+  require every report: Report { one.has(report) == other.has(report) }
+  claim every episode: Text, status: Status {
+    a.last_mark(episode, status) == b.last_mark(episode, status)
+  }
+
+  prove every episode: Text, status: Status, at: Moment {
+    shows_mark(one, episode, status, at) == shows_mark(other, episode, status, at)
+  }
+}
+
+proof fn progress_agrees(a: History, b: History, one: [Report], other: [Report]) {
+  require a.has_stretches_of(one), b.has_stretches_of(other), a.adds_up(), b.adds_up()
+  require a.has_got_as_far_as(one), b.has_got_as_far_as(other)
+  require every report: Report { one.has(report) == other.has(report) }
+  require every episode: Text, name: Text { a.counts(episode, name) == b.counts(episode, name) }
+  claim every episode: Text, ms: Int { a.has_watched(episode, ms) == b.has_watched(episode, ms) }
+  claim every episode: Text, ms: Int { a.has_reached(episode, ms) == b.has_reached(episode, ms) }
+
+  prove every episode: Text, name: Text, ms: Int {
+    a.share_in(episode, name).has_watched(ms) == b.share_in(episode, name).has_watched(ms)
+  }
+
+  prove every episode: Text, name: Text, ms: Int {
+    a.share_in(episode, name).has_reached(ms) == b.share_in(episode, name).has_reached(ms)
+  }
+}
+
 proof fn resume_points_agree(a: History, b: History, one: [Report], other: [Report]) {
   require a.has_sessions_left_by(one), b.has_sessions_left_by(other)
   require a.has_stops_of(one), b.has_stops_of(other)
   require a.resumes_newest_sessions(), b.resumes_newest_sessions()
   require every report: Report { one.has(report) == other.has(report) }
+  require every episode: Text {
+    a.last_mark(episode, :unwatched) == b.last_mark(episode, :unwatched)
+  }
+
+  claim every episode: Text, name: Text { a.counts(episode, name) == b.counts(episode, name) }
   claim a.resume == b.resume
   claim every episode: Text { a.resume_of(episode) == b.resume_of(episode) }
 
@@ -561,7 +890,18 @@ pub proof fn arrival_does_not_matter(one: [Report], other: [Report]) {
     replay(one).has_reached(episode, ms) == replay(other).has_reached(episode, ms)
   }
 
+  claim every episode: Text {
+    replay(one).marked_watched_at(episode) == replay(other).marked_watched_at(episode)
+  }
+
+  claim every episode: Text {
+    replay(one).episodes.has(episode) == replay(other).episodes.has(episode)
+  }
+
+  episodes_agree(replay(one), replay(other), one, other)
+  marks_agree(replay(one), replay(other), one, other)
   resume_points_agree(replay(one), replay(other), one, other)
+  progress_agrees(replay(one), replay(other), one, other)
 }
 
 // The resume point is no older than this viewing, and isn't behind it if they're of one session.
@@ -571,12 +911,14 @@ spec fn keeps_up(resume: Resume?, seen: Resume) -> Bool {
     and if is_same_session(seen, newest) { seen.seq <= newest.seq }
 }
 
-// Whatever a device's clock does, no resume point is behind later viewing in its own session.
+// Whatever a device's clock does, no resume point is behind later viewing in a session that counts.
 pub proof fn never_lags_its_session(reports: [Report], seen: Resume) {
   require is_consistent(reports), shows_viewing(reports, seen)
+  require session_counts(reports, seen.episode, seen.session_name())
   claim keeps_up(replay(reports).resume, seen)
   claim keeps_up(replay(reports).resume_of(seen.episode), seen)
 
+  counts_by_its_reports(replay(reports), reports, seen.episode, seen.session_name())
   spec left = replay(reports).left_off_in(seen.episode, seen.session_name())
   prove is_left_at(reports, seen.episode, seen.session_name(), left)
   prove left is some(own) and is_within(seen, own)
@@ -590,14 +932,16 @@ spec fn gives_place(heard: [Report], playback: Playback) -> Bool {
     })
 }
 
-// It has the position of its session's highest-numbered such report, and the time of some viewing.
+// Its session counts. It has the position of that one's highest-numbered such report, and the time
+// of some viewing.
 spec fn is_where_it_was_left(heard: [Report], resume: Resume) -> Bool {
-  (any last: Playback {
-    gives_place(heard, last)
-      and is_from(resume, last)
-      and resume.seq == last.sample.value.seq
-      and resume.position_ms == last.sample.value.position_ms
-  })
+  session_counts(heard, resume.episode, resume.session_name())
+    and (any last: Playback {
+      gives_place(heard, last)
+        and is_from(resume, last)
+        and resume.seq == last.sample.value.seq
+        and resume.position_ms == last.sample.value.position_ms
+    })
     and (every other: Playback {
       if gives_place(heard, other) and is_from(resume, other) {
         other.sample.value.seq <= resume.seq
@@ -616,9 +960,11 @@ proof fn session_resumes_where_it_was_left(
 ) {
   require is_consistent(heard), history.has_sessions_left_by(heard), history.has_stops_of(heard)
   require history.resume_in(episode, resume.session_name()) == resume
+  require history.has_last_marks_of(heard)
   claim is_where_it_was_left(heard, resume)
 
   spec name = resume.session_name()
+  counts_by_its_reports(history, heard, episode, name)
   prove is_left_at(heard, episode, name, history.left_off_in(episode, name))
   prove is_last_stop(heard, episode, name, history.stop_in(episode, name))
   prove every playback: Playback {
@@ -675,4 +1021,62 @@ pub proof fn stays_gone_until_played(reports: [Report]) {
       if shows_press(reports, at) { at <= removed_at }
     }
   }
+}
+
+// Whatever the marks, a millisecond is only watched if it was played at the clock's pace.
+pub proof fn no_mark_counts_a_skip(reports: [Report], episode: Text, ms: Int) {
+  require is_consistent(reports), replay(reports).has_watched(episode, ms)
+  claim any a: Playback, b: Playback {
+    is_pair(reports, a, b)
+      and a.episode == episode
+      and kept_pace(a.sample.value, b.sample.value)
+      and a.sample.value.position_ms <= ms < b.sample.value.position_ms
+  }
+
+  has_what_counts(reports, episode)
+}
+
+// Steady viewing stays watched, and the viewer resumes no earlier, unless it's been marked since.
+pub proof fn no_mark_undoes_newer_viewing(reports: [Report], a: Playback, b: Playback, ms: Int) {
+  require is_consistent(reports), is_pair(reports, a, b), kept_pace(a.sample.value, b.sample.value)
+  require a.sample.value.position_ms <= ms < b.sample.value.position_ms
+  require every at: Moment {
+    if shows_mark(reports, a.episode, :unwatched, at) { at < b.sample.value.at }
+  }
+
+  claim replay(reports).has_watched(a.episode, ms)
+  claim replay(reports).resume is some(resume) and resume.at >= b.sample.value.at
+
+  spec seen = resume_at(b, b.sample.value, b.sample.value.at)
+  prove shows_viewing(reports, seen)
+  prove session_counts(reports, a.episode, seen.session_name())
+  prove session_watched(reports, a.episode, seen.session_name(), ms)
+  has_what_counts(reports, a.episode)
+  never_lags_its_session(reports, seen)
+}
+
+// Until an episode is viewed again, an unwatched mark leaves nothing of it, whatever else turns up.
+pub proof fn stays_unwatched(reports: [Report], episode: Text, marked_at: Moment) {
+  require is_consistent(reports), shows_mark(reports, episode, :unwatched, marked_at)
+  require every seen: Resume {
+    if shows_viewing(reports, seen) and seen.episode == episode { seen.at <= marked_at }
+  }
+
+  claim replay(reports).resume_of(episode) is none and replay(reports).resume?.episode != episode
+  claim every ms: Int {
+    not replay(reports).has_watched(episode, ms) and not replay(reports).has_reached(episode, ms)
+  }
+
+  claim if replay(reports).marked_watched_at(episode) is some(at) {
+    shows_mark(reports, episode, :watched, at) and at > marked_at
+  }
+
+  if replay(reports) returns history {
+    prove every name: Text { not history.counts(episode, name) } by {
+      counts_by_its_reports(history, reports, episode, name)
+    }
+  }
+
+  has_what_counts(reports, episode)
+  has_the_mark_that_stands(reports, episode)
 }
