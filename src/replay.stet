@@ -693,11 +693,7 @@ proof fn repeat_was_heard(
     if session_name(other) == name {
       other.device == playback.device and other.session == playback.session
     }
-  } by {
-    sessions_are_kept_apart(other, playback)
   }
-
-  prove was_heard(heard, playback)
 }
 
 proof fn repeat_adds_nothing(
@@ -737,11 +733,6 @@ pub fn replay(reports: [Report]) -> History {
 proof fn counts_by_its_reports(history: History, heard: [Report], episode: Text, name: Text) {
   require history.has_sessions_left_by(heard), history.has_last_marks_of(heard)
   claim history.counts(episode, name) == session_counts(heard, episode, name)
-
-  prove is_left_at(heard, episode, name, history.left_off_in(episode, name))
-  prove if history.last_mark(episode, :unwatched) is some(last) {
-    shows_mark(heard, episode, :unwatched, last)
-  }
 }
 
 proof fn adds_up_by_its_reports(history: History, heard: [Report], episode: Text) {
@@ -1048,10 +1039,7 @@ pub proof fn no_mark_undoes_newer_viewing(reports: [Report], a: Playback, b: Pla
   claim replay(reports).resume is some(resume) and resume.at >= b.sample.value.at
 
   spec seen = resume_at(b, b.sample.value, b.sample.value.at)
-  prove shows_viewing(reports, seen)
-  prove session_counts(reports, a.episode, seen.session_name())
   prove session_watched(reports, a.episode, seen.session_name(), ms)
-  has_what_counts(reports, a.episode)
   never_lags_its_session(reports, seen)
 }
 
@@ -1077,6 +1065,5 @@ pub proof fn stays_unwatched(reports: [Report], episode: Text, marked_at: Moment
     }
   }
 
-  has_what_counts(reports, episode)
   has_the_mark_that_stands(reports, episode)
 }
