@@ -1,6 +1,6 @@
 # Continue Watching Keeper
 
-`keeper` folds playback reports from a household's devices into watched stretches and resume points. It reads many feeds at once while it writes to a throttled store. All the reports about one viewer and title that come in between two writes are combined, and stops, finished episodes and removals go ahead of routine progress.
+`keeper` folds playback reports from a household's devices into watched stretches and resume points. It reads many feeds at once while it writes to a throttled store. All the reports about one viewer and title that come in between two writes are combined, and stops, finished episodes, removals and marks go ahead of routine progress.
 
 ## Try it
 In demo/, Ann finishes an episode on her television and removes a film. Her phone's reports of both arrive three days late.
@@ -22,12 +22,21 @@ A feed is a file, a named pipe or standard input, with one report on each line:
 
     {"type":"playback","viewer":"ann","title":"harbor","episode":"s1e1","device":"tv","session":"a1","seq":1,"at":"2026-03-04T20:05:00Z","position_ms":900000,"state":"playing"}
     {"type":"remove","viewer":"ann","title":"dunes","at":"2026-03-04T20:13:00Z"}
+    {"type":"mark","viewer":"ann","title":"harbor","episodes":["s1e1","s1e2"],"as":"watched","at":"2026-03-05T09:00:00Z"}
 
 - A device gives each playback a new `session`, and numbers its reports from 0 in `seq`.
 - `at` is the device's time, and `state` is `playing`, `paused` or `stopped`. `speed_percent` may be 1 to 1600, and is 100 if it's left out.
 - An id is 1 to 200 ASCII letters, digits, `-`, `_` or `.`, and doesn't start with `.`.
 
 The catalog lists each title's episodes in order, as in demo/catalog.json. A film is a title with one episode.
+
+## Marks
+A viewer puts their history right by marking one or more episodes as `watched` or `unwatched`. Marks go by `at`, and not by when they arrive.
+
+- **Unwatched** forgets the episode's sessions that have no viewing later than the mark. The episode and the title resume at the newest session that's left.
+- **Watched** finishes the episode, unless it has an unwatched mark that's at least as late. It adds no stretches, and `show` has `"marked":true` for it.
+- A viewer who has marked their current or next episode watched since they last viewed the title gets the first later one that's unfinished. An older mark skips nothing, so a series can be watched again.
+- With watched marks and no resume point, they get the episode after the furthest marked one.
 
 ## Running a worker
 | Option of `run` | Default | Meaning |
@@ -40,7 +49,7 @@ The catalog lists each title's episodes in order, as in demo/catalog.json. A fil
 
     keeper: the feeds are paused, because the backlog is full (--max-waiting 100000)
 
-Every feed is open at once, so keep their number well under `ulimit -n`. A session is slow if it has tens of thousands of gaps in its numbers, and a history grows by some 450 bytes with each session.
+Every feed is open at once, so keep their number well under `ulimit -n`. A session is slow if it has tens of thousands of gaps in its numbers, and so is an unwatched mark that keeps that many stretches. A history grows by some 530 bytes with each session.
 
 It ends when every feed has ended and everything is saved and printed. A signal stops the feeds, and a second one ends the grace period. A kill loses what was still waiting, so send the recent reports again afterward. Repeats are harmless.
 
@@ -51,7 +60,9 @@ The exit code is 1 if a line was refused, a feed or a history couldn't be read, 
 - Devices don't report each seek. So a skip counts as watched if buffering cancels it out between the same two reports, such as 10 s of each. So does a skip of up to half a second.
 - Nor do they report each press of play, which is dated by the next report. So a press just before a removal can bring the title back.
 - A television that plays on doesn't bring a removed title back. A new session does, even if the television starts it by itself for the next episode.
-- The devices' clocks say which viewing is newer. Two that differ by a minute can have their order wrong within that minute, and so can a removal and a press of play.
+- The devices' clocks say which viewing is newer. Two that differ by a minute can have their order wrong within that minute, and so can a removal and a press of play, or a mark and viewing.
+- A session counts whole or not at all. So one that goes on viewing after an unwatched mark keeps what it watched before, even on a television that was left playing. A stop alone isn't viewing.
+- In a history that was saved before there were marks, all that an episode had is kept or forgotten together, by its latest viewing then.
 - Standard error has to be read. If it's a pipe that fills up, the whole worker waits.
 - Histories that earlier builds saved still open, but may not gain from the stops and the positions in the credits that they took in then. An earlier build can't read what this one saves.
 
@@ -59,21 +70,27 @@ The exit code is 1 if a line was refused, a feed or a history couldn't be read, 
 The proofs cover calls that return. They don't rule out a panic.
 
 **A history, after any run of reports** (src/replay.stet). These start from an empty history that stays in memory. They assume that no two different reports have the same number in the same session and episode. If two do, the first to arrive stands.
-- What's watched, what's finished, the resume points and whether the title is removed come out the same, however late, how often or in what order the reports arrive.
-- Exactly those milliseconds are watched that lie between two consecutive reports of one session whose position kept pace with the clock, to within half a second, and went no more than twice as far as there was time for. Every such pair is found. So neither a skip of a second or more nor a quick run of small ones counts, unless something else between the same two reports, such as a stall, cancels it out.
-- The title's resume point is in the session whose viewing has the latest time. It has the episode and position of that session's highest-numbered report that shows viewing or is a stop, even if the device's clock was set back or the report before the stop is missing. Its time is always that of some viewing, so a stop alone never makes a session newer. Each episode's own is chosen in the same way.
-- An episode is finished exactly when some report has a position in its credits, and three quarters of what comes before them is watched.
+- What's watched, what's finished, the resume points, the watched marks that stand and whether the title is removed come out the same, however late, how often or in what order the marks and other reports arrive.
+- A session counts exactly when it has viewing later than each of its episode's unwatched marks. The others give no stretches, no position in the credits and no resume point.
+- An episode that's marked unwatched has none of those until it has later viewing, and no watched mark that stands unless that's later too.
+- Steady viewing that's later than its episode's unwatched marks stays watched, and the title's resume point is no older than it. No mark makes a skipped millisecond count.
+- Exactly those milliseconds are watched that lie between two consecutive reports of a session that counts, whose position kept pace with the clock, to within half a second, and went no more than twice as far as there was time for. Every such pair is found. So neither a skip of a second or more nor a quick run of small ones counts, unless something else between the same two reports, such as a stall, cancels it out.
+- The title's resume point is in the session whose viewing has the latest time, of those that count. It has the episode and position of that session's highest-numbered report that shows viewing or is a stop, even if the device's clock was set back or the report before the stop is missing. Its time is always that of some viewing, so a stop alone never makes a session newer. Each episode's own is chosen in the same way.
+- An episode is finished exactly when it has a watched mark that stands, or when three quarters of what comes before its credits is watched and some report of a session that counts has a position in them.
 - A report that makes a stop the title's resume point is ranked as urgent.
 - A title is gone exactly when it has a removal that no press of play came after. A press is dated by the first report that shows the player playing.
 
 **Any history, and any report that's applied to it.**
-- A title's resume point is never replaced by one with an earlier time. A late report leaves it as it was, unless it links up with a newer report of its own session, or moves it on within the session that it's already in.
-- A report replaces another device's resume point only if it shows viewing that's at least as new, however late a stop is dated.
+- Only an unwatched mark that's at least as late replaces a title's resume point by one with an earlier time, or by none. A late playback report leaves it as it was, unless it links up with a newer report of its own session, or moves it on within the session that it's already in.
+- A playback report replaces another device's resume point only if it shows viewing that's at least as new, however late a stop is dated.
 - Two sessions are never taken for one, whether they're on the same device or not.
 - An episode's watched time counts each millisecond once.
-- No episode is finished with under three quarters of what comes before its credits watched.
-- A viewer is moved on exactly when their resume point is in a finished episode's credits, unless they removed the title. They get the catalog's next episode, from where they left it, or from 0 if they hadn't begun it or left it in its credits. They're caught up only after the last one.
-- A stop, finishing an episode, getting to the end of a rewatched one, and a title's going or coming back are never ranked as routine.
+- A mark is a repeat exactly when each of its episodes has one of that kind that's at least as late. It never changes whether the title is removed.
+- Without a watched mark that stands, no episode is finished with under three quarters of what comes before its credits watched.
+- A viewer with a resume point is moved on exactly when it's in a finished episode's credits or they've marked that episode watched since, unless they removed the title. They get the catalog's next episode, or the first later one that's unfinished if they've marked either of the two since. They're caught up only if there's no such episode.
+- One with watched marks and no resume point gets the episode after the furthest marked one, as of that one's mark, or is caught up.
+- A next episode starts from where they left it, or from 0 if they hadn't begun it, left it in its credits or have marked it watched since.
+- A stop, a mark, finishing an episode, getting to the end of a rewatched one, and a title's going or coming back are never ranked as routine.
 
 **Saving.**
 - The backlog never hands out routine progress while an urgent change is waiting in its line. That leaves out a stop that's still in a feed, and one whose history is being written or is resting after a failed write.
@@ -85,15 +102,16 @@ The proofs cover calls that return. They don't rule out a panic.
 ## What's only tested
 - Reading reports and the catalog, and the lines that the commands print.
 - That saving and loading a history changes nothing. An acted-out household, with devices that overlap, two episodes and several speeds, has its reports shuffled, repeated and lost, and its history saved and loaded between them.
-- That histories which earlier builds saved keep their resume points and finished episodes.
+- That histories which earlier builds saved keep their resume points and finished episodes, and that an unwatched mark keeps or forgets an episode of theirs by its latest viewing then.
+- What `list` and `show` print after each of a run of drawn marks and sessions, against a slow model.
 - That other progress is ranked as routine, and the late report that completes a stop as urgent. Priorities and resume points are compared with a slow model, after each of a run of drawn reports.
 - That the last of a run of playbacks wins, even if it starts as the one before it stops. The proofs take the order of tied resume points from the code.
 - Skipping a line that's too long, and that a save which isn't printed is reported.
 - When the operator is told that the feeds are paused, under drawn loads from several feeds.
 - The order within each priority, against a plain model, and that a failed write is tried again.
 - The way from a feed to the backlog, the worker's use of the clock, and the exit code. The whole program is run on a simulated machine with several feeds at once, a full backlog, one run after another, signals, a slow or full disk, kills and power cuts.
-- The built program is run on named pipes, with its output left unread, and on half a million reports from 1,000 viewers.
+- The built program is run on named pipes, with its output left unread, on half a million reports from 1,000 viewers, and on marks of 100,000 episodes.
 
 ## What's checked as it runs
 - Each report has to fit the catalog and the worker's clock.
-- A history that's loaded has to name its own viewer and title, have its stretches in order and apart, and have no session or episode with newer viewing than the title's resume point. Other changes to its file go unnoticed.
+- A history that's loaded has to name its own viewer and title, have its stretches in order and apart, have no session that counts with newer viewing than the title's resume point, and have no episode's resume point that an unwatched mark undoes. Other changes to its file go unnoticed.
