@@ -114,4 +114,4 @@ The proofs cover calls that return. They don't rule out a panic.
 
 ## What's checked as it runs
 - Each report has to fit the catalog and the worker's clock.
-- A history that's loaded has to name its own viewer and title, have its stretches in order and apart, have no session that counts with newer viewing than the title's resume point, and have no episode's resume point that an unwatched mark undoes. Other changes to its file go unnoticed.
+- A history that's loaded has to name its own viewer and title, have its stretches in order and apart, have no episode, and no session that counts, with newer viewing than the title's resume point, and have no episode's resume point that an unwatched mark undoes. Other changes to its file go unnoticed.
