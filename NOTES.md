@@ -1,12 +1,12 @@
 # Notes
 
 ## Open questions about the spec
-None.
+- Is it acceptable that a gap can hide a skip? If I pause for a minute and then skip a minute, and every report of that is lost, those on either side are just what steady viewing would have sent. Rule 11 counts that minute and rule 2 doesn't, and nothing can tell the two apart. For now it counts, until a report arrives that shows the skip. A limit on a gap's length would bound the harm, but the ticket on lost reports rules one out.
 
 ## Rules that must always hold
 1. A late report of earlier viewing never replaces my newer resume point, and a late stop never replaces my newer one on another device.
 2. Seconds that I skipped never count as watched, whatever I mark.
-3. Seconds that I watched twice count once.
+3. Seconds that I watched twice count once, whether or not their reports were lost.
 4. A title that I removed stays gone until I play it again.
 5. My history comes out the same however late, how often or in what order my marks and other reports arrive.
 6. My stops and finished episodes are saved ahead of routine progress, and the store never gets more writes than it allows. (A full backlog pauses the feeds, and so can hold a stop up.)
@@ -14,11 +14,15 @@ None.
 8. A look at the ending never finishes an episode of which I've watched under three quarters.
 9. An episode that I marked unwatched stays unwatched until I view it again or mark it watched, whatever old reports turn up.
 10. A late mark never undoes viewing that's newer than it.
+11. Lost reports cost me none of my viewing, if those on either side kept pace with the clock.
 
 ## Other rules
 - The store is a folder with a file for each viewer and title. Its throttle is a number of writes per second that the operator gives.
 - Two consecutive reports show steady viewing if the position kept pace with the clock to within half a second, and went no more than twice as far as there was time for.
-- Nothing counts as watched across a missing report, or between two reports whose positions show a seek or a stall.
+- Nothing counts as watched between two reports whose positions show a seek or a stall, between reports of different sessions, or before a session's lowest-numbered report.
+- The reports on either side of a gap in a session's numbers are judged like consecutive ones, with the same leeway however long the gap is. If they show steady viewing, the stretch between them is watched like any other of that session, and a report that finishes an episode by it is urgent.
+- A report that arrives in a gap splits it, and each side is judged afresh. So it can take back some or all of the gap's stretch, and leave an episode unfinished again (rules 2, 5 and 8). That alone doesn't make it urgent.
+- A gap adds a stretch and nothing else. It isn't viewing or a press of play in the rules below or in rules 9 and 10, so it gives no resume point or `viewed_at`, brings no title back, and doesn't get its session past an unwatched mark.
 - Viewing is shown by a session's first report if it's playing, or by two consecutive reports between which a playing player moved.
 - A session's place is the position of its highest-numbered report that shows viewing or is a stop, even if the report before that stop is missing or paused. So a seek during a pause counts once playing goes on or stops.
 - A session's time comes from its viewing alone. So a device that's left paused or frozen, or that sends its stop hours later, doesn't undo viewing elsewhere or change `viewed_at`.
@@ -50,6 +54,7 @@ None.
 - Reports about a history that's damaged or can't be read are refused, and its file is left alone.
 - A history that an earlier build saved keeps its resume points and finished episodes, but may not gain from a stop or a position in the credits that it took in then. Sending those again doesn't help, since they're repeats. An earlier build can't read a history that this one has saved.
 - All that an episode had in a history from before marks is kept or forgotten together, by its latest viewing then. If one of those sessions goes on after an unwatched mark, what it had watched before the upgrade doesn't come back.
+- The gaps that a saved history already has count as soon as it's opened. Each is kept or forgotten with its own session, even in a history from before marks.
 - Only one worker may use a store at a time. `list` and `show` can run beside it, and see only what has been saved.
 - Saving never waits for standard output. If that's closed, or falls 100,000 lines behind, no later save is printed. Otherwise the worker waits for its lines to be read before it ends, though not past a signal's grace period.
 - Standard error has to be read. If it's a pipe that's open but isn't being read, the whole worker waits once the pipe is full.
