@@ -8,6 +8,10 @@ pub type Point = Int where 0 <= it <= 1 << 53
 // The numbers from `from` up to, but not including, `to`.
 pub data Span { from: Point, to: Point } where from < to
 
+pub const everywhere = Span { from: 0, to: 1 << 53 }
+
+pub spec fn Span.has(self, point: Int) -> Bool { @from <= point < @to }
+
 pub type Spans { pub readonly spans: List<Span> = [] }
   // The spans are in order, and no two overlap or touch.
   claim every i in 1..@spans.size { @spans[i - 1].to < @spans[i].from }
@@ -46,6 +50,35 @@ pub fn Spans.add(edit self, added: Span) {
   }
 
   @spans.remove_range(start + 1, end)
+}
+
+// Adds those of the spans' numbers that are inside the window.
+pub fn Spans.add_within(edit self, spans: [Span], window: Span) {
+  claim every point: Int {
+    covers(@spans, point)
+      == (covers(old @spans, point) or (window.has(point) and covers(spans, point)))
+  }
+
+  for span in spans {
+    (from, to) = (max(span.from, window.from), min(span.to, window.to))
+    if from < to { @add(Span { from, to }) }
+  }
+}
+
+// Takes out the span's numbers, which may split another span in two.
+pub fn Spans.remove(edit self, removed: Span) {
+  claim every point: Int {
+    covers(@spans, point) == (covers(old @spans, point) and not removed.has(point))
+  }
+
+  start = @spans.find_where(span => span.to > removed.from) else @spans.size
+  end = @spans.find_where(span => span.from >= removed.to) else @spans.size
+  if start >= end { return }
+
+  (from, to) = (@spans[start].from, @spans[end - 1].to)
+  @spans.remove_range(start, end)
+  if from < removed.from { @add(Span { from, to: removed.from }) }
+  if removed.to < to { @add(Span { from: removed.to, to }) }
 }
 
 // Returns how many of the set's numbers are below the limit.

@@ -24,6 +24,27 @@ test "spans agree with a plain set of numbers" (added: List<(Small, Small)>, lim
   expect set.count_below(limit) == model.count(point => point < limit)
 }
 
+fn span_between(a: Small, b: Small) -> Span { Span { from: min(a, b), to: max(a, b) + 1 } }
+
+test "removing a span, and adding within a window, agree with a plain set of numbers" (
+  rounds: List<(Small, Small, List<Small>)>,
+) {
+  var set = spans_of([(0, 31)]), model = Set.of(List.filled_by(31, point => point))
+  for (a, b, starts) in rounds {
+    window = span_between(a, b)
+    set.remove(window)
+    model.retain(point => point < window.from or point >= window.to)
+    for point in -1..40 { expect set.has(point) == model.has(point) }
+
+    set.add_within(starts.map(from => Span { from, to: from + 3 }), window)
+    for point in window.from..window.to {
+      if starts.any(from => from <= point < from + 3) { model.add(point) }
+    }
+
+    expect set == spans_of(model.map(point => (point, point + 1)))
+  }
+}
+
 test "spans that overlap can't be read from a file" {
   expect json.try_decode<Spans>(`{"spans":[{"from":0,"to":5},{"from":4,"to":9}]}`) is none
 }
