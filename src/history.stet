@@ -757,7 +757,7 @@ pub fn History.play(edit self, playback: Playback) -> List<Step>? {
 
   edit viewing = @episodes.get_or_insert(playback.episode, Viewing {})
   sample = playback.sample.value
-  steps = viewing.sessions.get_or_insert(session_name(playback), Session()).add(sample)
+  steps = viewing.sessions.get_or_insert(session_name(playback), Session()).add(sample).steps
   viewing.add(playback, steps)
   if viewing.resume is some(resume) { @resume = latest(@resume, resume) }
 

@@ -1,5 +1,5 @@
-// Pairs up the consecutive reports of one playback session, in whatever order they arrive, and
-// says what the player did between the two.
+// Pairs up the reports of one playback session, in whatever order they arrive, and says what the
+// player did between two that are consecutive or have a gap between them.
 import json { Json }
 import ./reports { Sample }
 import ./spans { Span, Spans, covers }
@@ -8,8 +8,8 @@ import ./spans { Span, Spans, covers }
 // skipped second could pass for jitter.
 const tolerance_ms = 500
 
-// Two consecutive reports. Reports with a gap between them are never compared, because the missing
-// one may turn up days later and show a seek.
+// Two consecutive reports. What they show is final, whereas a report that's missing from a gap may
+// turn up days later and show a seek.
 pub data Step { before: Sample, after: Sample } where Int(before.seq) + 1 == after.seq
 
 pub type Motion =
@@ -28,29 +28,51 @@ pub spec fn kept_pace(before: Sample, after: Sample) -> Bool {
     and played - 500 <= after.position_ms - before.position_ms <= played + min(500, played)
 }
 
+fn motion_between(before: Sample, after: Sample) -> Motion {
+  claim (result is :steady(_)) == kept_pace(before, after)
+  claim if result is :steady(span) {
+    span.from == before.position_ms and span.to == after.position_ms
+  }
+
+  // However often a player reports, at least half of what counts had the time to be played.
+  claim if result is :steady(span) {
+    (span.to - span.from) * 100 <= 2 * (after.at - before.at).ms() * before.speed_percent
+  }
+
+  if before.state is not :playing { return :idle }
+
+  moved_ms = after.position_ms - before.position_ms
+  if moved_ms == 0 { return :stall }
+  if moved_ms < 0 or after.at <= before.at { return :seek }
+
+  playable_ms = (after.at - before.at).ms() * before.speed_percent / 100
+
+  // Reports that are close together get less leeway, or a run of small jumps would all count.
+  if moved_ms > playable_ms + min(tolerance_ms, playable_ms) { return :seek }
+  if moved_ms < playable_ms - tolerance_ms { return :stall }
+  :steady(Span { from: before.position_ms, to: after.position_ms })
+}
+
 pub fn Step.motion(self) -> Motion {
   claim (result is :steady(_)) == kept_pace(@before, @after)
   claim if result is :steady(span) {
     span.from == @before.position_ms and span.to == @after.position_ms
   }
 
-  // However often a player reports, at least half of what counts had the time to be played.
-  claim if result is :steady(span) {
-    (span.to - span.from) * 100 <= 2 * (@after.at - @before.at).ms() * @before.speed_percent
-  }
+  motion_between(@before, @after)
+}
 
-  if @before.state is not :playing { return :idle }
+// Returns the stretch between two reports, if they have a gap between them and show steady viewing.
+fn bridge(before: Sample, after: Sample) -> Span? {
+  if Int(before.seq) + 1 >= after.seq { return none }
+  if motion_between(before, after) is :steady(span) { span } else { none }
+}
 
-  moved_ms = @after.position_ms - @before.position_ms
-  if moved_ms == 0 { return :stall }
-  if moved_ms < 0 or @after.at <= @before.at { return :seek }
-
-  playable_ms = (@after.at - @before.at).ms() * @before.speed_percent / 100
-
-  // Reports that are close together get less leeway, or a run of small jumps would all count.
-  if moved_ms > playable_ms + min(tolerance_ms, playable_ms) { return :seek }
-  if moved_ms < playable_ms - tolerance_ms { return :stall }
-  :steady(Span { from: @before.position_ms, to: @after.position_ms })
+// What a new report adds to what its session shows, and takes from it.
+pub data Arrival {
+  steps: List<Step> = [],
+  bridged: List<Span> = [],  // the stretches across the gaps on either side of it
+  withdrawn: Span? = none,   // the stretch across the gap that it's in, unless it bears that out
 }
 
 // A report is kept only until both of its neighbors have arrived, so a session with no gaps takes
@@ -76,9 +98,39 @@ pub fn Session.has(self, seq: u32) -> Bool {
   @seen.has(seq)
 }
 
-// Adds a report, and returns the steps that it completes. A repeat completes none.
-pub fn Session.add(edit self, sample: Sample) -> List<Step> {
-  claim every step in result {
+// Returns the stretches across the session's gaps, of those that overlap the window.
+pub fn Session.bridged(self, window: Span) -> List<Span> {
+  var found = List<Span>()
+  for i in 1..@loose_ends.size {
+    (before, after) = (@loose_ends[i - 1], @loose_ends[i])
+    if before.position_ms >= window.to or after.position_ms <= window.from { continue }
+
+    // The two could also be the ends of an unbroken run.
+    if not @seen.has(Int(before.seq) + 1) and bridge(before, after) is some(span) {
+      found.push(span)
+    }
+  }
+
+  found
+}
+
+// Says what a new report does to the gaps, given the nearest reports on either side of it.
+fn split_gap(before: Sample?, sample: Sample, after: Sample?) -> Arrival {
+  var arrival = Arrival {}
+  if before is some(first) and bridge(first, sample) is some(span) { arrival.bridged.push(span) }
+  if after is some(last) and bridge(sample, last) is some(span) { arrival.bridged.push(span) }
+  if before is some(first) and after is some(last) {
+    is_borne_out =
+      motion_between(first, sample) is :steady(_) and motion_between(sample, last) is :steady(_)
+    if not is_borne_out { arrival.withdrawn = bridge(first, last) }
+  }
+
+  arrival
+}
+
+// Adds a report, and says what difference that makes. A repeat makes none.
+pub fn Session.add(edit self, sample: Sample) -> Arrival {
+  claim every step in result.steps {
     (step.after == sample and (old @loose_ends).has(step.before))
       or (step.before == sample and (old @loose_ends).has(step.after))
   }
@@ -93,7 +145,7 @@ pub fn Session.add(edit self, sample: Sample) -> List<Step> {
     every step: Step {
       if (step.after == sample and (old self).keeps(step.before))
           or (step.before == sample and (old self).keeps(step.after)) {
-        result.has(step)
+        result.steps.has(step)
       }
     }
   }
@@ -109,19 +161,20 @@ pub fn Session.add(edit self, sample: Sample) -> List<Step> {
     }
   }
 
-  var steps = List<Step>()
-  if @has(sample.seq) { return steps }
+  if @has(sample.seq) { return Arrival {} }
 
   seq = Int(sample.seq)
+  index = @loose_ends.partition_point(other => other.seq < seq)
+  var arrival = split_gap(@loose_ends.get(index - 1), sample, @loose_ends.get(index))
   for other in @loose_ends {
-    if other.seq == seq - 1 { steps.push(Step { before: other, after: sample }) }
-    if other.seq == seq + 1 { steps.push(Step { before: sample, after: other }) }
+    if other.seq == seq - 1 { arrival.steps.push(Step { before: other, after: sample }) }
+    if other.seq == seq + 1 { arrival.steps.push(Step { before: sample, after: other }) }
   }
 
   @seen.add(Span { from: seq, to: seq + 1 })
-  @loose_ends.insert(@loose_ends.partition_point(other => other.seq < seq), sample)
+  @loose_ends.insert(index, sample)
   @loose_ends.retain(end => (Int(end.seq) - seq).abs() > 1 or lacks_neighbor(@seen, end.seq))
-  steps
+  arrival
 }
 
 fn lacks_neighbor(seen: Spans, seq: Int) -> Bool {

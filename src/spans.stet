@@ -31,7 +31,7 @@ pub spec fn covers(spans: [Span], point: Int) -> Bool {
 pub fn Spans.has(self, point: Int) -> Bool {
   claim result == covers(@spans, point)
 
-  @spans.any(span => span.from <= point < span.to)
+  @spans.get(@spans.partition_point(span => span.to <= point)) is some(span) and span.from <= point
 }
 
 // Adds the span's numbers, and joins it to any spans that it overlaps or touches.
