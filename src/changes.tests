@@ -41,6 +41,20 @@ test "finishing is urgent when a pause in the credits does it" {
   expect priority_of(report(5, 70, 90, :paused), [report(0, 0, 0), report(1, 60, 60)]) == :urgent
 }
 
+test "finishing is urgent when a gap does it, and other gaps are routine" {
+  expect priority_of(report(8, 80, 80), [report(0, 0, 0)]) == :urgent
+  expect priority_of(report(1, 10, 10), [report(8, 80, 80)]) == :urgent
+  expect priority_of(report(7, 70, 70), [report(0, 0, 0)]) == :routine
+  expect priority_of(report(1, 10, 10), [report(3, 30, 30, :stopped)]) == :routine
+}
+
+test "a late report that shows a skip in a gap leaves the episode unfinished again" {
+  var folded = history_of([report(0, 0, 0), report(8, 90, 90, :stopped)])
+  expect cards.card(folded, harbor()) is :next(_)
+  expect apply(edit folded, :playback(report(4, 10, 85, :paused)), harbor()) == :routine
+  expect cards.card(folded, harbor()) is :resume(_)
+}
+
 test "a title's going and coming back are urgent" {
   var folded = History()
   removal = Report.remove(Removal { viewer: "ann", title: "harbor", at: Moment.from_seconds(5) })

@@ -2,7 +2,7 @@
 import format
 import ./catalog { Episode, Title }
 import ./history { History }
-import ./reports { Mark, Playback, Sample, State, Status }
+import ./reports { Mark, Playback, Report, Sample, State, Status }
 import ./spans { Spans }
 
 pub fn report(
@@ -36,4 +36,33 @@ pub fn history_of(playbacks: [Playback]) -> History {
   var folded = History()
   for playback in playbacks { _ = folded.play(playback) }
   folded
+}
+
+pub fn playbacks_in(heard: [Report]) -> List<Playback> {
+  heard.filter_map(sent => if sent is :playback(playback) { playback } else { none })
+}
+
+pub data Stretch { episode: Text, from_ms: Int, to_ms: Int, spans_gap: Bool }
+
+// A slow model of steady viewing, which judges each report with the next one of its session.
+pub fn steady_stretches(heard: [Playback]) -> List<Stretch> {
+  heard.filter_map(first => {
+    before = first.sample.value
+    later = heard.filter(other => {
+      (other.episode, other.device, other.session) == (first.episode, first.device, first.session)
+        and other.sample.value.seq > before.seq
+    })
+
+    after = (try later.min_by(other => other.sample.value.seq)).sample.value
+    due_ms = (after.at - before.at).ms() * before.speed_percent / 100
+    moved_ms = after.position_ms - before.position_ms
+    if before.state is not :playing or (moved_ms - due_ms).abs() > 500 { return none }
+    if moved_ms <= 0 or moved_ms > 2 * due_ms { return none }
+    Stretch {
+      episode: first.episode,
+      from_ms: before.position_ms,
+      to_ms: after.position_ms,
+      spans_gap: after.seq > before.seq + 1,
+    }
+  })
 }

@@ -6,8 +6,8 @@ import json { Json }
 import ./ids { Id }
 import ./progress { Progress, grows_by, is_union, plays }
 import ./reports { Mark, Playback, Removal, Report, Sample, Status }
-import ./sessions { Session, Step, kept_pace }
-import ./spans { Point, Spans }
+import ./sessions { Arrival, Session, Step, kept_pace }
+import ./spans { Point, Span, Spans, everywhere }
 
 // Where a session was left, and when it was last viewed. The newer of two wins, and the fields
 // after `at` break a tie.
@@ -32,7 +32,8 @@ Stop is Ordered
 data Inherited { progress: Progress, viewed_at: Moment? }
 
 // What the viewer has seen of one episode. `progress` and `resume` come from the sessions that
-// count. The others are kept too, since one of them may go on viewing.
+// count. The others are kept too, since one of them may go on viewing. The stretches across a
+// session's gaps are in `progress` but not in its share, since a late report may withdraw them.
 pub type Viewing {
   pub readonly progress: Progress = Progress {},
   pub readonly resume: Resume? = none,
@@ -300,22 +301,27 @@ spec fn notes_stop(was: Stop?, now: Stop?, sample: Sample) -> Bool {
   now == if stop_of(sample) is some(stop) { max(was else stop, stop) } else { was }
 }
 
-// Takes in what a report shows, along with the steps that it completes.
-fn Viewing.add(edit self, playback: Playback, steps: [Step]) {
+// Takes in what a report shows, once it has been added to its session.
+fn Viewing.add(edit self, playback: Playback, arrival: Arrival) {
   claim identical(@sessions, old @sessions) and @inherited == old @inherited
   claim @watched_mark == old @watched_mark and @unwatched_mark == old @unwatched_mark
 
   spec own_name = session_name(playback)
-  claim grows_by((old self).share_in(own_name), @share_in(own_name), playback.sample.value, steps)
+  claim grows_by(
+    (old self).share_in(own_name),
+    @share_in(own_name),
+    playback.sample.value,
+    arrival.steps,
+  )
   claim if not @counts(own_name) {
     @progress == old @progress
   } else if (old self).counts(own_name) {
-    grows_by(old @progress, @progress, playback.sample.value, steps)
+    grows_by(old @progress, @progress, playback.sample.value, arrival.steps)
   } else {
     is_union(@progress, old @progress, @share_in(own_name))
   }
 
-  claim moves_on((old self).left_off_in(own_name), @left_off_in(own_name), playback, steps)
+  claim moves_on((old self).left_off_in(own_name), @left_off_in(own_name), playback, arrival.steps)
   claim notes_stop((old self).stop_in(own_name), @stop_in(own_name), playback.sample.value)
   claim is_newest(
     @resume,
@@ -334,7 +340,7 @@ fn Viewing.add(edit self, playback: Playback, steps: [Step]) {
     other == own_name or @share_in(other) == (old self).share_in(other)
   }
 
-  claim every step in steps {
+  claim every step in arrival.steps {
     if kept_pace(step.before, step.after) and outlasts(step.after.at, @unwatched_mark) {
       @resume is some(now) and now.at >= step.after.at
     }
@@ -343,11 +349,16 @@ fn Viewing.add(edit self, playback: Playback, steps: [Step]) {
   sample = playback.sample.value
   name = session_name(playback)
   did_count = @counts(name)
-  @shares.get_or_insert(name, Progress {}).add(sample, steps)
+  @shares.get_or_insert(name, Progress {}).add(sample, arrival.steps)
   if starts_playing(sample) { @note(name, resume_at(playback, sample, sample.at)) }
 
-  for done, step in steps {
-    invariant moves_on((old self).left_off_in(name), @left_off_in(name), playback, steps[..done])
+  for done, step in arrival.steps {
+    invariant moves_on(
+      (old self).left_off_in(name),
+      @left_off_in(name),
+      playback,
+      arrival.steps[..done],
+    )
     invariant is_newest(@resume, old @resume, if @counts(name) { @left_off_in(name) } else { none })
 
     if viewed_at(step) is some(at) { @note(name, resume_at(playback, step.after, at)) }
@@ -360,8 +371,15 @@ fn Viewing.add(edit self, playback: Playback, steps: [Step]) {
 
   if not @counts(name) { return }
 
-  // A session that has just got past the mark brings along all that it watched before.
-  if did_count { @progress.add(sample, steps) } else { @progress.include(@shares[name]) }
+  if did_count {
+    @progress.add(sample, arrival.steps)
+    @progress.watched.add_within(arrival.bridged, everywhere)
+    if arrival.withdrawn is some(span) { @recount(span) }
+  } else {
+    // A session that has just got past the mark brings along all that it watched before.
+    @progress.include(@shares[name])
+    @progress.watched.add_within(@sessions[name].bridged(everywhere), everywhere)
+  }
 
   // The stop and the viewing may have come in either order.
   if @stops.get(name) is some(stop) and @left_off.get(name) is some(viewed) {
@@ -387,7 +405,7 @@ fn Viewing.has_mark(self, status: Status, at: Moment) -> Bool {
 
 // The total has the progress of each session that outlasts the mark, and what was inherited if that
 // does, and nothing else.
-spec fn Viewing.leaves(self, mark_at: Moment, total: Progress) -> Bool {
+spec fn Viewing.leaves(self, mark_at: Moment?, total: Progress) -> Bool {
   spec kept = kept_of(@inherited, mark_at)
   (every ms: Int {
     total.has_watched(ms)
@@ -403,7 +421,7 @@ spec fn Viewing.leaves(self, mark_at: Moment, total: Progress) -> Bool {
     }
 }
 
-spec fn kept_of(inherited: Inherited?, mark_at: Moment) -> Progress {
+spec fn kept_of(inherited: Inherited?, mark_at: Moment?) -> Progress {
   if inherited is some(whole) and outlasts(whole.viewed_at, mark_at) {
     whole.progress
   } else {
@@ -435,12 +453,15 @@ spec fn takes_mark(was: Viewing, now: Viewing, status: Status, at: Moment) -> Bo
     }
 }
 
-// Adds up the progress that outlasts an unwatched mark.
-fn Viewing.progress_since(self, mark_at: Moment) -> Progress {
+// Adds up the progress that outlasts an unwatched mark, with just the stretches inside the window.
+fn Viewing.progress_since(self, mark_at: Moment?, window: Span) -> Progress {
   claim @leaves(mark_at, result)
 
   var total = Progress {}
-  if @inherited is some(whole) and outlasts(whole.viewed_at, mark_at) { total = whole.progress }
+  if @inherited is some(whole) and outlasts(whole.viewed_at, mark_at) {
+    total.include(whole.progress, window)
+  }
+
   for name, share in @shares {
     invariant every ms: Int {
       total.has_watched(ms)
@@ -460,10 +481,24 @@ fn Viewing.progress_since(self, mark_at: Moment) -> Progress {
         })
     }
 
-    if outlasts(@left_off.get(name)?.at, mark_at) { total.include(share) }
+    if outlasts(@left_off.get(name)?.at, mark_at) { total.include(share, window) }
+  }
+
+  for name, session in @sessions {
+    if outlasts(@left_off.get(name)?.at, mark_at) {
+      total.watched.add_within(session.bridged(window), window)
+    }
   }
 
   total
+}
+
+// Works out afresh what's watched inside the window. A stretch can't simply be taken out, since
+// some of it may have been watched at another time too.
+fn Viewing.recount(edit self, window: Span) {
+  counted = @progress_since(@unwatched_mark, window)
+  @progress.watched.remove(window)
+  @progress.watched.add_within(counted.watched.spans, window)
 }
 
 fn Viewing.mark(edit self, status: Status, at: Moment) {
@@ -475,7 +510,7 @@ fn Viewing.mark(edit self, status: Status, at: Moment) {
   match status {
     :watched => @watched_mark = at
     :unwatched => {
-      @progress = @progress_since(at)
+      @progress = @progress_since(at, everywhere)
 
       // The resume point is in the newest session, so if that one doesn't count, none does.
       if not outlasts(@resume?.at, at) { @resume = none }
@@ -757,18 +792,18 @@ pub fn History.play(edit self, playback: Playback) -> List<Step>? {
 
   edit viewing = @episodes.get_or_insert(playback.episode, Viewing {})
   sample = playback.sample.value
-  steps = viewing.sessions.get_or_insert(session_name(playback), Session()).add(sample).steps
-  viewing.add(playback, steps)
+  arrival = viewing.sessions.get_or_insert(session_name(playback), Session()).add(sample)
+  viewing.add(playback, arrival)
   if viewing.resume is some(resume) { @resume = latest(@resume, resume) }
 
   if starts_playing(sample) { @pressed_play_at = latest(@pressed_play_at, sample.at) }
-  for done, step in steps {
-    invariant notes_presses(old @pressed_play_at, @pressed_play_at, sample, steps[..done])
+  for done, step in arrival.steps {
+    invariant notes_presses(old @pressed_play_at, @pressed_play_at, sample, arrival.steps[..done])
 
     if resumes_playing(step) { @pressed_play_at = latest(@pressed_play_at, step.after.at) }
   }
 
-  steps
+  arrival.steps
 }
 
 // Returns false if this removal or a later one is already known. What was watched is kept.

@@ -29,11 +29,39 @@ test "dragging through an episode in small jumps watches none of it" {
   expect history_of(drag).watched() == []
 }
 
-test "a gap isn't counted until the missing report shows what happened in it" {
+test "a steady gap counts, unless the missing report turns up and shows a seek" {
   around = [report(0, 0, 0), report(2, 20, 20)]
-  expect history_of(around).watched() == []
+  expect history_of(around).watched() == [(0, 20)]
   expect history_of([around[0], around[1], report(1, 10, 10)]).watched() == [(0, 20)]
   expect history_of([around[0], around[1], report(1, 10, 80)]).watched() == []
+}
+
+test "a skip that a stall cancels out is hidden by a gap, until its report arrives" {
+  around = [report(0, 0, 0), report(3, 40, 40)]
+  expect history_of(around).watched() == [(0, 40)]
+  expect history_of(around + [report(1, 10, 10)]).watched() == [(0, 40)]
+  expect history_of(around + [report(1, 10, 10), report(2, 10, 30)]).watched() == [(0, 10)]
+}
+
+test "taking back a gap's stretch leaves what was watched of it at other times" {
+  history = history_of([
+    report(0, 0, 0),
+    report(2, 50, 50),
+    report(3, 60, 10),
+    report(4, 65, 15),
+    report(6, 70, 20),
+    report(0, 100, 30, device: "phone"),
+    report(1, 105, 35, device: "phone"),
+    report(3, 130, 60, device: "phone"),
+    report(1, 25, 90),
+  ])
+  expect history.watched() == [(10, 20), (30, 60)]
+}
+
+test "a gap gives no resume point and no newer time" {
+  expect history_of([report(1, 10, 10), report(3, 30, 30)]).resume is none
+  first = report(0, 0, 0)
+  expect history_of([first, report(3, 30, 30)]).resume == history_of([first]).resume
 }
 
 test "late viewing from an offline phone is counted, but leaves the resume point alone" {
@@ -226,6 +254,10 @@ test "a player that carries on, pauses or stops doesn't bring a title back" {
   expect is_gone_after([report(0, 90, 0), report(1, 110, 20), report(2, 120, 30, state)])
 }
 
+test "a gap doesn't bring a title back, whatever was pressed in it" {
+  expect is_gone_after([report(0, 90, 0, each(State.all)), report(3, 120, 30)])
+}
+
 test "pressing play brings a title back" {
   expect not is_gone_after([report(0, 101, 0)])
   expect not is_gone_after([report(8, 110, 0), report(7, 90, 0, :paused)])
@@ -267,6 +299,12 @@ test "a session that goes on viewing after an unwatched mark keeps what it watch
     report(3, 210, 60),
   ])
   expect history.watched() == [(0, 20), (50, 60)] and history.position() == 60
+}
+
+test "a gap's stretch is kept or forgotten with its session, which the gap doesn't make count" {
+  gap = [report(0, 90, 0), report(2, 110, 20)]
+  expect unwatched_among(gap).watched() == []
+  expect unwatched_among(gap + [report(3, 120, 30)]).watched() == [(0, 30)]
 }
 
 test "neither a stop, a frozen player nor a start at the same instant outlasts an unwatched mark" {

@@ -6,7 +6,7 @@ import random
 import system { FakeDisk }
 import ./cards { Card, Place }
 import ./changes
-import ./helpers { harbor }
+import ./helpers { harbor, playbacks_in, steady_stretches }
 import ./history { History }
 import ./reports { Key, Playback, Removal, Report, Sample, State }
 import ./store { Store }
@@ -272,13 +272,18 @@ test "so is the history of a household that has finished an episode" (
   expect_history_matches(acted_out(opening + acts), seed)
 }
 
-test "with reports missing, the order still doesn't matter and nothing skipped counts" (
+test "with reports missing, the order still doesn't matter and only a steady gap hides a skip" (
   acts: List<(Device, Act)>,
   seed: u32,
 ) {
   var rng = random.new(seed)
-  household = acted_out(acts)
+  var household = acted_out(acts)
   delivered = household.reports.filter(_ => rng.below(4) > 0)
+  for gap in steady_stretches(playbacks_in(delivered)).filter(stretch => stretch.spans_gap) {
+    episode = Episode.from_name(gap.episode) else panic("it came from an Episode")
+    household.stretches.push((episode, gap.from_ms, gap.to_ms))
+  }
+
   folded = fold(shuffled_with_repeats(delivered, edit rng), edit rng)
   expect folded == fold(delivered, edit rng)
   for episode in Episode.all {

@@ -6,7 +6,7 @@ import random
 import ./cards { Card, Place }
 import ./catalog { Title }
 import ./changes
-import ./helpers { mark, report }
+import ./helpers { mark, playbacks_in, report }
 import ./history { History }
 import ./reports { Playback, Report, State, Status }
 import ./spans { Span }
@@ -63,10 +63,6 @@ fn last_mark(heard: [Report], episode: Str, status: Status) -> Int? {
 fn standing_mark(heard: [Report], episode: Str) -> Int? {
   watched = try last_mark(heard, episode, :watched)
   if last_mark(heard, episode, :unwatched) is some(at) and at >= watched { none } else { watched }
-}
-
-fn playbacks_in(heard: [Report]) -> List<Playback> {
-  heard.filter_map(sent => if sent is :playback(playback) { playback } else { none })
 }
 
 // The history that there would be if no mark and no session that doesn't count had ever been sent.

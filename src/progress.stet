@@ -2,7 +2,7 @@
 import json { Json }
 import ./reports { Sample }
 import ./sessions { Step, kept_pace }
-import ./spans { Point, Spans, covers }
+import ./spans { Point, Span, Spans, covers, everywhere }
 
 pub data Progress {
   watched: Spans = Spans(),
@@ -43,9 +43,13 @@ pub fn Progress.add(edit self, sample: Sample, steps: [Step]) {
   }
 }
 
-pub fn Progress.include(edit self, other: Progress) {
-  claim is_union(self, old self, other)
+// Takes in how far the other has got, and what it has watched inside the window.
+pub fn Progress.include(edit self, other: Progress, window: Span = everywhere) {
+  claim @furthest_ms == max(old @furthest_ms, other.furthest_ms)
+  claim every ms: Int {
+    @has_watched(ms) == ((old self).has_watched(ms) or (window.has(ms) and other.has_watched(ms)))
+  }
 
   @furthest_ms = max(@furthest_ms, other.furthest_ms)
-  for span in other.watched.spans { @watched.add(span) }
+  @watched.add_within(other.watched.spans, window)
 }

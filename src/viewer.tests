@@ -3,7 +3,7 @@
 import random
 import ./cards
 import ./changes
-import ./helpers { harbor, report }
+import ./helpers { harbor, playbacks_in, report, steady_stretches }
 import ./history { History }
 import ./reports { Removal, Report, State }
 
@@ -119,15 +119,25 @@ test "the history is what really happened, however the reports arrive" (
   }
 }
 
-test "no skipped second counts, whichever reports are still missing" (acts: List<Act>, seed: u32) {
+test "no skipped second counts, unless lost reports hide it between two that kept pace" (
+  acts: List<Act>,
+  seed: u32,
+) {
   var evening = Evening {}
   evening.send(:playing)
   for act in acts { evening.act(act) }
 
   var rng = random.new(seed)
-  folded = fold(evening.reports.filter(_ => rng.below(3) > 0))
+  delivered = evening.reports.filter(_ => rng.below(3) > 0)
+  gaps = steady_stretches(playbacks_in(delivered)).filter(stretch => stretch.spans_gap)
+  folded = fold(delivered)
   viewing = folded.episodes.get("e1") else return
   for second in 0..100 {
-    if viewing.progress.watched.has(second * 1000) { expect evening.watched.has(second) }
+    is_watched = viewing.progress.watched.has(second * 1000)
+    if gaps.any(gap => gap.from_ms <= second * 1000 < gap.to_ms) {
+      expect is_watched
+    } else if is_watched {
+      expect evening.watched.has(second)
+    }
   }
 }
