@@ -66,11 +66,52 @@ pub type History {
 pub History is Json
 
 pub Viewing is Json {
+  version = 4
+
+  fn upgrade(take old: ViewingV3) -> Viewing {
+    var viewing = Viewing {
+      progress: old.progress,
+      resume: old.resume,
+      watched_mark: old.watched_mark,
+      unwatched_mark: old.unwatched_mark,
+      sessions: old.sessions,
+      left_off: old.left_off,
+      stops: old.stops,
+      shares: old.shares,
+      inherited: old.inherited,
+    }
+
+    // Every build has kept the reports on either side of a gap, so the old gaps can be judged now.
+    viewing.progress.include(viewing.progress_since(viewing.unwatched_mark, everywhere))
+    viewing
+  }
+}
+
+// A Viewing as it was saved before gaps counted.
+type ViewingV3 {
+  progress: Progress = Progress {},
+  resume: Resume? = none,
+  watched_mark: Moment? = none,
+  unwatched_mark: Moment? = none,
+  sessions: Map<Text, Session> = Map(),
+  left_off: Map<Text, Resume> = Map(),
+  stops: Map<Text, Stop> = Map(),
+  shares: Map<Text, Progress> = Map(),
+  inherited: Inherited? = none,
+}
+  claim every name, own in @left_off {
+    name == own.session_name()
+      and if outlasts(own.at, @unwatched_mark) { @resume is some(newest) and own <= newest }
+  }
+
+  claim if @resume is some(newest) { outlasts(newest.at, @unwatched_mark) }
+
+pub ViewingV3 is Json {
   version = 3
 
-  fn upgrade(take old: ViewingV2) -> Viewing {
+  fn upgrade(take old: ViewingV2) -> ViewingV3 {
     progress = Progress { watched: old.watched, furthest_ms: old.furthest_ms }
-    Viewing {
+    ViewingV3 {
       progress,
       inherited: Inherited { progress, viewed_at: old.resume?.at },
       resume: old.resume,

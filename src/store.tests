@@ -125,6 +125,58 @@ test "an old episode that's marked unwatched stays so when its late reports arri
   expect history.episodes["e1"].progress == progress.Progress {} and history.resume is none
 }
 
+// A phone's session that was marked unwatched, and a television's after it, as they were saved
+// before gaps counted. Each has a steady gap.
+fn load_third_layout() -> History {
+  on_phone = `{"at":"1970-01-01T00:00:00.000Z","goes_on":true,"device":"phone","session":"s",`
+    + `"seq":0,"episode":"e1","position_ms":90000}`
+  viewed = `{"at":"1970-01-01T00:01:50.000Z","goes_on":false,"device":"tv","session":"s",`
+    + `"seq":1,"episode":"e1","position_ms":10000}`
+  stopped = viewed.replace(`"seq":1`, `"seq":4`).replace("10000", "85000")
+  share = `{"watched":{"spans":[{"from":0,"to":10000}]},"furthest_ms":85000}`
+  file = `{"viewer":"ann","title":"harbor","history":{"resume":STOPPED,`
+    + `"pressed_play_at":"1970-01-01T00:01:40.000Z","episodes":{"e1":{"stet_version":3,`
+    + `"progress":SHARE,"resume":STOPPED,"unwatched_mark":"1970-01-01T00:00:50.000Z","sessions":{`
+    + `"phone/s":{"seen":{"spans":[{"from":0,"to":1},{"from":2,"to":3}]},"loose_ends":[`
+    + `{"seq":0,"at":"1970-01-01T00:00:00.000Z","position_ms":90000,"state":"playing"},`
+    + `{"seq":2,"at":"1970-01-01T00:00:10.000Z","position_ms":100000,"state":"playing"}]},`
+    + `"tv/s":{"seen":{"spans":[{"from":0,"to":2},{"from":4,"to":5}]},"loose_ends":[`
+    + `{"seq":1,"at":"1970-01-01T00:01:50.000Z","position_ms":10000,"state":"playing"},`
+    + `{"seq":4,"at":"1970-01-01T00:03:05.000Z","position_ms":85000,"state":"stopped"}]}},`
+    + `"left_off":{"phone/s":ON_PHONE,"tv/s":VIEWED},"stops":{"tv/s":{"seq":4,"position_ms":85000}},`
+    + `"shares":{"phone/s":{"watched":{"spans":[]},"furthest_ms":100000},"tv/s":SHARE}}}}}`
+  with_places =
+    file.replace("ON_PHONE", on_phone).replace("VIEWED", viewed).replace("STOPPED", stopped)
+  io.make_folders("db/ann")
+  io.save("db/ann/harbor.json", with_places.replace("SHARE", share))
+  test_store().load(key_of("ann"))
+}
+
+test "the gaps of a history from before they counted do now, in the sessions that count" {
+  var history = load_third_layout()
+  var fresh = history_of([
+    report(0, 0, 90, device: "phone"),
+    report(2, 10, 100, device: "phone"),
+    report(0, 100, 0),
+    report(1, 110, 10),
+    report(4, 185, 85, :stopped),
+  ])
+  _ = fresh.mark(mark(:unwatched, 50))
+  expect history == fresh and in_seconds(history.episodes["e1"].progress.watched) == [(0, 85)]
+
+  _ = history.play(report(2, 120, 80))
+  expect in_seconds(history.episodes["e1"].progress.watched) == [(0, 10)]
+}
+
+test "taking back a gap's stretch leaves what an episode had before marks" {
+  var history = load_second_layout()
+  _ = history.play(report(0, 500, 80, device: "tablet"))
+  _ = history.play(report(2, 520, 100, device: "tablet"))
+  expect in_seconds(history.episodes["e1"].progress.watched) == [(0, 100)]
+  _ = history.play(report(1, 510, 0, device: "tablet"))
+  expect in_seconds(history.episodes["e1"].progress.watched) == [(0, 90)]
+}
+
 test "a file that's cut short or belongs to someone else is damaged, and not empty" {
   test_store().save(key_of("ann"), History())
   io.make_folders("db/bob")
