@@ -928,3 +928,126 @@ test "a mark that's wrong in any part is refused whole" with scenarios {
       == [urgent_save("ann", resume_card(600_000)).replace("urgent", "routine")]
   })
 }
+
+// The reports that arrive from one of Ann's sessions of Harbor. Each is a number, the seconds since
+// 20:00, a position in milliseconds and a state.
+fn surviving(
+  episode: Str,
+  name: Str,
+  samples: [(u32, Int, Int, State)],
+  device: Str = "tv",
+  first_speed: reports.Speed = 100,
+) -> Text {
+  start = time.parse("2026-03-04T20:00:00Z") else panic("it's a time")
+  var lines = ""
+  for i, (seq, seconds, position_ms, state) in samples {
+    speed_percent = if i == 0 { first_speed } else { 100 }
+    sample =
+      format.Flat(Sample { seq, at: start + 1s * seconds, position_ms, state, speed_percent })
+    playback = Playback { viewer: "ann", title: "harbor", episode, device, session: name, sample }
+    lines += json.encode(Report.playback(playback)) + "\n"
+  }
+
+  lines
+}
+
+fn expect_shown(lines: [Text]) {
+  expect keeper("show ann harbor") == CommandResult { stdout: lines.join("\n") + "\n" }
+}
+
+test "an episode is finished though most of its reports are lost" with scenarios {
+  with_keeper(() => {
+    input = surviving("s1e1", "a", [
+      (0, 0, 0, :playing),
+      (1, 10, 10_000, :playing),
+      (3, 30, 30_000, :playing),
+      (4, 40, 40_000, :playing),
+      (145, 1450, 1_450_000, :stopped),
+    ])
+    expect saves_of(input, four_episode_catalog()) == [urgent_save("ann", card_at("next", "s1e2"))]
+    expect_shown([
+      `{"episode":"s1e1","finished":true,"position_ms":1450000,"watched_ms":1450000,`
+        + `"stretches":[{"from":0,"to":1450000}]}`,
+    ])
+  })
+}
+
+test "a gap goes by the leeway, the earlier report's state and speed, and its own session"
+    with scenarios {
+  with_keeper(() => {
+    drifting = surviving("s1e1", "a", [
+      (0, 0, 0, :playing),
+      (2, 20, 20_500, :playing),
+      (4, 40, 41_001, :playing),
+      (6, 60, 60_501, :playing),
+      (8, 80, 80_000, :playing),
+    ])
+    slowing: List<(u32, Int, Int, State)> = [
+      (0, 100, 0, :playing),
+      (2, 120, 30_000, :playing),
+      (4, 140, 50_000, :paused),
+      (6, 160, 70_000, :playing),
+    ]
+    input = drifting
+      + surviving("s1e2", "b", slowing, first_speed: 150)
+      + surviving("s1e3", "c", [(1, 210, 10_000, :playing), (2, 220, 20_000, :playing)])
+      + surviving("s1e3", "d", [(4, 240, 40_000, :playing), (5, 250, 50_000, :playing)])
+    expect saves_of(input, four_episode_catalog())
+      == [urgent_save("ann", card_at("resume", "s1e3", 50)).replace("urgent", "routine")]
+    expect_shown([
+      `{"episode":"s1e1","finished":false,"position_ms":0,"watched_ms":40000,`
+        + `"stretches":[{"from":0,"to":20500},{"from":41001,"to":60501}]}`,
+      `{"episode":"s1e2","finished":false,"position_ms":0,"watched_ms":50000,`
+        + `"stretches":[{"from":0,"to":50000}]}`,
+      `{"episode":"s1e3","finished":false,"position_ms":50000,"watched_ms":20000,`
+        + `"stretches":[{"from":10000,"to":20000},{"from":40000,"to":50000}]}`,
+    ])
+  })
+}
+
+test "a gap that finishes an episode is urgent, and leaves the resume point" with scenarios {
+  with_keeper(() => {
+    input = surviving("s1e1", "a", [
+      (0, 0, 360_000, :playing),
+      (1, 1070, 1_430_000, :playing),
+      (3, 1090, 1_450_000, :playing),
+    ])
+    expect saves_of(input, four_episode_catalog()) == [urgent_save("ann", resume_card(1_430_000))]
+    expect_shown([
+      `{"episode":"s1e1","finished":true,"position_ms":1430000,"watched_ms":1090000,`
+        + `"stretches":[{"from":360000,"to":1450000}]}`,
+    ])
+  })
+}
+
+test "gaps are forgotten with their sessions, and count once where they overlap" with scenarios {
+  with_keeper(() => {
+    on_phone: List<(u32, Int, Int, State)> = [
+      (0, 1800, 20_000, :playing),
+      (1, 1810, 30_000, :playing),
+      (4, 1840, 60_000, :stopped),
+    ]
+    input = surviving("s1e1", "a", [(0, 0, 600_000, :playing), (3, 30, 630_000, :stopped)])
+      + mark_line("ann", ["s1e1"], "unwatched", "04T20:10")
+      + surviving("s1e1", "b", [(0, 1200, 0, :playing), (4, 1240, 40_000, :stopped)])
+      + surviving("s1e1", "c", on_phone, "phone")
+    expect saves_of(input, four_episode_catalog()) == [urgent_save("ann", resume_card(60_000))]
+    expect_shown([
+      `{"episode":"s1e1","finished":false,"position_ms":60000,"watched_ms":60000,`
+        + `"stretches":[{"from":0,"to":60000}]}`,
+    ])
+  })
+}
+
+test "a later run takes back a saved gap's stretch when its report shows a pause" with scenarios {
+  with_keeper(() => {
+    around = surviving("s1e1", "a", [(0, 0, 0, :playing), (145, 1450, 1_450_000, :stopped)])
+    expect saves_of(around) == [urgent_save("ann", card_at("next", "s1e2"))]
+    expect saves_of(surviving("s1e1", "a", [(144, 1440, 1_440_000, :playing)])).size == 1
+    expect saves_of(surviving("s1e1", "a", [(1, 10, 10_000, :paused)])).size == 1
+    expect_shown([
+      `{"episode":"s1e1","finished":false,"position_ms":1450000,"watched_ms":20000,`
+        + `"stretches":[{"from":0,"to":10000},{"from":1440000,"to":1450000}]}`,
+    ])
+  })
+}
