@@ -4,10 +4,12 @@ part replay
 
 import json { Json }
 import ./ids { Id }
-import ./progress { Progress, grows_by, is_union, plays }
+import ./progress { Progress, grows_by }
 import ./reports { Mark, Playback, Removal, Report, Sample, Status }
-import ./sessions { Arrival, Session, Step, kept_pace }
-import ./spans { Point, Span, Spans, everywhere }
+import ./sessions {
+  Arrival, Session, Step, accounts_for, bridges_its_gaps, kept_pace, played_between, plays,
+}
+import ./spans { Point, Span, Spans, covers, everywhere }
 
 // Where a session was left, and when it was last viewed. The newer of two wins, and the fields
 // after `at` break a tie.
@@ -327,6 +329,57 @@ spec fn Viewing.share_in(self, name: Text) -> Progress { @shares.get(name) else 
 
 fn Viewing.counts(self, name: Str) -> Bool { outlasts(@left_off.get(name)?.at, @unwatched_mark) }
 
+spec fn Viewing.bridges(self, name: Text, ms: Int) -> Bool {
+  @sessions.get(name) is some(session) and session.bridges(ms)
+}
+
+spec fn Viewing.is_sound(self, name: Text) -> Bool {
+  if @sessions.get(name) is some(session) { session.is_sound() } else { true }
+}
+
+// The millisecond is in the share or a gap of a session that outlasts the mark, or in what was
+// inherited if that does.
+spec fn Viewing.has_stretch(self, mark_at: Moment?, ms: Int) -> Bool {
+  kept_of(@inherited, mark_at).has_watched(ms) or any name: Text {
+    outlasts(@left_off_in(name)?.at, mark_at)
+      and (@share_in(name).has_watched(ms) or @bridges(name, ms))
+  }
+}
+
+spec fn Viewing.is_right_about(self, ms: Int) -> Bool {
+  opaque
+  @progress.has_watched(ms) == @has_stretch(@unwatched_mark, ms)
+}
+
+// An episode gets as far as its session has, if that counts.
+spec fn gets_further(was: Viewing, now: Viewing, name: Text, sample: Sample) -> Bool {
+  if not now.counts(name) {
+    now.progress == was.progress
+  } else if was.counts(name) {
+    now.progress.furthest_ms == max(was.progress.furthest_ms, sample.position_ms)
+  } else {
+    now.progress.furthest_ms == max(was.progress.furthest_ms, now.share_in(name).furthest_ms)
+  }
+}
+
+// It gains the report's stretches, or all of its session's if that has only now come to count.
+// What's withdrawn is worked out afresh.
+spec fn watches(was: Viewing, now: Viewing, name: Text, arrival: Arrival) -> Bool {
+  opaque
+  every ms: Int {
+    now.progress.has_watched(ms)
+      == if not now.counts(name) {
+        was.progress.has_watched(ms)
+      } else if not was.counts(name) {
+        was.progress.has_watched(ms) or now.share_in(name).has_watched(ms) or now.bridges(name, ms)
+      } else if arrival.withdraws(ms) {
+        now.has_stretch(now.unwatched_mark, ms)
+      } else {
+        was.progress.has_watched(ms) or plays(arrival.steps, ms) or covers(arrival.bridged, ms)
+      }
+  }
+}
+
 fn Viewing.stop_in(self, name: Str) -> Stop? { @stops.get(name) }
 
 spec fn resume_from(viewed: Resume?, stop: Stop?) -> Resume? {
@@ -354,14 +407,8 @@ fn Viewing.add(edit self, playback: Playback, arrival: Arrival) {
     playback.sample.value,
     arrival.steps,
   )
-  claim if not @counts(own_name) {
-    @progress == old @progress
-  } else if (old self).counts(own_name) {
-    grows_by(old @progress, @progress, playback.sample.value, arrival.steps)
-  } else {
-    is_union(@progress, old @progress, @share_in(own_name))
-  }
-
+  claim gets_further(old self, self, own_name, playback.sample.value)
+  claim watches(old self, self, own_name, arrival)
   claim moves_on((old self).left_off_in(own_name), @left_off_in(own_name), playback, arrival.steps)
   claim notes_stop((old self).stop_in(own_name), @stop_in(own_name), playback.sample.value)
   claim is_newest(
@@ -446,13 +493,10 @@ fn Viewing.has_mark(self, status: Status, at: Moment) -> Bool {
 
 // The total has the progress of each session that outlasts the mark, and what was inherited if that
 // does, and nothing else.
-spec fn Viewing.leaves(self, mark_at: Moment?, total: Progress) -> Bool {
+spec fn Viewing.leaves(self, mark_at: Moment?, window: Span, total: Progress) -> Bool {
   spec kept = kept_of(@inherited, mark_at)
   (every ms: Int {
-    total.has_watched(ms)
-      == (kept.has_watched(ms) or any name: Text {
-        outlasts(@left_off_in(name)?.at, mark_at) and @share_in(name).has_watched(ms)
-      })
+    total.has_watched(ms) == (window.has(ms) and @has_stretch(mark_at, ms))
   })
     and every ms: Int {
       total.has_reached(ms)
@@ -490,13 +534,13 @@ spec fn takes_mark(was: Viewing, now: Viewing, status: Status, at: Moment) -> Bo
     and if now.unwatched_mark == was.unwatched_mark {
       now.progress == was.progress
     } else {
-      was.leaves(at, now.progress)
+      was.leaves(at, everywhere, now.progress)
     }
 }
 
 // Adds up the progress that outlasts an unwatched mark, with just the stretches inside the window.
 fn Viewing.progress_since(self, mark_at: Moment?, window: Span) -> Progress {
-  claim @leaves(mark_at, result)
+  claim @leaves(mark_at, window, result)
 
   var total = Progress {}
   if @inherited is some(whole) and outlasts(whole.viewed_at, mark_at) {
@@ -506,11 +550,12 @@ fn Viewing.progress_since(self, mark_at: Moment?, window: Span) -> Progress {
   for name, share in @shares {
     invariant every ms: Int {
       total.has_watched(ms)
-        == (kept_of(@inherited, mark_at).has_watched(ms) or any done: Text {
-          not _rest.has(done)
-            and outlasts(@left_off_in(done)?.at, mark_at)
-            and @share_in(done).has_watched(ms)
-        })
+        == (window.has(ms)
+          and (kept_of(@inherited, mark_at).has_watched(ms) or any done: Text {
+            not _rest.has(done)
+              and outlasts(@left_off_in(done)?.at, mark_at)
+              and @share_in(done).has_watched(ms)
+          }))
     }
 
     invariant every ms: Int {
@@ -525,7 +570,17 @@ fn Viewing.progress_since(self, mark_at: Moment?, window: Span) -> Progress {
     if outlasts(@left_off.get(name)?.at, mark_at) { total.include(share, window) }
   }
 
+  spec shared = total
   for name, session in @sessions {
+    invariant total.furthest_ms == shared.furthest_ms
+    invariant every ms: Int {
+      total.has_watched(ms)
+        == (shared.has_watched(ms)
+          or (window.has(ms) and any done: Text {
+            not _rest.has(done) and outlasts(@left_off_in(done)?.at, mark_at) and @bridges(done, ms)
+          }))
+    }
+
     if outlasts(@left_off.get(name)?.at, mark_at) {
       total.watched.add_within(session.bridged(window), window)
     }
@@ -537,6 +592,17 @@ fn Viewing.progress_since(self, mark_at: Moment?, window: Span) -> Progress {
 // Works out afresh what's watched inside the window. A stretch can't simply be taken out, since
 // some of it may have been watched at another time too.
 fn Viewing.recount(edit self, window: Span) {
+  claim identical(self, Viewing { ..old self, progress: @progress })
+  claim @progress.furthest_ms == old @progress.furthest_ms
+  claim every ms: Int {
+    @progress.has_watched(ms)
+      == if window.has(ms) {
+        @has_stretch(@unwatched_mark, ms)
+      } else {
+        (old @progress).has_watched(ms)
+      }
+  }
+
   counted = @progress_since(@unwatched_mark, window)
   @progress.watched.remove(window)
   @progress.watched.add_within(counted.watched.spans, window)
@@ -703,8 +769,19 @@ spec fn takes_place(
     }
 }
 
-// What a new report does to progress: its own session's grows. So does its episode's if the session
-// counts, and by all that the session has if it has only now come to.
+// If the episode had just the stretches of its sessions that count, it still has.
+spec fn stays_right(was: Viewing, now: Viewing, name: Text) -> Bool {
+  opaque
+  if was.is_sound(name) {
+    now.is_sound(name) and every ms: Int {
+      if was.is_right_about(ms) { now.is_right_about(ms) }
+    }
+  } else {
+    true
+  }
+}
+
+// What a new report does to progress: its own session's share grows, and its episode's follows.
 spec fn makes_progress(
   was: History,
   now: History,
@@ -713,25 +790,23 @@ spec fn makes_progress(
   steps: [Step],
 ) -> Bool {
   spec sample = playback.sample.value
-  spec share = now.share_in(playback.episode, name)
-  spec before = was.viewing_of(playback.episode).progress
-  spec after = now.viewing_of(playback.episode).progress
-  grows_by(was.share_in(playback.episode, name), share, sample, steps)
-    and (if not now.counts(playback.episode, name) {
-      after == before
-    } else if was.counts(playback.episode, name) {
-      grows_by(before, after, sample, steps)
-    } else {
-      is_union(after, before, share)
-    })
+  spec before = was.viewing_of(playback.episode)
+  spec after = now.viewing_of(playback.episode)
+  grows_by(before.share_in(name), after.share_in(name), sample, steps)
+    and gets_further(before, after, name, sample)
+    and stays_right(before, after, name)
     and (every episode: Text {
-      episode == playback.episode
-        or now.viewing_of(episode).progress == was.viewing_of(episode).progress
+      episode == playback.episode or identical(now.viewing_of(episode), was.viewing_of(episode))
     })
-    and every episode: Text, other: Text {
-      (episode == playback.episode and other == name)
-        or now.share_in(episode, other) == was.share_in(episode, other)
-    }
+    and leaves_other_sessions(before, after, name)
+}
+
+spec fn leaves_other_sessions(was: Viewing, now: Viewing, name: Text) -> Bool {
+  every other: Text {
+    other == name
+      or (now.share_in(other) == was.share_in(other)
+        and identical(now.sessions.get(other), was.sessions.get(other)))
+  }
 }
 
 spec fn keeps_marks(was: History, now: History) -> Bool {
@@ -802,8 +877,8 @@ pub fn History.play(edit self, playback: Playback) -> List<Step>? {
     takes_place(old self, self, playback, session_name(playback), steps)
   }
 
-  // Exactly the milliseconds that were played at the clock's pace become watched, and any new
-  // report shows how far the viewer has got, whatever its state.
+  // Exactly the milliseconds that were played at the clock's pace are watched, across gaps too, and
+  // any new report shows how far the viewer has got, whatever its state.
   claim if result is some(steps) {
     makes_progress(old self, self, playback, session_name(playback), steps)
   }
@@ -833,8 +908,11 @@ pub fn History.play(edit self, playback: Playback) -> List<Step>? {
 
   edit viewing = @episodes.get_or_insert(playback.episode, Viewing {})
   sample = playback.sample.value
+  spec was = viewing
   arrival = viewing.sessions.get_or_insert(session_name(playback), Session()).add(sample)
+  spec paired = viewing
   viewing.add(playback, arrival)
+  proof stretches_follow(was, paired, viewing, session_name(playback), sample, arrival)
   if viewing.resume is some(resume) { @resume = latest(@resume, resume) }
 
   if starts_playing(sample) { @pressed_play_at = latest(@pressed_play_at, sample.at) }

@@ -1,7 +1,7 @@
 // How much of an episode has been seen, in one session or in several together.
 import json { Json }
 import ./reports { Sample }
-import ./sessions { Step, kept_pace }
+import ./sessions { Step, plays }
 import ./spans { Point, Span, Spans, covers, everywhere }
 
 pub data Progress {
@@ -15,21 +15,9 @@ pub spec fn Progress.has_watched(self, ms: Int) -> Bool { covers(@watched.spans,
 
 pub spec fn Progress.has_reached(self, ms: Int) -> Bool { 0 < ms <= @furthest_ms }
 
-pub spec fn plays(steps: [Step], ms: Int) -> Bool {
-  any step in steps {
-    kept_pace(step.before, step.after) and step.before.position_ms <= ms < step.after.position_ms
-  }
-}
-
 pub spec fn grows_by(was: Progress, now: Progress, sample: Sample, steps: [Step]) -> Bool {
   now.furthest_ms == max(was.furthest_ms, sample.position_ms) and every ms: Int {
     now.has_watched(ms) == (was.has_watched(ms) or plays(steps, ms))
-  }
-}
-
-pub spec fn is_union(both: Progress, a: Progress, b: Progress) -> Bool {
-  both.furthest_ms == max(a.furthest_ms, b.furthest_ms) and every ms: Int {
-    both.has_watched(ms) == (a.has_watched(ms) or b.has_watched(ms))
   }
 }
 

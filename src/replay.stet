@@ -30,6 +30,27 @@ pub spec fn is_pair(heard: [Report], a: Playback, b: Playback) -> Bool {
     and Int(a.sample.value.seq) + 1 == b.sample.value.seq
 }
 
+// The two have a gap between them: one or more numbers, of which none has been heard.
+pub spec fn is_gap(heard: [Report], a: Playback, b: Playback) -> Bool {
+  was_heard(heard, a)
+    and was_heard(heard, b)
+    and in_one_session(a, b)
+    and Int(a.sample.value.seq) + 1 < b.sample.value.seq
+    and every other: Playback {
+      if was_heard(heard, other) and in_one_session(a, other) {
+        not (a.sample.value.seq < other.sample.value.seq < b.sample.value.seq)
+      }
+    }
+}
+
+spec fn session_bridged(heard: [Report], episode: Text, name: Text, ms: Int) -> Bool {
+  any a: Playback, b: Playback {
+    is_gap(heard, a, b)
+      and belongs(a, episode, name)
+      and played_between(a.sample.value, b.sample.value, ms)
+  }
+}
+
 spec fn session_watched(heard: [Report], episode: Text, name: Text, ms: Int) -> Bool {
   any a: Playback, b: Playback {
     is_pair(heard, a, b)
@@ -102,7 +123,8 @@ spec fn session_counts(heard: [Report], episode: Text, name: Text) -> Bool {
 
 pub spec fn shows_watched(heard: [Report], episode: Text, ms: Int) -> Bool {
   any name: Text {
-    session_counts(heard, episode, name) and session_watched(heard, episode, name, ms)
+    session_counts(heard, episode, name)
+      and (session_watched(heard, episode, name, ms) or session_bridged(heard, episode, name, ms))
   }
 }
 
@@ -175,11 +197,8 @@ spec fn History.has_got_as_far_as(self, heard: [Report]) -> Bool {
 spec fn History.adds_up(self) -> Bool {
   opaque
   (every episode: Text { @viewing_of(episode).inherited is none })
-    and (every episode: Text, ms: Int {
-      @has_watched(episode, ms) == any name: Text {
-        @counts(episode, name) and @share_in(episode, name).has_watched(ms)
-      }
-    })
+    and (every episode: Text, name: Text { @viewing_of(episode).is_sound(name) })
+    and (every episode: Text, ms: Int { @viewing_of(episode).is_right_about(ms) })
     and every episode: Text, ms: Int {
       @has_reached(episode, ms) == any name: Text {
         @counts(episode, name) and @share_in(episode, name).has_reached(ms)
@@ -353,6 +372,34 @@ proof fn shares_follow(
   require name == session_name(playback), makes_progress(was, now, playback, name, steps)
   claim now.has_stretches_of(heard)
   claim now.has_got_as_far_as(heard)
+}
+
+// `paired` is the episode once the report is in its session, and `now` once it has been taken in.
+proof fn stretches_follow(
+  was: Viewing,
+  paired: Viewing,
+  now: Viewing,
+  name: Text,
+  sample: Sample,
+  arrival: Arrival,
+) {
+  require paired.progress == was.progress, paired.counts(name) == was.counts(name)
+  require now.inherited == was.inherited, now.unwatched_mark == was.unwatched_mark
+  require leaves_other_sessions(was, now, name), if was.counts(name) { now.counts(name) }
+  require every other: Text {
+    other == name or now.left_off_in(other) == was.left_off_in(other)
+  }
+
+  require grows_by(was.share_in(name), now.share_in(name), sample, arrival.steps)
+  require watches(paired, now, name, arrival)
+  require if was.is_sound(name) {
+    now.is_sound(name) and now.sessions.get(name) is some(session) and any earlier: Session {
+      accounts_for(earlier, session, arrival)
+        and every ms: Int { earlier.bridges(ms) == was.bridges(name, ms) }
+    }
+  }
+
+  claim stays_right(was, now, name)
 }
 
 proof fn totals_follow(was: History, now: History, playback: Playback, name: Text, steps: [Step]) {
@@ -735,7 +782,66 @@ proof fn counts_by_its_reports(history: History, heard: [Report], episode: Text,
   claim history.counts(episode, name) == session_counts(heard, episode, name)
 }
 
+proof fn bridges_by_its_reports(
+  history: History,
+  heard: [Report],
+  episode: Text,
+  name: Text,
+  ms: Int,
+) {
+  require history.remembers(heard), history.viewing_of(episode).is_sound(name)
+  claim history.viewing_of(episode).bridges(name, ms) == session_bridged(heard, episode, name, ms)
+
+  prove every a: Playback, b: Playback {
+    if belongs(a, episode, name) { in_one_session(a, b) == belongs(b, episode, name) }
+  } by {
+    sessions_are_kept_apart(a, b)
+  }
+
+  if history.viewing_of(episode).sessions.get(name) is some(session) {
+    bridges_its_gaps(session, ms)
+    prove every seq: Int {
+      session.has_seen(seq) == history.has_seen(episode, name, seq)
+    }
+
+    prove every sample: Sample {
+      session.keeps(sample) == history.keeps(episode, name, sample)
+    }
+
+    prove every other: Playback {
+      if was_heard(heard, other) and belongs(other, episode, name) {
+        session.has_seen(other.sample.value.seq)
+      }
+    }
+
+    prove every a: Playback, b: Playback {
+      if was_heard(heard, a)
+          and was_heard(heard, b)
+          and belongs(a, episode, name)
+          and belongs(b, episode, name) {
+        is_gap(heard, a, b) == session.is_gap(a.sample.value, b.sample.value)
+      }
+    }
+
+    prove every before: Sample, after: Sample {
+      if session.is_gap(before, after) and played_between(before, after, ms) {
+        session_bridged(heard, episode, name, ms)
+      }
+    } by {
+      prove history.keeps(episode, name, before) and history.keeps(episode, name, after)
+      prove any a: Playback {
+        was_heard(heard, a) and belongs(a, episode, name) and a.sample.value == before
+      }
+
+      prove any b: Playback {
+        was_heard(heard, b) and belongs(b, episode, name) and b.sample.value == after
+      }
+    }
+  }
+}
+
 proof fn adds_up_by_its_reports(history: History, heard: [Report], episode: Text) {
+  require history.remembers(heard)
   require history.has_sessions_left_by(heard), history.has_last_marks_of(heard), history.adds_up()
   require history.has_stretches_of(heard), history.has_got_as_far_as(heard)
   claim every ms: Int {
@@ -750,6 +856,19 @@ proof fn adds_up_by_its_reports(history: History, heard: [Report], episode: Text
     history.counts(episode, name) == session_counts(heard, episode, name)
   } by {
     counts_by_its_reports(history, heard, episode, name)
+  }
+
+  prove every name: Text, ms: Int {
+    history.viewing_of(episode).bridges(name, ms) == session_bridged(heard, episode, name, ms)
+  } by {
+    bridges_by_its_reports(history, heard, episode, name, ms)
+  }
+
+  prove every ms: Int {
+    history.has_watched(episode, ms) == shows_watched(heard, episode, ms)
+  } by {
+    prove history.viewing_of(episode).is_right_about(ms)
+    unfold history.viewing_of(episode).is_right_about(ms)
   }
 }
 
@@ -818,9 +937,17 @@ proof fn marks_agree(a: History, b: History, one: [Report], other: [Report]) {
   }
 }
 
+proof fn gaps_agree(one: [Report], other: [Report], episode: Text, name: Text, ms: Int) {
+  require every report: Report { one.has(report) == other.has(report) }
+  claim session_bridged(one, episode, name, ms) == session_bridged(other, episode, name, ms)
+
+  prove every playback: Playback { was_heard(one, playback) == was_heard(other, playback) }
+  prove every a: Playback, b: Playback { is_gap(one, a, b) == is_gap(other, a, b) }
+}
+
 proof fn progress_agrees(a: History, b: History, one: [Report], other: [Report]) {
   require a.has_stretches_of(one), b.has_stretches_of(other), a.adds_up(), b.adds_up()
-  require a.has_got_as_far_as(one), b.has_got_as_far_as(other)
+  require a.has_got_as_far_as(one), b.has_got_as_far_as(other), a.remembers(one), b.remembers(other)
   require every report: Report { one.has(report) == other.has(report) }
   require every episode: Text, name: Text { a.counts(episode, name) == b.counts(episode, name) }
   claim every episode: Text, ms: Int { a.has_watched(episode, ms) == b.has_watched(episode, ms) }
@@ -832,6 +959,22 @@ proof fn progress_agrees(a: History, b: History, one: [Report], other: [Report])
 
   prove every episode: Text, name: Text, ms: Int {
     a.share_in(episode, name).has_reached(ms) == b.share_in(episode, name).has_reached(ms)
+  }
+
+  prove every episode: Text, name: Text, ms: Int {
+    a.viewing_of(episode).bridges(name, ms) == b.viewing_of(episode).bridges(name, ms)
+  } by {
+    bridges_by_its_reports(a, one, episode, name, ms)
+    bridges_by_its_reports(b, other, episode, name, ms)
+    gaps_agree(one, other, episode, name, ms)
+  }
+
+  prove every episode: Text, ms: Int {
+    a.has_watched(episode, ms) == b.has_watched(episode, ms)
+  } by {
+    prove a.viewing_of(episode).is_right_about(ms) and b.viewing_of(episode).is_right_about(ms)
+    unfold a.viewing_of(episode).is_right_about(ms)
+    unfold b.viewing_of(episode).is_right_about(ms)
   }
 }
 
@@ -1014,17 +1157,48 @@ pub proof fn stays_gone_until_played(reports: [Report]) {
   }
 }
 
-// Whatever the marks, a millisecond is only watched if it was played at the clock's pace.
+// Whatever the marks, a millisecond is only watched if two reports show it played at the clock's
+// pace, and none between them has been heard that could say otherwise.
 pub proof fn no_mark_counts_a_skip(reports: [Report], episode: Text, ms: Int) {
   require is_consistent(reports), replay(reports).has_watched(episode, ms)
   claim any a: Playback, b: Playback {
-    is_pair(reports, a, b)
+    (is_pair(reports, a, b) or is_gap(reports, a, b))
       and a.episode == episode
       and kept_pace(a.sample.value, b.sample.value)
       and a.sample.value.position_ms <= ms < b.sample.value.position_ms
   }
 
   has_what_counts(reports, episode)
+}
+
+// However many reports are lost between two that kept pace, and whatever else is heard, the viewer
+// has all that lies between them. Only a mark that forgets the session can take it away.
+pub proof fn lost_reports_cost_nothing(reports: [Report], a: Playback, b: Playback, ms: Int) {
+  require is_consistent(reports), is_gap(reports, a, b), kept_pace(a.sample.value, b.sample.value)
+  require a.sample.value.position_ms <= ms < b.sample.value.position_ms
+  require session_counts(reports, a.episode, session_name(a))
+  claim replay(reports).has_watched(a.episode, ms)
+
+  has_what_counts(reports, a.episode)
+  prove session_bridged(reports, a.episode, session_name(a), ms)
+}
+
+// A gap never hides a skip that's known. If an episode's only session passes a millisecond just
+// once, in a jump, then that isn't watched, whichever other reports are lost or late.
+pub proof fn no_gap_covers_a_known_skip(reports: [Report], a: Playback, b: Playback, ms: Int) {
+  require is_consistent(reports),
+    is_pair(reports, a, b),
+    not kept_pace(a.sample.value, b.sample.value)
+  require every other: Playback {
+    if was_heard(reports, other) and other.episode == a.episode {
+      in_one_session(a, other)
+        and (other.sample.value.position_ms <= ms) == (other.sample.value.seq <= a.sample.value.seq)
+    }
+  }
+
+  claim not replay(reports).has_watched(a.episode, ms)
+
+  if replay(reports).has_watched(a.episode, ms) { no_mark_counts_a_skip(reports, a.episode, ms) }
 }
 
 // Steady viewing stays watched, and the viewer resumes no earlier, unless it's been marked since.

@@ -1,8 +1,10 @@
 // Pairs up the reports of one playback session, in whatever order they arrive, and says what the
 // player did between two that are consecutive or have a gap between them.
+part bridging
+
 import json { Json }
 import ./reports { Sample }
-import ./spans { Span, Spans, covers }
+import ./spans { Span, Spans, covers, everywhere }
 
 // How far a position may be from where the clock puts it. This has to stay under a second, or a
 // skipped second could pass for jitter.
@@ -26,6 +28,14 @@ pub spec fn kept_pace(before: Sample, after: Sample) -> Bool {
     and before.at < after.at
     and before.position_ms < after.position_ms
     and played - 500 <= after.position_ms - before.position_ms <= played + min(500, played)
+}
+
+pub spec fn played_between(before: Sample, after: Sample, ms: Int) -> Bool {
+  kept_pace(before, after) and before.position_ms <= ms < after.position_ms
+}
+
+pub spec fn plays(steps: [Step], ms: Int) -> Bool {
+  any step in steps { played_between(step.before, step.after, ms) }
 }
 
 fn motion_between(before: Sample, after: Sample) -> Motion {
@@ -64,6 +74,11 @@ pub fn Step.motion(self) -> Motion {
 
 // Returns the stretch between two reports, if they have a gap between them and show steady viewing.
 fn bridge(before: Sample, after: Sample) -> Span? {
+  claim (result is not none) == (Int(before.seq) + 1 < after.seq and kept_pace(before, after))
+  claim if result is some(span) {
+    span.from == before.position_ms and span.to == after.position_ms
+  }
+
   if Int(before.seq) + 1 >= after.seq { return none }
   if motion_between(before, after) is :steady(span) { span } else { none }
 }
@@ -85,7 +100,54 @@ pub spec fn Session.has_seen(self, seq: Int) -> Bool { covers(@seen.spans, seq) 
 
 pub spec fn Session.keeps(self, sample: Sample) -> Bool { @loose_ends.has(sample) }
 
+// The loose ends are in order and have been seen, and include each report that lacks a neighbor.
+pub spec fn Session.is_sound(self) -> Bool {
+  opaque
+  is_ascending(@loose_ends)
+    and (every end in @loose_ends { @has_seen(end.seq) })
+    and every seq: Int {
+      if @has_seen(seq) and ((seq > 0 and not @has_seen(seq - 1)) or not @has_seen(seq + 1)) {
+        any end in @loose_ends { end.seq == seq }
+      }
+    }
+}
+
+spec fn is_ascending(ends: [Sample]) -> Bool {
+  every i in 0..ends.size, j in 0..ends.size {
+    if i < j { ends[i].seq < ends[j].seq }
+  }
+}
+
+// One or more numbers lie between the two reports, and none of them has been seen.
+pub spec fn Session.is_gap(self, before: Sample, after: Sample) -> Bool {
+  @keeps(before) and @keeps(after) and Int(before.seq) + 1 < after.seq and every seq: Int {
+    if before.seq < seq < after.seq { not @has_seen(seq) }
+  }
+}
+
+pub spec fn Session.has_gap_over(self, ms: Int) -> Bool {
+  any before: Sample, after: Sample { @is_gap(before, after) and played_between(before, after, ms) }
+}
+
+spec fn Session.has_gap_at(self, i: Int) -> Bool {
+  1 <= i < @loose_ends.size
+    and not @has_seen(Int(@loose_ends[i - 1].seq) + 1)
+    and Int(@loose_ends[i - 1].seq) + 1 < @loose_ends[i].seq
+}
+
+// The same as `has_gap_over` in a sound session, but in terms of the order of its loose ends.
+pub spec fn Session.bridges(self, ms: Int) -> Bool {
+  opaque
+
+  claim if result { everywhere.has(ms) }
+
+  any i in 1..@loose_ends.size {
+    @has_gap_at(i) and played_between(@loose_ends[i - 1], @loose_ends[i], ms)
+  }
+}
+
 pub fn Session.new() -> Session {
+  claim result.is_sound() and every ms: Int { not result.bridges(ms) }
   claim every seq: Int { not result.has_seen(seq) }
   claim every sample: Sample { not result.keeps(sample) }
 
@@ -100,8 +162,20 @@ pub fn Session.has(self, seq: u32) -> Bool {
 
 // Returns the stretches across the session's gaps, of those that overlap the window.
 pub fn Session.bridged(self, window: Span) -> List<Span> {
+  claim every ms: Int {
+    if window.has(ms) { covers(result, ms) == @bridges(ms) }
+  }
+
   var found = List<Span>()
   for i in 1..@loose_ends.size {
+    invariant every ms: Int {
+      if window.has(ms) {
+        covers(found, ms) == any done in 1..min(i, @loose_ends.size) {
+          @has_gap_at(done) and played_between(@loose_ends[done - 1], @loose_ends[done], ms)
+        }
+      }
+    }
+
     (before, after) = (@loose_ends[i - 1], @loose_ends[i])
     if before.position_ms >= window.to or after.position_ms <= window.from { continue }
 
@@ -114,8 +188,32 @@ pub fn Session.bridged(self, window: Span) -> List<Span> {
   found
 }
 
+pub spec fn Arrival.withdraws(self, ms: Int) -> Bool { @withdrawn is some(span) and span.has(ms) }
+
+spec fn is_bridged(before: Sample?, after: Sample?, ms: Int) -> Bool {
+  before is some(first)
+    and after is some(last)
+    and Int(first.seq) + 1 < last.seq
+    and played_between(first, last, ms)
+}
+
+spec fn splits(before: Sample?, sample: Sample, after: Sample?, arrival: Arrival) -> Bool {
+  (every ms: Int {
+    covers(arrival.bridged, ms) == (is_bridged(before, sample, ms) or is_bridged(sample, after, ms))
+  })
+    and every ms: Int {
+      arrival.withdraws(ms)
+        == (is_bridged(before, after, ms)
+          and before is some(first)
+          and after is some(last)
+          and not (kept_pace(first, sample) and kept_pace(sample, last)))
+    }
+}
+
 // Says what a new report does to the gaps, given the nearest reports on either side of it.
 fn split_gap(before: Sample?, sample: Sample, after: Sample?) -> Arrival {
+  claim splits(before, sample, after, result) and result.steps.is_empty()
+
   var arrival = Arrival {}
   if before is some(first) and bridge(first, sample) is some(span) { arrival.bridged.push(span) }
   if after is some(last) and bridge(sample, last) is some(span) { arrival.bridged.push(span) }
@@ -126,6 +224,18 @@ fn split_gap(before: Sample?, sample: Sample, after: Sample?) -> Arrival {
   }
 
   arrival
+}
+
+// The arrival has each millisecond that the gaps have gained, and each that they've lost.
+pub spec fn accounts_for(was: Session, now: Session, arrival: Arrival) -> Bool {
+  opaque
+  every ms: Int {
+    (if covers(arrival.bridged, ms) { now.bridges(ms) })
+      and (if now.bridges(ms) { was.bridges(ms) or covers(arrival.bridged, ms) })
+      and if was.bridges(ms) {
+        now.bridges(ms) or plays(arrival.steps, ms) or arrival.withdraws(ms)
+      }
+  }
 }
 
 // Adds a report, and says what difference that makes. A repeat makes none.
@@ -161,12 +271,18 @@ pub fn Session.add(edit self, sample: Sample) -> Arrival {
     }
   }
 
+  claim if (old self).is_sound() { @is_sound() and accounts_for(old self, self, result) }
+
   if @has(sample.seq) { return Arrival {} }
 
   seq = Int(sample.seq)
   index = @loose_ends.partition_point(other => other.seq < seq)
   var arrival = split_gap(@loose_ends.get(index - 1), sample, @loose_ends.get(index))
+  spec was = self
+  spec split = arrival
   for other in @loose_ends {
+    invariant arrival.bridged == split.bridged and arrival.withdrawn == split.withdrawn
+
     if other.seq == seq - 1 { arrival.steps.push(Step { before: other, after: sample }) }
     if other.seq == seq + 1 { arrival.steps.push(Step { before: sample, after: other }) }
   }
@@ -174,6 +290,19 @@ pub fn Session.add(edit self, sample: Sample) -> Arrival {
   @seen.add(Span { from: seq, to: seq + 1 })
   @loose_ends.insert(index, sample)
   @loose_ends.retain(end => (Int(end.seq) - seq).abs() > 1 or lacks_neighbor(@seen, end.seq))
+  proof if was.is_sound() {
+    finds_those_around(was, sample, index)
+    stays_sound(was, self, sample)
+    gaps_follow(
+      was,
+      self,
+      was.loose_ends.get(index - 1),
+      sample,
+      was.loose_ends.get(index),
+      arrival,
+    )
+  }
+
   arrival
 }
 

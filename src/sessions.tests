@@ -1,5 +1,4 @@
 import ./reports { State }
-import ./spans { everywhere }
 
 fn sample(seq: u32, at_ms: Int, position_ms: Int, state: State = :playing) -> Sample {
   Sample { seq, at: Moment.from_ms(at_ms), position_ms, state }
