@@ -26,13 +26,6 @@ pub proof fn bridges_its_gaps(session: Session, ms: Int) {
       if session.has_seen(seq) { has_end_between(session, Int(ends[i - 1].seq) + 1, seq) }
     }
   }
-
-  prove every i in 0..ends.size, j in 0..ends.size {
-    if session.is_gap(ends[i], ends[j]) { j == i + 1 and session.has_gap_at(j) }
-  } by {
-    prove i < j
-    prove session.has_seen(ends[j - 1].seq)
-  }
 }
 
 // `now` has seen the new report too, and keeps it and the old loose ends for as long as they're
@@ -135,6 +128,7 @@ proof fn gaps_follow(
   prove every ms: Int {
     was.bridges(ms) == was.has_gap_over(ms) and now.bridges(ms) == now.has_gap_over(ms)
   } by {
+    // The facts above are about gaps, and this carries them over to both sessions' stretches.
     bridges_its_gaps(was, ms)
     bridges_its_gaps(now, ms)
   }

@@ -794,8 +794,6 @@ proof fn bridges_by_its_reports(
 
   prove every a: Playback, b: Playback {
     if belongs(a, episode, name) { in_one_session(a, b) == belongs(b, episode, name) }
-  } by {
-    sessions_are_kept_apart(a, b)
   }
 
   if history.viewing_of(episode).sessions.get(name) is some(session) {
@@ -828,7 +826,6 @@ proof fn bridges_by_its_reports(
         session_bridged(heard, episode, name, ms)
       }
     } by {
-      prove history.keeps(episode, name, before) and history.keeps(episode, name, after)
       prove any a: Playback {
         was_heard(heard, a) and belongs(a, episode, name) and a.sample.value == before
       }
@@ -940,9 +937,6 @@ proof fn marks_agree(a: History, b: History, one: [Report], other: [Report]) {
 proof fn gaps_agree(one: [Report], other: [Report], episode: Text, name: Text, ms: Int) {
   require every report: Report { one.has(report) == other.has(report) }
   claim session_bridged(one, episode, name, ms) == session_bridged(other, episode, name, ms)
-
-  prove every playback: Playback { was_heard(one, playback) == was_heard(other, playback) }
-  prove every a: Playback, b: Playback { is_gap(one, a, b) == is_gap(other, a, b) }
 }
 
 proof fn progress_agrees(a: History, b: History, one: [Report], other: [Report]) {
@@ -1054,7 +1048,6 @@ pub proof fn never_lags_its_session(reports: [Report], seen: Resume) {
 
   counts_by_its_reports(replay(reports), reports, seen.episode, seen.session_name())
   spec left = replay(reports).left_off_in(seen.episode, seen.session_name())
-  prove is_left_at(reports, seen.episode, seen.session_name(), left)
   prove left is some(own) and is_within(seen, own)
 }
 

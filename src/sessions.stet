@@ -168,14 +168,6 @@ pub fn Session.bridged(self, window: Span) -> List<Span> {
 
   var found = List<Span>()
   for i in 1..@loose_ends.size {
-    invariant every ms: Int {
-      if window.has(ms) {
-        covers(found, ms) == any done in 1..min(i, @loose_ends.size) {
-          @has_gap_at(done) and played_between(@loose_ends[done - 1], @loose_ends[done], ms)
-        }
-      }
-    }
-
     (before, after) = (@loose_ends[i - 1], @loose_ends[i])
     if before.position_ms >= window.to or after.position_ms <= window.from { continue }
 
@@ -279,10 +271,7 @@ pub fn Session.add(edit self, sample: Sample) -> Arrival {
   index = @loose_ends.partition_point(other => other.seq < seq)
   var arrival = split_gap(@loose_ends.get(index - 1), sample, @loose_ends.get(index))
   spec was = self
-  spec split = arrival
   for other in @loose_ends {
-    invariant arrival.bridged == split.bridged and arrival.withdrawn == split.withdrawn
-
     if other.seq == seq - 1 { arrival.steps.push(Step { before: other, after: sample }) }
     if other.seq == seq + 1 { arrival.steps.push(Step { before: sample, after: other }) }
   }

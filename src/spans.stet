@@ -78,12 +78,7 @@ pub fn Spans.remove(edit self, removed: Span) {
   (from, to) = (@spans[start].from, @spans[end - 1].to)
   spec was = @spans
   @spans.remove_range(start, end)
-  prove every i in 0..start { was[i].to <= removed.from and was[i].to < from }
-  prove every i in end..was.size { was[i].from >= removed.to and was[i].from > to }
   prove every i in start..end { from <= was[i].from and was[i].to <= to }
-  prove every point: Int {
-    covers(@spans, point) == (covers(was, point) and not (from <= point < to))
-  }
 
   prove every point: Int {
     if covers(@spans, point) { not removed.has(point) }
