@@ -30,6 +30,13 @@ A feed is a file, a named pipe or standard input, with one report on each line:
 
 The catalog lists each title's episodes in order, as in demo/catalog.json. A film is a title with one episode.
 
+## Lost reports
+Where a session's numbers have a gap, the reports on either side are judged like two consecutive ones. If the earlier is `playing`, and the position kept pace with the clock to within half a second, the stretch between them is watched, however long the gap is.
+
+- A gap adds that stretch and nothing else: no resume point, no `viewed_at` and no press of play. An unwatched mark keeps or forgets it with its session.
+- If a missing report turns up after all, each side of it is judged afresh. One that shows a seek, a stall or a pause takes that side back, which can leave an episode unfinished again.
+- The gaps in histories that earlier builds saved count too, at once and with nothing sent again.
+
 ## Marks
 A viewer puts their history right by marking one or more episodes as `watched` or `unwatched`. Marks go by `at`, and not by when they arrive.
 
@@ -49,7 +56,7 @@ A viewer puts their history right by marking one or more episodes as `watched` o
 
     keeper: the feeds are paused, because the backlog is full (--max-waiting 100000)
 
-Every feed is open at once, so keep their number well under `ulimit -n`. A session is slow if it has tens of thousands of gaps in its numbers, and so is an unwatched mark that keeps that many stretches. A history grows by some 530 bytes with each session.
+Every feed is open at once, so keep their number well under `ulimit -n`. A session is slow if it has tens of thousands of gaps in its numbers, and so is an unwatched mark that keeps that many stretches, or opening an earlier build's history that has them. Taking back a gap's stretch looks at each of the episode's sessions. A history grows by some 530 bytes with each session.
 
 It ends when every feed has ended and everything is saved and printed. A signal stops the feeds, and a second one ends the grace period. A kill loses what was still waiting, so send the recent reports again afterward. Repeats are harmless.
 
@@ -57,12 +64,12 @@ The exit code is 1 if a line was refused, a feed or a history couldn't be read, 
 
 ## Limits
 - The store is a folder, which one worker uses at a time.
-- Devices don't report each seek. So a skip counts as watched if buffering cancels it out between the same two reports, such as 10 s of each. So does a skip of up to half a second.
+- Devices don't report each seek. So a skip counts as watched if buffering cancels it out between the same two reports, such as 10 s of each. So does a skip of up to half a second. A gap can hide a much longer one: a minute's pause and a minute's skip count as watched if all their reports are lost.
 - Nor do they report each press of play, which is dated by the next report. So a press just before a removal can bring the title back.
 - A television that plays on doesn't bring a removed title back. A new session does, even if the television starts it by itself for the next episode.
 - The devices' clocks say which viewing is newer. Two that differ by a minute can have their order wrong within that minute, and so can a removal and a press of play, or a mark and viewing.
-- A session counts whole or not at all. So one that goes on viewing after an unwatched mark keeps what it watched before, even on a television that was left playing. A stop alone isn't viewing.
-- In a history that was saved before there were marks, all that an episode had is kept or forgotten together, by its latest viewing then.
+- A session counts whole or not at all. So one that goes on viewing after an unwatched mark keeps what it watched before, even on a television that was left playing. A stop alone isn't viewing, and nor is a gap. So a session is forgotten if all that it has after the mark is gaps, even steady ones.
+- In a history that was saved before there were marks, all that an episode had is kept or forgotten together, by its latest viewing then. Its gaps go with their own sessions.
 - Standard error has to be read. If it's a pipe that fills up, the whole worker waits.
 - Histories that earlier builds saved still open, but may not gain from the stops and the positions in the credits that they took in then. An earlier build can't read what this one saves.
 
@@ -73,8 +80,9 @@ The proofs cover calls that return. They don't rule out a panic.
 - What's watched, what's finished, the resume points, the watched marks that stand and whether the title is removed come out the same, however late, how often or in what order the marks and other reports arrive.
 - A session counts exactly when it has viewing later than each of its episode's unwatched marks. The others give no stretches, no position in the credits and no resume point.
 - An episode that's marked unwatched has none of those until it has later viewing, and no watched mark that stands unless that's later too.
-- Steady viewing that's later than its episode's unwatched marks stays watched, and the title's resume point is no older than it. No mark makes a skipped millisecond count.
-- Exactly those milliseconds are watched that lie between two consecutive reports of a session that counts, whose position kept pace with the clock, to within half a second, and went no more than twice as far as there was time for. Every such pair is found. So neither a skip of a second or more nor a quick run of small ones counts, unless something else between the same two reports, such as a stall, cancels it out.
+- Steady viewing between consecutive reports that's later than its episode's unwatched marks stays watched, and the title's resume point is no older than it. Whatever the marks, nothing is watched without two reports that kept pace.
+- Exactly those milliseconds are watched that lie between two reports of a session that counts, which are consecutive or on either side of a gap, and whose position kept pace with the clock, to within half a second, and went no more than twice as far as there was time for. Every such pair is found. So neither a skip of a second or more nor a quick run of small ones counts, unless something else between the same two reports, such as a stall, cancels it out.
+- So lost reports cost a session that counts none of its viewing, if those on either side kept pace. And if two consecutive reports show that an episode's only session skipped a millisecond, and it never went back over it, no gap makes that count.
 - The title's resume point is in the session whose viewing has the latest time, of those that count. It has the episode and position of that session's highest-numbered report that shows viewing or is a stop, even if the device's clock was set back or the report before the stop is missing. Its time is always that of some viewing, so a stop alone never makes a session newer. Each episode's own is chosen in the same way.
 - An episode is finished exactly when it has a watched mark that stands, or when three quarters of what comes before its credits is watched and some report of a session that counts has a position in them.
 - A report that makes a stop the title's resume point is ranked as urgent.
@@ -84,13 +92,13 @@ The proofs cover calls that return. They don't rule out a panic.
 - Only an unwatched mark that's at least as late replaces a title's resume point by one with an earlier time, or by none. A late playback report leaves it as it was, unless it links up with a newer report of its own session, or moves it on within the session that it's already in.
 - A playback report replaces another device's resume point only if it shows viewing that's at least as new, however late a stop is dated.
 - Two sessions are never taken for one, whether they're on the same device or not.
-- An episode's watched time counts each millisecond once.
+- An episode's watched time counts each millisecond once, whether or not a gap gave it.
 - A mark is a repeat exactly when each of its episodes has one of that kind that's at least as late. It never changes whether the title is removed.
 - Without a watched mark that stands, no episode is finished with under three quarters of what comes before its credits watched.
 - A viewer with a resume point is moved on exactly when it's in a finished episode's credits or they've marked that episode watched since, unless they removed the title. They get the catalog's next episode, or the first later one that's unfinished if they've marked either of the two since. They're caught up only if there's no such episode.
 - One with watched marks and no resume point gets the episode after the furthest marked one, as of that one's mark, or is caught up.
 - A next episode starts from where they left it, or from 0 if they hadn't begun it, left it in its credits or have marked it watched since.
-- A stop, a mark, finishing an episode, getting to the end of a rewatched one, and a title's going or coming back are never ranked as routine.
+- A stop, a mark, finishing an episode (by a gap too), getting to the end of a rewatched one, and a title's going or coming back are never ranked as routine.
 
 **Saving.**
 - The backlog never hands out routine progress while an urgent change is waiting in its line. That leaves out a stop that's still in a feed, and one whose history is being written or is resting after a failed write.
@@ -102,15 +110,16 @@ The proofs cover calls that return. They don't rule out a panic.
 ## What's only tested
 - Reading reports and the catalog, and the lines that the commands print.
 - That saving and loading a history changes nothing. An acted-out household, with devices that overlap, two episodes and several speeds, has its reports shuffled, repeated and lost, and its history saved and loaded between them.
-- That histories which earlier builds saved keep their resume points and finished episodes, and that an unwatched mark keeps or forgets an episode of theirs by its latest viewing then.
+- That histories which earlier builds saved keep their resume points and finished episodes, and that an unwatched mark keeps or forgets an episode of theirs by its latest viewing then. Also that their gaps count.
 - What `list` and `show` print after each of a run of drawn marks and sessions, against a slow model.
+- What's watched and finished after each of a run of drawn reports, with some lost and others late, against a slow model.
 - That other progress is ranked as routine, and the late report that completes a stop as urgent. Priorities and resume points are compared with a slow model, after each of a run of drawn reports.
 - That the last of a run of playbacks wins, even if it starts as the one before it stops. The proofs take the order of tied resume points from the code.
 - Skipping a line that's too long, and that a save which isn't printed is reported.
 - When the operator is told that the feeds are paused, under drawn loads from several feeds.
 - The order within each priority, against a plain model, and that a failed write is tried again.
 - The way from a feed to the backlog, the worker's use of the clock, and the exit code. The whole program is run on a simulated machine with several feeds at once, a full backlog, one run after another, signals, a slow or full disk, kills and power cuts.
-- The built program is run on named pipes, with its output left unread, on half a million reports from 1,000 viewers, and on marks of 100,000 episodes.
+- The built program is run on named pipes, with its output left unread, on half a million reports from 1,000 viewers, on marks of 100,000 episodes, and on a session of 20,000 gaps.
 
 ## What's checked as it runs
 - Each report has to fit the catalog and the worker's clock.
