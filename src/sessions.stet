@@ -69,6 +69,10 @@ pub fn Step.motion(self) -> Motion {
     span.from == @before.position_ms and span.to == @after.position_ms
   }
 
+  claim if result is :steady(span) {
+    (span.to - span.from) * 100 <= 2 * (@after.at - @before.at).ms() * @before.speed_percent
+  }
+
   motion_between(@before, @after)
 }
 
