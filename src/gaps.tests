@@ -46,10 +46,13 @@ fn pick_reports(edit rng: random.Rng) -> List<Report> {
 fn counted(heard: [Report]) -> List<Playback> {
   playbacks = playbacks_in(heard)
   marks = heard.filter_map(sent => if sent is :mark(made) { made.at } else { none })
-  playbacks.filter(playback => {
-    alone = history_of(playbacks.filter(other => other.session == playback.session))
-    marks.all(at => alone.resume is some(resume) and resume.at > at)
-  })
+  var kept = List<Playback>()
+  for _, own in playbacks.group_by(playback => copy playback.session) {
+    viewed_at = history_of(own).resume?.at
+    if marks.all(at => viewed_at is some(time) and time > at) { kept += own }
+  }
+
+  kept
 }
 
 // Says whether the episode is finished, once its stretches have been compared.
