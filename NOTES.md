@@ -2,6 +2,7 @@
 
 ## Open questions about the spec
 - Is it acceptable that a gap can hide a skip? If I pause for a minute and then skip a minute, and every report of that is lost, those on either side are just what steady viewing would have sent. Rule 11 counts that minute and rule 2 doesn't, and nothing can tell the two apart. For now it counts, until a report arrives that shows the skip. A limit on a gap's length would bound the harm, but the ticket on lost reports rules one out.
+- Should a steady gap get its session past an unwatched mark? The ticket says that sessions count as before, so it doesn't. A session that has only gaps after the mark is forgotten with them, though a viewer might read rules 10 and 11 as keeping it.
 
 ## Rules that must always hold
 1. A late report of earlier viewing never replaces my newer resume point, and a late stop never replaces my newer one on another device.
