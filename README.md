@@ -74,19 +74,23 @@ The exit code is 1 if a line was refused, a feed or a history couldn't be read, 
 - Histories that earlier builds saved still open, but may not gain from the stops and the positions in the credits that they took in then. An earlier build can't read what this one saves.
 
 ## What's proved
-The proofs cover calls that return. They don't rule out a panic.
+The proofs cover calls that return. They don't rule out a panic. They go by what the reports show, so three terms have a narrow meaning here:
+- Two reports **kept pace** if the earlier is `playing`, and the position went forward with the clock, to within half a second, and no more than twice as far as there was time for.
+- **Viewing** is a session's report 0 if it's `playing`, or two consecutive reports between which a playing player moved. A gap isn't viewing, and nor is a stop alone.
+- A **press of play** is a session's report 0 if it's `playing`, or a `playing` report whose number comes straight after a paused or stopped one. It has that report's time. If a report that's needed to show it is lost, there's no press.
 
 **A history, after any run of reports** (src/replay.stet). These start from an empty history that stays in memory. They assume that no two different reports have the same number in the same session and episode. If two do, the first to arrive stands.
 - What's watched, what's finished, the resume points, the watched marks that stand and whether the title is removed come out the same, however late, how often or in what order the marks and other reports arrive.
 - A session counts exactly when it has viewing later than each of its episode's unwatched marks. The others give no stretches, no position in the credits and no resume point.
 - An episode that's marked unwatched has none of those until it has later viewing, and no watched mark that stands unless that's later too.
-- Steady viewing between consecutive reports that's later than its episode's unwatched marks stays watched, and the title's resume point is no older than it. Whatever the marks, nothing is watched without two reports that kept pace.
-- Exactly those milliseconds are watched that lie between two reports of a session that counts, which are consecutive or on either side of a gap, and whose position kept pace with the clock, to within half a second, and went no more than twice as far as there was time for. Every such pair is found. So neither a skip of a second or more nor a quick run of small ones counts, unless something else between the same two reports, such as a stall, cancels it out.
-- So lost reports cost a session that counts none of its viewing, if those on either side kept pace. And if two consecutive reports show that an episode's only session skipped a millisecond, and it never went back over it, no gap makes that count.
-- The title's resume point is in the session whose viewing has the latest time, of those that count. It has the episode and position of that session's highest-numbered report that shows viewing or is a stop, even if the device's clock was set back or the report before the stop is missing. Its time is always that of some viewing, so a stop alone never makes a session newer. Each episode's own is chosen in the same way.
+- What's watched is exactly what lies between two reports that kept pace, in a session that counts. They may be consecutive, or on either side of a gap. So lost reports cost such a session nothing, if those on either side kept pace.
+- Skipped seconds don't count as watched, as far as the reports show the skip. One still counts if a stall or an unreported pause cancels it out. So do skips of up to half a second between each two reports, which can be half of what's watched if a player reports twice a second.
+- No gap covers up a skip that two consecutive reports show. That's proved for an episode with one session, which never went back over what it skipped.
+- If two consecutive reports kept pace, and end later than their episode's unwatched marks, their stretch stays watched and the title's resume point is no older than they are. That isn't so for a gap.
+- The title resumes in the session with the latest viewing, of those that count, and has the time of that viewing. Its position is that of the session's highest-numbered report that shows viewing or is a stop, even if the device's clock was set back or the report before the stop is missing. Each episode's resume point is chosen in the same way.
 - An episode is finished exactly when it has a watched mark that stands, or when three quarters of what comes before its credits is watched and some report of a session that counts has a position in them.
 - A report that makes a stop the title's resume point is ranked as urgent.
-- A title is gone exactly when it has a removal that no press of play came after. A press is dated by the first report that shows the player playing.
+- A title is gone exactly when it has a removal that no press of play came after.
 
 **Any history, and any report that's applied to it.**
 - Only an unwatched mark that's at least as late replaces a title's resume point by one with an earlier time, or by none. A late playback report leaves it as it was, unless it links up with a newer report of its own session, or moves it on within the session that it's already in.
@@ -98,7 +102,8 @@ The proofs cover calls that return. They don't rule out a panic.
 - A viewer with a resume point is moved on exactly when it's in a finished episode's credits or they've marked that episode watched since, unless they removed the title. They get the catalog's next episode, or the first later one that's unfinished if they've marked either of the two since. They're caught up only if there's no such episode.
 - One with watched marks and no resume point gets the episode after the furthest marked one, as of that one's mark, or is caught up.
 - A next episode starts from where they left it, or from 0 if they hadn't begun it, left it in its credits or have marked it watched since.
-- A stop, a mark, finishing an episode (by a gap too), getting to the end of a rewatched one, and a title's going or coming back are never ranked as routine.
+- A stop, a mark, finishing an episode (by a gap too), and a title's going or coming back are never ranked as routine.
+- Nor should getting to the end of a rewatched episode be. That's proved only if the card wasn't `next` or `caught_up` already. If it was, the change can be routine (see REVIEWS.md).
 
 **Saving.**
 - The backlog never hands out routine progress while an urgent change is waiting in its line. That leaves out a stop that's still in a feed, and one whose history is being written or is resting after a failed write.
