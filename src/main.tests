@@ -400,6 +400,25 @@ test "a second signal ends the grace period" with scenarios {
   })
 }
 
+// Closing a terminal sends one SIGHUP from the shell and another from the kernel.
+test "a second SIGHUP doesn't lose the stops that are waiting" with scenarios {
+  with_keeper(() => {
+    worker = start_command("run {places}")
+    for i in 0..50 {
+      worker.type_text(line("v{i}", 0, 0, 0) + line("v{i}", 1, 5, 5, :stopped))
+    }
+
+    wait(1s)
+    for _ in 0..2 {
+      worker.signal(:hup)
+      wait(1ms)
+    }
+
+    expect worker.wait_for_exit(5s) == 129 and worker.stderr().ends_with("unsaved: 0\n")
+    expect worker.stdout().count(`"position_ms":5000`) == 50
+  })
+}
+
 test "every line that was read is saved or counted, even with a full backlog" with scenarios {
   with_keeper(() => {
     write_file("feed", first_reports(1500))
