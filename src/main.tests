@@ -419,6 +419,39 @@ test "a second SIGHUP doesn't lose the stops that are waiting" with scenarios {
   })
 }
 
+table StopSignal | kind: unix.SignalKind {
+  hup            | :hup
+  int            | :int
+  term           | :term
+}
+
+// What's sent in each second after the first signal.
+type LaterSignals = List<StopSignal?> where it.size <= 8
+
+test "saving goes on for just the grace period, unless SIGINT or SIGTERM cuts it short" (
+  first: StopSignal,
+  later: LaterSignals,
+) with scenarios {
+  with_keeper(() => {
+    worker = start_slow_worker("--grace 5200ms")
+    worker.type_text(first_reports(20))
+    wait(500ms)
+    worker.signal(first.kind)
+
+    seconds = min(later.find_where(sent => sent is some(:int | :term)) else 5, 5) + 1
+    for second in 0..seconds {
+      wait(100ms)
+      expect worker.exit_code() is none
+      if later.get(second) is some(some(sent)) { worker.signal(sent.kind) }
+      wait(900ms)
+    }
+
+    // One write was made before the first signal, and one in each whole second after it.
+    expect worker.exit_code() == 1
+    expect worker.stderr().ends_with("writes: {seconds}; unsaved: {20 - seconds}\n")
+  })
+}
+
 test "every line that was read is saved or counted, even with a full backlog" with scenarios {
   with_keeper(() => {
     write_file("feed", first_reports(1500))
