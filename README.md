@@ -58,7 +58,7 @@ A viewer puts their history right by marking one or more episodes as `watched` o
 
 Every feed is open at once, so keep their number well under `ulimit -n`. A session is slow if it has tens of thousands of gaps in its numbers, and so is an unwatched mark that keeps that many stretches, or opening an earlier build's history that has them. Taking back a gap's stretch looks at each of the episode's sessions. A history grows by some 530 bytes with each session.
 
-It ends when every feed has ended and everything is saved and printed. A signal stops the feeds, and a second one ends the grace period. A kill loses what was still waiting, so send the recent reports again afterward. Repeats are harmless.
+It ends when every feed has ended and everything is saved and printed. A signal stops the feeds and begins the grace period. A later SIGINT or SIGTERM ends that, but a SIGHUP neither ends nor lengthens it, so closing the terminal is like one `kill -HUP`. A kill loses what was still waiting, so send the recent reports again afterward. Repeats are harmless.
 
 The exit code is 1 if a line was refused, a feed or a history couldn't be read, or something wasn't saved or printed, and standard error says what. It's 2 if the command couldn't start. After a clean stop, it ends by the signal that it got.
 
@@ -124,7 +124,7 @@ The proofs cover calls that return. They don't rule out a panic. They go by what
 - When the operator is told that the feeds are paused, under drawn loads from several feeds.
 - The order within each priority, against a plain model, and that a failed write is tried again.
 - The way from a feed to the backlog, the worker's use of the clock, and the exit code. The whole program is run on a simulated machine with several feeds at once, a full backlog, one run after another, signals, a slow or full disk, kills and power cuts.
-- The built program is run on named pipes, with its output left unread, on half a million reports from 1,000 viewers, on marks of 100,000 episodes, and on a session of 20,000 gaps.
+- The built program is run on named pipes, in a terminal that's closed, with its output left unread, on half a million reports from 1,000 viewers, on marks of 100,000 episodes, and on a session of 20,000 gaps.
 
 ## What's checked as it runs
 - Each report has to fit the catalog and the worker's clock.

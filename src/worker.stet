@@ -312,12 +312,15 @@ fn Worker.write_backlog(self) {
   }
 }
 
-// Stops the feeds at the first signal. Returns after the grace period, or at a second signal.
+// Stops the feeds at the first signal. Returns after the grace period, or at a later SIGINT or
+// SIGTERM. A later SIGHUP is passed over, since closing a terminal sends two.
 fn Worker.wait_to_stop(self, signals: sockets.SignalQueue) {
   signal = signals.next() else return
   Counts.count(:signaled(signal))
   told_to_stop.wake_all()
-  _ = signals.next(wait: @grace)
+
+  ends_at = Clock.monotonic() + @grace
+  while signals.next(wait: ends_at - Clock.monotonic()) == :hup and Clock.monotonic() < ends_at {}
 }
 
 fn Worker.run_stages(self, feeds: [Path?]) {
