@@ -49,21 +49,23 @@ A viewer puts their history right by marking one or more episodes as `watched` o
 | Option of `run` | Default | Meaning |
 |-|-|-|
 | `--writes-per-second` | 10 | the store's throttle |
-| `--max-waiting` | 100000 | how many histories may be unsaved before the feeds are paused |
+| `--max-waiting` | 100000 | how many histories may be unsaved before the feeds are paused, and how many saved ones may be kept for repeats |
 | `--grace` | 30s | how long it goes on saving after SIGINT, SIGTERM or SIGHUP |
 
 **Set `--max-waiting` above the number of histories that may be changing at once.** A stop can only go ahead once it has been read. While the backlog is full, every feed is paused, so a stop waits there behind routine progress. If reports keep coming faster than the store makes room, that wait keeps growing. A short history takes about 1 KB of memory. Standard error says when a report first has to wait, and again once a minute for as long as they do:
 
     keeper: the feeds are paused, because the backlog is full (--max-waiting 100000)
 
-Every feed is open at once, so keep their number well under `ulimit -n`. A session is slow if it has tens of thousands of gaps in its numbers, and so is an unwatched mark that keeps that many stretches, or opening an earlier build's history that has them. Taking back a gap's stretch looks at each of the episode's sessions. A history grows by some 530 bytes with each session.
+Every feed is open at once, so keep their number well under `ulimit -n`. A session is slow if it has tens of thousands of gaps in its numbers, and so is an unwatched mark that keeps that many stretches, or opening an earlier build's history that has them. Taking back a gap's stretch looks at each of the episode's sessions. A saved history grows by some 500 bytes with each session, and by some 260 more with each gap. So it takes 12 KB a session if episodes are 25 minutes long, with a report every 5 s and one in seven lost.
 
-It ends when every feed has ended and everything is saved and printed. A signal stops the feeds and begins the grace period. A later SIGINT or SIGTERM ends that, but a SIGHUP neither ends nor lengthens it, so closing the terminal is like one `kill -HUP`. A kill loses what was still waiting, so send the recent reports again afterward. Repeats are harmless.
+It ends when every feed has ended and everything is saved and printed. A signal stops the feeds and begins the grace period. A later SIGINT or SIGTERM ends that, but a SIGHUP neither ends nor lengthens it, so closing the terminal is like one `kill -HUP`. A kill loses what was still waiting, so send the recent reports again afterward.
+
+Repeats cause no write, and take about as long as new reports. For that, the worker keeps in memory as many saved histories as have their repeats mixed together, up to `--max-waiting` of them besides the unsaved ones. If more than that are mixed, each repeat may have to read its history's file.
 
 The exit code is 1 if a line was refused, a feed or a history couldn't be read, or something wasn't saved or printed, and standard error says what. It's 2 if the command couldn't start. After a clean stop, it ends by the signal that it got.
 
 ## Limits
-- The store is a folder, which one worker uses at a time.
+- The store is a folder, which one worker uses at a time. Stop the worker before you restore or delete a history, or it may take reports that the old file had for repeats.
 - Devices don't report each seek. So a skip counts as watched if buffering cancels it out between the same two reports, such as 10 s of each. So does a skip of up to half a second. A gap can hide a much longer one: a minute's pause and a minute's skip count as watched if all their reports are lost.
 - Nor do they report each press of play, which is dated by the next report. So a press just before a removal can bring the title back.
 - A television that plays on doesn't bring a removed title back. A new session does, even if the television starts it by itself for the next episode.
@@ -120,11 +122,12 @@ The proofs cover calls that return. They don't rule out a panic. They go by what
 - What's watched and finished after each of a run of drawn reports, with some lost and others late, against a slow model.
 - That other progress is ranked as routine, and the late report that completes a stop as urgent. Priorities and resume points are compared with a slow model, after each of a run of drawn reports.
 - That the last of a run of playbacks wins, even if it starts as the one before it stops. The proofs take the order of tied resume points from the code.
+- That any drawn mix of repeats reads at most twice as many files as it has histories, that it undoes no new report, and how many histories are kept for it.
 - Skipping a line that's too long, and that a save which isn't printed is reported.
 - When the operator is told that the feeds are paused, under drawn loads from several feeds.
 - The order within each priority, against a plain model, and that a failed write is tried again.
 - The way from a feed to the backlog, the worker's use of the clock, and the exit code. The whole program is run on a simulated machine with several feeds at once, a full backlog, one run after another, signals, a slow or full disk, kills and power cuts.
-- The built program is run on named pipes, in a terminal that's closed, with its output left unread, on half a million reports from 1,000 viewers, on marks of 100,000 episodes, and on a session of 20,000 gaps.
+- The built program is run on named pipes, in a terminal that's closed, with its output left unread, on half a million reports from 1,000 viewers, on as many repeats, on marks of 100,000 episodes, and on a session of 20,000 gaps.
 
 ## What's checked as it runs
 - Each report has to fit the catalog and the worker's clock.

@@ -240,6 +240,50 @@ test "a later run carries on a session, and repeats cost no writes" with scenari
   })
 }
 
+type Third = u32 where it <= 2
+type Sendings = List<(Third, Third, Bool)> where it.size <= 24
+
+test "repeats among new reports cause no write and undo none, whenever the saves come" (
+  max_waiting: Few,
+  sendings: Sendings,
+) with scenarios {
+  with_keeper(() => {
+    worker = start_command("run --max-waiting {max_waiting} {places}")
+    var heard = Map<u32, List<Playback>>(), new = 0
+    for (viewer, seq, waits_for_saves) in sendings {
+      (seconds, own) = (Int(seq) * 10, heard.get(viewer) else [])
+      if not own.has(report(seq, seconds, seconds)) {
+        heard.get_or_insert(viewer, []).push(report(seq, seconds, seconds))
+        new += 1
+      }
+
+      worker.type_text(line("v{viewer}", seq, seconds, seconds))
+      if waits_for_saves { wait(1s) }
+    }
+
+    worker.close_input()
+    expect worker.wait_for_exit(5s) == 0 and worker.stdout().lines().size <= new
+    expect worker.stderr().contains("{new} new, {sendings.size - new} repeated")
+    for viewer, own in heard {
+      file = read_file("db/v{viewer}/harbor.json") else ""
+      expect json.decode_saved<HistoryFile>(file).history == history_of(own)
+    }
+  })
+}
+
+test "a history that's damaged after a repeat is still left alone" with scenarios {
+  with_keeper(() => {
+    put_history("harbor", [report(0, 0, 0)])
+    worker = start_command("run {places}")
+    worker.type_text(line("ann", 0, 0, 0))
+    wait(1s)
+    write_file("db/ann/harbor.json", "")
+    worker.type_text(line("ann", 1, 5, 5))
+    worker.close_input()
+    expect worker.wait_for_exit(1s) == 1 and read_file("db/ann/harbor.json") == ""
+  })
+}
+
 test "a removed title stays off the list from one run to the next" with scenarios {
   with_keeper(() => {
     removal = `{"type":"remove","viewer":"ann","title":"harbor","at":"1970-01-01T00:10:00Z"}`

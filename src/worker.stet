@@ -8,6 +8,7 @@ import unix
 import ./backlog { Backlog, Update }
 import ./catalog { Catalog }
 import ./changes
+import ./recent { Recent }
 import ./reports { Report }
 import ./store { Store }
 import ./views
@@ -203,13 +204,24 @@ fn Worker.wait_for_room(self, edit next_notice_at: MonotonicTime) {
 
 // Returns false for a repeat. Only one task may call this: a history that isn't in the backlog has
 // no write under way, so what's loaded stays current only as long as nobody else can add it.
-fn Worker.fold(self, report: Report, edit next_notice_at: MonotonicTime) -> Bool {
+fn Worker.fold(
+  self,
+  report: Report,
+  edit recent: Recent,
+  edit next_notice_at: MonotonicTime,
+) -> Bool {
   key = report.key()
   title = @titles.title(key.title) else panic("the report was checked against the catalog")
   if Unsaved.has(key) { return Unsaved.fold(report, title) }
+  if recent.is_repeat(report, title) { return false }
 
   var history = @store.load(key)
-  priority = changes.apply(edit history, report, title) else return false
+  priority = changes.apply(edit history, report, title) else {
+    recent.keep(key, history)
+    return false
+  }
+
+  recent.forget(key)
   @wait_for_room(edit next_notice_at)
   Unsaved.hold(key, history, priority)
   backlog_changed.wake_all()
@@ -217,9 +229,10 @@ fn Worker.fold(self, report: Report, edit next_notice_at: MonotonicTime) -> Bool
 }
 
 fn Worker.fold_arrivals(self) {
-  var next_notice_at = Clock.monotonic()
+  // Repeats keep up in any mix of histories that the backlog could have held when they were new.
+  var recent = Recent(@max_waiting), next_notice_at = Clock.monotonic()
   while tasks.yield_now() and queue.pop(arrivals) is :ok(arrival) {
-    is_new = @fold(arrival.report, edit next_notice_at) catch e {
+    is_new = @fold(arrival.report, edit recent, edit next_notice_at) catch e {
       refuse(arrival.feed, arrival.line_number, "{e}")
       continue
     }

@@ -41,7 +41,7 @@ send_twice alone
 
 # Another viewer's stop isn't held up by them.
 { tail -n 5000 alone; tail -n 1 alone | sed 's/"v0"/"bob"/'; } > behind
-run behind alone.db 2
+run behind alone.db 4
 grep -qF '"viewer":"bob","title":"harbor","priority":"urgent"' out
 
 reports 100 20 > mixed
