@@ -1147,3 +1147,77 @@ test "a later run takes back a saved gap's stretch when its report shows a pause
     ])
   })
 }
+
+// Harbor has three episodes here. Dunes is a film, and Tides a series, whose credits are at the
+// end.
+const no_credits_catalog = `{"titles":[{"id":"harbor","episodes":[`
+  + `{"id":"s1e1","length_ms":1500000,"credits_ms":1440000},`
+  + `{"id":"s1e2","length_ms":1500000,"credits_ms":1440000},`
+  + `{"id":"s1e3","length_ms":1500000,"credits_ms":1440000}]},`
+  + `{"id":"dunes","episodes":[{"id":"film","length_ms":6000000,"credits_ms":6000000}]},`
+  + `{"id":"tides","episodes":[{"id":"t1","length_ms":600000,"credits_ms":600000},`
+  + `{"id":"t2","length_ms":600000,"credits_ms":600000}]}]}`
+
+const caught_up = `{"status":"caught_up"}`
+
+fn film_card(position_ms: Int) -> Text { resume_card(position_ms).replace("s1e1", "film") }
+
+test "a film is finished by a stop in its last five seconds, or just past its end" with scenarios {
+  with_keeper(() => {
+    var input = ""
+    for (viewer, stopped_at, stop_ms) in [
+      ("ann", "21:39:59.980", 5_999_980),
+      ("bob", "21:40:00.020", 6_000_020),
+      ("cy", "21:39:55", 5_995_000),
+      ("dee", "21:39:54.999", 5_994_999),
+    ] {
+      input += session(
+        viewer,
+        [(0, "20:00:00", 0, :playing), (1, stopped_at, stop_ms, :stopped)],
+        "dunes",
+      )
+    }
+
+    on_tides =
+      viewing("eve", "t2", "a", "04T20:00", 0, 597) + viewing("eve", "t1", "b", "05T20:00", 0, 598)
+    expect saves_of(input + on_tides.replace("harbor", "tides"), no_credits_catalog) == [
+      urgent_save("ann", caught_up, "dunes"),
+      urgent_save("bob", caught_up, "dunes"),
+      urgent_save("cy", caught_up, "dunes"),
+      urgent_save("dee", film_card(5_994_999), "dunes"),
+      urgent_save("eve", card_at("next", "t2"), "tides"),
+    ]
+    expect keeper("show bob dunes") == CommandResult {
+      stdout: `{"episode":"film","finished":true,"position_ms":6000000,"watched_ms":6000000,`
+        + `"stretches":[{"from":0,"to":6000000}]}`
+        + "\n",
+    }
+  })
+}
+
+test "a stop may be a second past the end and no more, and a look at the end finishes nothing"
+    with scenarios {
+  with_keeper(() => {
+    write_file("catalog.json", no_credits_catalog)
+    most: List<(u32, Str, Int, State)> = [
+      (0, "20:00:00", 0, :playing),
+      (1, "21:39:50", 5_990_000, :playing),
+    ]
+    look: List<(u32, Str, Int, State)> = [
+      (0, "20:00:00", 5_990_000, :playing),
+      (1, "20:00:09", 5_999_000, :stopped),
+    ]
+    input = session("ann", most, "dunes")
+      + session("ann", [(2, "21:40:01", 6_001_000, :stopped)], "dunes")
+      + session("bob", look, "dunes")
+      + session("cy", most, "dunes")
+      + session("cy", [(2, "21:40:01.001", 6_001_001, :stopped)], "dunes")
+    ran = keeper("run --writes-per-second 2", input)
+    expect ran.exit_code == 1 and ran.stderr.contains("1 refused")
+    expect ran.stdout.lines() == [
+      urgent_save("ann", caught_up, "dunes"),
+      urgent_save("bob", film_card(5_999_000), "dunes"),
+      urgent_save("cy", film_card(5_990_000), "dunes").replace("urgent", "routine"),
+    ]
+  })
+}
