@@ -21,13 +21,18 @@ pub type Card =
 
 pub Card is Json { tag = :member("status") }
 
+// An episode's last five seconds are in its credits, wherever the catalog has those start.
+spec fn is_in_credits(position_ms: Int, episode: Episode) -> Bool {
+  position_ms >= episode.credits_ms or position_ms >= episode.length_ms - 5000
+}
+
 // Skipping the opening titles or the start of the credits doesn't keep an episode from being
 // finished, but a look at its ending doesn't finish it.
 pub fn is_finished(viewing: Viewing, episode: Episode) -> Bool {
   spec watched = viewing.progress.watched.spans
   claim result
     == (viewing.marked_watched_at() is not none
-      or (viewing.progress.furthest_ms >= episode.credits_ms
+      or (is_in_credits(viewing.progress.furthest_ms, episode)
         and range_list(0, episode.credits_ms).count(ms => covers(watched, ms)) * 4
           >= episode.credits_ms * 3))
 
@@ -40,7 +45,9 @@ pub fn is_finished(viewing: Viewing, episode: Episode) -> Bool {
 pub fn has_finished(history: History, episode: Episode) -> Bool {
   claim result
     == (history.marked_watched_at(episode.id) is not none
-      or (history.has_reached(episode.id, episode.credits_ms)
+      or ((history.has_reached(episode.id, episode.credits_ms)
+          or history.has_reached(episode.id, episode.length_ms - 5000)
+          or episode.length_ms <= 5000)
         and range_list(0, episode.credits_ms).count(ms => history.has_watched(episode.id, ms)) * 4
           >= episode.credits_ms * 3))
 
@@ -53,7 +60,9 @@ pub proof fn is_finished_by_its_reports(heard: [Report], episode: Episode) {
   require is_consistent(heard)
   claim has_finished(replay(heard), episode)
     == ((any at: Moment { shows_standing_mark(heard, episode.id, at) })
-      or (shows_reaching(heard, episode.id, episode.credits_ms)
+      or ((shows_reaching(heard, episode.id, episode.credits_ms)
+          or shows_reaching(heard, episode.id, episode.length_ms - 5000)
+          or episode.length_ms <= 5000)
         and range_list(0, episode.credits_ms).count(ms => shows_watched(heard, episode.id, ms)) * 4
           >= episode.credits_ms * 3))
 
@@ -118,7 +127,7 @@ spec fn has_passed(history: History, episode: Episode, viewing: Resume) -> Bool 
 spec fn starts(place: Place, episode: Episode, history: History) -> Bool {
   place.episode == episode.id
     and if history.resume_of(episode.id) is some(left)
-        and left.position_ms < episode.credits_ms
+        and not is_in_credits(left.position_ms, episode)
         and not has_passed(history, episode, left) {
           place.position_ms == left.position_ms
         } else {
@@ -179,7 +188,7 @@ pub fn card(history: History, title: Title) -> Card {
   claim if not history.is_removed() {
     if history.resume is some(resume) and title.episode(resume.episode) is some(episode) {
       if has_passed(history, episode, resume)
-          or (resume.position_ms >= episode.credits_ms and has_finished(history, episode)) {
+          or (is_in_credits(resume.position_ms, episode) and has_finished(history, episode)) {
         result is :next(_) | :caught_up
       } else {
         result is :resume(_)

@@ -84,6 +84,13 @@ Refusal is Shown {
 pub fn parse(line: [u8], titles: Catalog, now: Moment) -> Report {
   claim if succeeds { result.at() <= now + 5m }
 
+  // So no viewer is given a place, or a stretch, that's past the end.
+  claim if succeeds and result is :playback(playback) {
+    titles.title(playback.title) is some(title)
+      and title.episode(playback.episode) is some(episode)
+      and playback.sample.value.position_ms <= episode.length_ms
+  }
+
   report = json.decode<Report>(line)
   if report.at() > now + max_clock_lead { fail Refusal.in_the_future }
 
