@@ -36,8 +36,8 @@
 - If the report that shows the press of play never arrives, a removed title stays gone until the next press.
 - Removing a title keeps what was watched of it.
 - The first report with a given device, session and number in an episode stands. Any other is a repeat, whatever it says.
-- A report is refused if it's dated over five minutes ahead of the worker's clock, names what isn't in the catalog, or has a position past the episode's end. So is a line of over 1 MiB, and the whole of a mark that lists no episode, or is neither `watched` nor `unwatched`. Blank lines are skipped.
-- An episode is finished once three quarters of what comes before its credits has been watched, and some report of it has a position at or past `credits_ms`. Either may come first, and that report may be in any session and state, though a repeat doesn't count. It's also finished while a watched mark stands, even during a rewatch.
+- A report is refused if it's dated over five minutes ahead of the worker's clock, names what isn't in the catalog, or has a position over 1,000 ms past the episode's end. So is a line of over 1 MiB, and the whole of a mark that lists no episode, or is neither `watched` nor `unwatched`. Blank lines are skipped.
+- An episode is finished once three quarters of what comes before `credits_ms` has been watched, and some report of it has a position in its credits. Either may come first, and that report may be in any session and state, though a repeat doesn't count. It's also finished while a watched mark stands, even during a rewatch.
 - The next episode comes up when the resume point is in a finished episode's credits. It starts where it was last left, or at 0 if that was in its credits or it was marked watched at or after its last viewing.
 - A mark is urgent. It's a repeat if each of its episodes already has a mark of the same kind that's at least as late. Marks have no bearing on whether a title is removed, so a press of play brings one back even in a session that doesn't count.
 - Once an episode has an unwatched mark, only its sessions with viewing later than the latest such mark count, each as a whole. The others give no stretches, no position in the credits and no resume point, even if a watched mark follows. The episode and the title resume at the newest session that counts.

@@ -30,6 +30,10 @@ A feed is a file, a named pipe or standard input, with one report on each line:
 
 The catalog lists each title's episodes in order, as in demo/catalog.json. A film is a title with one episode.
 
+A position is **in the credits** from `credits_ms`, or from 5,000 ms before `length_ms` if that's sooner. That goes for finishing an episode, moving on from it, and where it starts when it comes next. The three quarters that have to be watched are of what comes before `credits_ms`. A position up to 1,000 ms past `length_ms` is taken to be `length_ms`, and one that's further is refused.
+
+Histories that earlier builds saved are judged by those five seconds too, at once and with nothing sent again. A stop that they refused for being just past the end isn't in them, and counts once it's sent again.
+
 ## Lost reports
 Where a session's numbers have a gap, the reports on either side are judged like two consecutive ones. If the earlier is `playing`, and the position kept pace with the clock to within half a second, the stretch between them is watched, however long the gap is.
 
@@ -90,7 +94,7 @@ The proofs cover calls that return. They don't rule out a panic. They go by what
 - No gap covers up a skip that two consecutive reports show. That's proved for an episode with one session, which never went back over what it skipped.
 - If two consecutive reports kept pace, and end later than their episode's unwatched marks, their stretch stays watched and the title's resume point is no older than they are. That isn't so for a gap.
 - The title resumes in the session with the latest viewing, of those that count, and has the time of that viewing. Its position is that of the session's highest-numbered report that shows viewing or is a stop, even if the device's clock was set back or the report before the stop is missing. Each episode's resume point is chosen in the same way.
-- An episode is finished exactly when it has a watched mark that stands, or when three quarters of what comes before its credits is watched and some report of a session that counts has a position in them.
+- An episode is finished exactly when it has a watched mark that stands, or when three quarters of what comes before `credits_ms` is watched and some report of a session that counts has a position in its credits.
 - A report that makes a stop the title's resume point is ranked as urgent.
 - A title is gone exactly when it has a removal that no press of play came after.
 
@@ -100,7 +104,7 @@ The proofs cover calls that return. They don't rule out a panic. They go by what
 - Two sessions are never taken for one, whether they're on the same device or not.
 - An episode's watched time counts each millisecond once, whether or not a gap gave it.
 - A mark is a repeat exactly when each of its episodes has one of that kind that's at least as late. It never changes whether the title is removed.
-- Without a watched mark that stands, no episode is finished with under three quarters of what comes before its credits watched.
+- Without a watched mark that stands, no episode is finished with under three quarters of what comes before `credits_ms` watched.
 - A viewer with a resume point is moved on exactly when it's in a finished episode's credits or they've marked that episode watched since, unless they removed the title. They get the catalog's next episode, or the first later one that's unfinished if they've marked either of the two since. They're caught up only if there's no such episode.
 - One with watched marks and no resume point gets the episode after the furthest marked one, as of that one's mark, or is caught up.
 - A next episode starts from where they left it, or from 0 if they hadn't begun it, left it in its credits or have marked it watched since.
@@ -115,7 +119,7 @@ The proofs cover calls that return. They don't rule out a panic. They go by what
 - A history is only ever saved by `io.save`, which replaces a whole file and syncs it. That this survives a crash is up to Stet's library and the disk.
 
 ## What's only tested
-- Reading reports and the catalog, and the lines that the commands print.
+- Reading reports and the catalog, including which positions past the end are accepted, and the lines that the commands print.
 - That saving and loading a history changes nothing. An acted-out household, with devices that overlap, two episodes and several speeds, has its reports shuffled, repeated and lost, and its history saved and loaded between them.
 - That histories which earlier builds saved keep their resume points and finished episodes, and that an unwatched mark keeps or forgets an episode of theirs by its latest viewing then. Also that their gaps count.
 - What `list` and `show` print after each of a run of drawn marks and sessions, against a slow model.

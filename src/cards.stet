@@ -38,7 +38,7 @@ pub fn is_finished(viewing: Viewing, episode: Episode) -> Bool {
 
   if viewing.marked_watched_at() is not none { return true }
 
-  viewing.progress.furthest_ms >= episode.credits_ms
+  episode.has_credits_at(viewing.progress.furthest_ms)
     and viewing.progress.watched.count_below(episode.credits_ms) * 4 >= episode.credits_ms * 3
 }
 
@@ -111,7 +111,7 @@ fn start_of(history: History, episode: Episode) -> Point {
   viewing = history.episodes.get(episode.id) else return 0
   resume = viewing.resume else return 0
   if is_marked_since(history, episode, resume.at) { return 0 }
-  if resume.position_ms < episode.credits_ms { resume.position_ms } else { 0 }
+  if episode.has_credits_at(resume.position_ms) { 0 } else { resume.position_ms }
 }
 
 fn offer(history: History, next: read Episode?) -> Card {
@@ -221,7 +221,7 @@ pub fn card(history: History, title: Title) -> Card {
   episode = title.episode(resume.episode) else return :no_place
   is_marked = is_marked_since(history, episode, resume.at)
   if not is_marked
-      and (resume.position_ms < episode.credits_ms or not has_finished(history, episode)) {
+      and not (episode.has_credits_at(resume.position_ms) and has_finished(history, episode)) {
     return :resume(Place { episode: episode.id, position_ms: resume.position_ms })
   }
 

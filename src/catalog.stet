@@ -7,6 +7,13 @@ import ./spans { Point }
 pub data Episode { id: Id, length_ms: Point, credits_ms: Point }
   where 0 < credits_ms <= length_ms, "credits_ms must be from 1 to length_ms"
 
+// Players seldom stop at an episode's very end, so this much of it is always in its credits.
+const least_credits_ms = 5000
+
+pub fn Episode.has_credits_at(self, position_ms: Point) -> Bool {
+  position_ms >= min(@credits_ms, @length_ms - least_credits_ms)
+}
+
 // A film is a title with one episode.
 pub data Title { id: Id, episodes: List<Episode> }
 

@@ -301,7 +301,7 @@ test "a bad line, a missing feed and a damaged history are named, and the rest i
     with scenarios {
   with_keeper(() => {
     write_file("db/bob/harbor.json", "")
-    write_file("feed", "\n" + line("ann", 0, 0, 101) + line("bob", 0, 0, 0) + line("ann", 0, 0, 3))
+    write_file("feed", "\n" + line("ann", 0, 0, 102) + line("bob", 0, 0, 0) + line("ann", 0, 0, 3))
     ran = keeper("run missing feed")
     expect ran.exit_code == 1 and ran.stdout == saved_line("ann", "routine", 3)
     expect ran.stderr.lines().sorted() == [
@@ -322,7 +322,7 @@ test "a line that goes on and on is refused before it ends, and the feed carries
     wait(1s)
     expect worker.stderr() == "keeper: stdin, line 1: the line is longer than 1 MiB\n"
 
-    worker.type_text(line("ann", 0, 0, 0) + line("bob", 0, 0, 101) + line("cy", 0, 0, 0))
+    worker.type_text(line("ann", 0, 0, 0) + line("bob", 0, 0, 102) + line("cy", 0, 0, 0))
     worker.close_input()
     expect worker.wait_for_exit(1s) == 1 and worker.stdout() == saved_line("cy", "routine", 0)
     expect worker.stderr().contains("stdin, line 2: the position is past the end")

@@ -12,13 +12,13 @@ import ./reports { Playback, Report, State, Status }
 import ./spans { Span }
 import ./views
 
-// Each is 5 s long, with credits from 4 s.
+// Each is 9 s long, with credits from 4 s. Nobody gets past 5 s.
 type Episode = e1 | e2 | e3
 
 fn series() -> Title {
   episodes = Episode.all.map(episode => catalog.Episode {
     id: episode.name,
-    length_ms: 5000,
+    length_ms: 9000,
     credits_ms: 4000,
   })
 

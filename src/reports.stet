@@ -8,6 +8,9 @@ import ./spans { Point }
 // A report from further in the future would outrank all real viewing until that time came.
 const max_clock_lead = 5m
 
+// A player may run this far past an episode's end before it stops.
+const max_overrun_ms = 1000
+
 pub type State = playing | paused | stopped
 
 // The playback speed as a percentage. Common players go up to 16 times the normal speed.
@@ -91,13 +94,15 @@ pub fn parse(line: [u8], titles: Catalog, now: Moment) -> Report {
       and playback.sample.value.position_ms <= episode.length_ms
   }
 
-  report = json.decode<Report>(line)
+  var report = json.decode<Report>(line)
   if report.at() > now + max_clock_lead { fail Refusal.in_the_future }
 
   title = titles.title(report.key().title) else fail Refusal.unknown_title
-  if report is :playback(playback) {
+  if edit report is :playback(playback) {
     episode = title.episode(playback.episode) else fail Refusal.unknown_episode
-    if playback.sample.value.position_ms > episode.length_ms { fail Refusal.past_the_end }
+    edit sample = playback.sample.value
+    if sample.position_ms > episode.length_ms + max_overrun_ms { fail Refusal.past_the_end }
+    sample.position_ms = min(sample.position_ms, episode.length_ms)
   }
 
   if report is :mark(mark) {

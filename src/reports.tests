@@ -26,7 +26,7 @@ test "a removal is read" {
 test "a report has to fit the catalog" {
   expect parse_at(playing.replace("harbor", "other")) fails Refusal.unknown_title
   expect parse_at(playing.replace("e1", "e2")) fails Refusal.unknown_episode
-  expect parse_at(playing.replace(":100", ":101")) fails Refusal.past_the_end
+  expect parse_at(playing.replace(":100", ":1101")) fails Refusal.past_the_end
 }
 
 test "a report may be any amount late, but only five minutes early" {
