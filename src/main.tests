@@ -1221,3 +1221,45 @@ test "a stop may be a second past the end and no more, and a look at the end fin
     ]
   })
 }
+
+fn removal_line(viewer: Str) -> Text {
+  `{"type":"remove","viewer":"VIEWER","title":"harbor","at":"2026-03-04T20:10:00.000Z"}`.replace(
+    "VIEWER",
+    viewer,
+  ) + "\n"
+}
+
+test "a removed title comes back though the press of play is lost, and is judged afresh later"
+    with scenarios {
+  with_keeper(() => {
+    next_day =
+      session("ann", [(1, "20:00:05", 5000, :playing), (2, "20:24:10", 1_450_000, :stopped)])
+    first = removal_line("ann")
+      + next_day.replace("03-04", "03-05")
+      + session("bob", [(0, "20:00:00", 0, :playing), (1, "20:05:00", 300_000, :paused)])
+      + removal_line("bob")
+      + session("bob", [(3, "20:20:00", 305_000, :playing), (4, "20:20:05", 310_000, :playing)])
+      + session("cy", [(0, "20:00:00", 0, :playing)])
+      + removal_line("cy")
+      + session("cy", [(121, "20:10:05", 605_000, :playing), (122, "20:10:10", 610_000, :playing)])
+      + removal_line("dee")
+      + session("dee", [(121, "20:10:05", 605_000, :playing), (122, "20:10:10", 610_000, :playing)])
+      + removal_line("eve")
+      + session("eve", [(1, "20:10:00", 5000, :playing), (2, "20:10:05", 10_000, :playing)])
+    removed = `{"status":"removed"}`
+    expect saves_of(first, no_credits_catalog) == [
+      urgent_save("ann", card_at("next", "s1e2")),
+      urgent_save("bob", resume_card(310_000)),
+      urgent_save("cy", removed),
+      urgent_save("dee", resume_card(610_000)),
+      urgent_save("eve", removed),
+    ]
+
+    late = session("bob", [(2, "20:19:55", 300_000, :playing)])
+      + session("dee", [(7, "20:00:35", 35_000, :playing)])
+    expect saves_of(late, no_credits_catalog) == [
+      urgent_save("dee", removed),
+      urgent_save("bob", resume_card(310_000)).replace("urgent", "routine"),
+    ]
+  })
+}
