@@ -81,7 +81,18 @@ pub spec fn shows_viewing(heard: [Report], resume: Resume) -> Bool {
     }
 }
 
-pub spec fn shows_press(heard: [Report], at: Moment) -> Bool {
+// A playing report is a press of play, unless the nearest lower-numbered one that was heard of its
+// session is playing too.
+pub spec fn is_press(heard: [Report], playback: Playback) -> Bool {
+  was_heard(heard, playback) and playback.sample.value.state is :playing and every before: Playback {
+    if is_pair(heard, before, playback) or is_gap(heard, before, playback) {
+      before.sample.value.state is not :playing
+    }
+  }
+}
+
+// No report that's still to come can take this press of play back.
+spec fn shows_sure_press(heard: [Report], at: Moment) -> Bool {
   (any first: Playback {
     was_heard(heard, first) and is_viewing_at_start(first.sample.value, at)
   })
@@ -287,8 +298,8 @@ spec fn History.resumes_newest_sessions(self) -> Bool {
 }
 
 spec fn History.has_last_press_of(self, heard: [Report]) -> Bool {
-  (if @pressed_play_at is some(last) { shows_press(heard, last) }) and every at: Moment {
-    if shows_press(heard, at) { @pressed_play_at is some(last) and at <= last }
+  (if @pressed_play_at is some(last) { shows_sure_press(heard, last) }) and every at: Moment {
+    if shows_sure_press(heard, at) { @pressed_play_at is some(last) and at <= last }
   }
 }
 
@@ -543,8 +554,8 @@ proof fn stops_follow(
 proof fn presses_follow(earlier: [Report], heard: [Report], playback: Playback, steps: [Step]) {
   require adds(earlier, heard, playback), finds_pairs(heard, playback, steps)
   claim every at: Moment {
-    shows_press(heard, at)
-      == (shows_press(earlier, at) or presses_play(playback.sample.value, steps, at))
+    shows_sure_press(heard, at)
+      == (shows_sure_press(earlier, at) or presses_play(playback.sample.value, steps, at))
   }
 }
 
@@ -1144,9 +1155,33 @@ pub proof fn tells_a_stop_from_viewing(reports: [Report], resume: Resume, last: 
 pub proof fn stays_gone_until_played(reports: [Report]) {
   require is_consistent(reports)
   claim replay(reports).is_removed() == any removed_at: Moment {
-    shows_removal(reports, removed_at) and every at: Moment {
-      if shows_press(reports, at) { at <= removed_at }
+    shows_removal(reports, removed_at) and every playback: Playback {
+      if is_press(reports, playback) { playback.sample.value.at <= removed_at }
     }
+  }
+}
+
+// Whichever reports are lost, a viewer who plays the title in a session that began after they
+// removed it has it back.
+pub proof fn comes_back_when_played(reports: [Report], played: Playback) {
+  require is_consistent(reports), was_heard(reports, played), played.sample.value.state is :playing
+  require every other: Playback, at: Moment {
+    if was_heard(reports, other) and in_one_session(played, other) and shows_removal(reports, at) {
+      other.sample.value.at > at
+    }
+  }
+
+  decreases played.sample.value.seq
+  claim not replay(reports).is_removed()
+
+  stays_gone_until_played(reports)
+  prove every before: Playback {
+    if (is_pair(reports, before, played) or is_gap(reports, before, played))
+        and before.sample.value.state is :playing {
+      not replay(reports).is_removed()
+    }
+  } by {
+    comes_back_when_played(reports, before)
   }
 }
 
