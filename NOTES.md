@@ -23,7 +23,7 @@
 - Nothing counts as watched between two reports whose positions show a seek or a stall, between reports of different sessions, or before a session's lowest-numbered report.
 - The reports on either side of a gap in a session's numbers are judged like consecutive ones, with the same leeway however long the gap is. If they show steady viewing, the stretch between them is watched like any other of that session, and a report that finishes an episode by it is urgent.
 - A report that arrives in a gap splits it, and each side is judged afresh. So it can take back some or all of the gap's stretch, and leave an episode unfinished again (rules 2, 5 and 8). That alone doesn't make it urgent.
-- A gap adds a stretch and nothing else. It isn't viewing or a press of play in the rules below or in rules 9 and 10, so it gives no resume point or `viewed_at`, brings no title back, and doesn't get its session past an unwatched mark.
+- A gap's stretch isn't viewing in the rules below or in rules 9 and 10, so it gives no resume point or `viewed_at`, and doesn't get its session past an unwatched mark.
 - Viewing is shown by a session's first report if it's playing, or by two consecutive reports between which a playing player moved.
 - A session's place is the position of its highest-numbered report that shows viewing or is a stop, even if the report before that stop is missing or paused. So a seek during a pause counts once playing goes on or stops.
 - A session's time comes from its viewing alone. So a device that's left paused or frozen, or that sends its stop hours later, doesn't undo viewing elsewhere or change `viewed_at`.
@@ -32,8 +32,8 @@
 - Between sessions, the devices' clocks say which viewing is newer. The order of arrival says nothing.
 - Within a session, the numbers say which viewing is newer. A session whose clock was set back keeps the latest time that it showed.
 - Viewing that goes on from an instant is newer than viewing that ended then. Any other tie is settled by the ids of the devices and sessions. A removal wins a tie with pressing play.
-- "Play it again" means pressing play after the removal: starting a session, or going on from a pause. A television that plays on doesn't bring a removed title back, and a new session does, even one that it starts by itself.
-- If the report that shows the press of play never arrives, a removed title stays gone until the next press.
+- "Play it again" means a press of play after the removal. A `playing` report is one, at its own time, unless the nearest lower-numbered report of its session that has arrived is also `playing`. When a missing report turns up, that's judged afresh, so a title can go again. Its going and its coming back are both urgent.
+- A session is of one episode. If a device keeps a session's id for another episode, those reports are a session of their own, and the first to be `playing` is a press of play.
 - Removing a title keeps what was watched of it.
 - The first report with a given device, session and number in an episode stands. Any other is a repeat, whatever it says.
 - A report is refused if it's dated over five minutes ahead of the worker's clock, names what isn't in the catalog, or has a position over 1,000 ms past the episode's end. So is a line of over 1 MiB, and the whole of a mark that lists no episode, or is neither `watched` nor `unwatched`. Blank lines are skipped.

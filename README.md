@@ -37,9 +37,15 @@ Histories that earlier builds saved are judged by those five seconds too, at onc
 ## Lost reports
 Where a session's numbers have a gap, the reports on either side are judged like two consecutive ones. If the earlier is `playing`, and the position kept pace with the clock to within half a second, the stretch between them is watched, however long the gap is.
 
-- A gap adds that stretch and nothing else: no resume point, no `viewed_at` and no press of play. An unwatched mark keeps or forgets it with its session.
+- That stretch gives no resume point and no `viewed_at`. An unwatched mark keeps or forgets it with its session.
 - If a missing report turns up after all, each side of it is judged afresh. One that shows a seek, a stall or a pause takes that side back, which can leave an episode unfinished again.
 - The gaps in histories that earlier builds saved count too, at once and with nothing sent again.
+
+## Removals
+A removed title stays gone until a press of play that's later than the removal. A `playing` report is a **press of play**, at its own time, unless the nearest lower-numbered report of its session that has arrived is also `playing`.
+
+- When a missing report turns up, the presses are judged afresh. So a title can go again, which is urgent, like its coming back.
+- Histories that earlier builds saved are judged this way too, at once and with nothing sent again. So a title that they kept gone for a lost report comes back.
 
 ## Marks
 A viewer puts their history right by marking one or more episodes as `watched` or `unwatched`. Marks go by `at`, and not by when they arrive.
@@ -72,7 +78,8 @@ The exit code is 1 if a line was refused, a feed or a history couldn't be read, 
 - The store is a folder, which one worker uses at a time. Stop the worker before you restore or delete a history, or it may take reports that the old file had for repeats.
 - Devices don't report each seek. So a skip counts as watched if buffering cancels it out between the same two reports, such as 10 s of each. So does a skip of up to half a second. A gap can hide a much longer one: a minute's pause and a minute's skip count as watched if all their reports are lost.
 - Nor do they report each press of play, which is dated by the next report. So a press just before a removal can bring the title back.
-- A television that plays on doesn't bring a removed title back. A new session does, even if the television starts it by itself for the next episode.
+- A television that plays on brings a removed title back while all its reports from before the removal are missing. So it does if the last of those that arrived is a pause. Otherwise it doesn't, but a new session does, even if the television starts it by itself for the next episode, and each episode's reports are a session of their own, whatever its id.
+- If every report of a pause is lost, playing on from it isn't a press of play, and a removed title stays gone.
 - The devices' clocks say which viewing is newer. Two that differ by a minute can have their order wrong within that minute, and so can a removal and a press of play, or a mark and viewing.
 - A session counts whole or not at all. So one that goes on viewing after an unwatched mark keeps what it watched before, even on a television that was left playing. A stop alone isn't viewing, and nor is a gap. So a session is forgotten if all that it has after the mark is gaps, even steady ones.
 - In a history that was saved before there were marks, all that an episode had is kept or forgotten together, by its latest viewing then. Its gaps go with their own sessions.
@@ -83,7 +90,7 @@ The exit code is 1 if a line was refused, a feed or a history couldn't be read, 
 The proofs cover calls that return. They don't rule out a panic. They go by what the reports show, so three terms have a narrow meaning here:
 - Two reports **kept pace** if the earlier is `playing`, and the position went forward with the clock, to within half a second, and no more than twice as far as there was time for.
 - **Viewing** is a session's report 0 if it's `playing`, or two consecutive reports between which a playing player moved. A gap isn't viewing, and nor is a stop alone.
-- A **press of play** is a session's report 0 if it's `playing`, or a `playing` report whose number comes straight after a paused or stopped one. It has that report's time. If a report that's needed to show it is lost, there's no press.
+- A **press of play** is as under Removals. With reports missing, it may be one that the viewer never made.
 
 **A history, after any run of reports** (src/replay.stet). These start from an empty history that stays in memory. They assume that no two different reports have the same number in the same session and episode. If two do, the first to arrive stands.
 - What's watched, what's finished, the resume points, the watched marks that stand and whether the title is removed come out the same, however late, how often or in what order the marks and other reports arrive.
@@ -97,6 +104,7 @@ The proofs cover calls that return. They don't rule out a panic. They go by what
 - An episode is finished exactly when it has a watched mark that stands, or when three quarters of what comes before `credits_ms` is watched and some report of a session that counts has a position in its credits.
 - A report that makes a stop the title's resume point is ranked as urgent.
 - A title is gone exactly when it has a removal that no press of play came after.
+- Whichever reports are lost, a title is back if a session has a `playing` report, and all of that session's reports that arrived are later than every removal.
 
 **Any history, and any report that's applied to it.**
 - Only an unwatched mark that's at least as late replaces a title's resume point by one with an earlier time, or by none. A late playback report leaves it as it was, unless it links up with a newer report of its own session, or moves it on within the session that it's already in.
@@ -121,7 +129,7 @@ The proofs cover calls that return. They don't rule out a panic. They go by what
 ## What's only tested
 - Reading reports and the catalog, including which positions past the end are accepted, and the lines that the commands print.
 - That saving and loading a history changes nothing. An acted-out household, with devices that overlap, two episodes and several speeds, has its reports shuffled, repeated and lost, and its history saved and loaded between them.
-- That histories which earlier builds saved keep their resume points and finished episodes, and that an unwatched mark keeps or forgets an episode of theirs by its latest viewing then. Also that their gaps count.
+- That histories which earlier builds saved keep their resume points and finished episodes, and that an unwatched mark keeps or forgets an episode of theirs by its latest viewing then. Also that their gaps count, and that their presses of play are judged afresh.
 - What `list` and `show` print after each of a run of drawn marks and sessions, against a slow model.
 - What's watched and finished after each of a run of drawn reports, with some lost and others late, against a slow model.
 - That other progress is ranked as routine, and the late report that completes a stop as urgent. Priorities and resume points are compared with a slow model, after each of a run of drawn reports.

@@ -8,6 +8,7 @@ import ./progress { Progress, grows_by }
 import ./reports { Mark, Playback, Removal, Report, Sample, Status }
 import ./sessions {
   Arrival, Session, Step, accounts_for, bridges_its_gaps, kept_pace, played_between, plays,
+  presumes_after_its_gaps,
 }
 import ./spans { Point, Span, Spans, covers, everywhere }
 
@@ -54,9 +55,12 @@ pub type Viewing {
 
   claim if @resume is some(newest) { outlasts(newest.at, @unwatched_mark) }
 
+// A press of play is sure once no report that's still to come could take it back. The others are
+// kept by episode and session: the latest of each, unless there has been a removal since.
 pub type History {
   pub readonly resume: Resume? = none,
-  pressed_play_at: Moment? = none,
+  pressed_play_at: Moment? = none,  // the latest sure press
+  presumed_presses: Map<(Text, Text), Moment> = Map(),
   removed_at: Moment? = none,
   pub readonly episodes: Map<Text, Viewing> = Map(),
 }
@@ -65,7 +69,42 @@ pub type History {
     if viewing.resume is some(own) { @resume is some(newest) and own <= newest }
   }
 
-pub History is Json
+pub History is Json {
+  version = 2
+
+  fn upgrade(take old: HistoryV1) -> History {
+    // Every build has kept the reports that lack a neighbor, so their presses can be judged now.
+    var presumed_presses = Map<(Text, Text), Moment>()
+    for episode, viewing in old.episodes {
+      for name, session in viewing.sessions {
+        if session.presumed_press() is some(at) and outlasts(at, old.removed_at) {
+          presumed_presses[(episode, name)] = at
+        }
+      }
+    }
+
+    History {
+      resume: old.resume,
+      pressed_play_at: old.pressed_play_at,
+      presumed_presses,
+      removed_at: old.removed_at,
+      episodes: old.episodes,
+    }
+  }
+}
+
+// A History as it was saved before a press of play could be presumed.
+type HistoryV1 {
+  resume: Resume? = none,
+  pressed_play_at: Moment? = none,
+  removed_at: Moment? = none,
+  episodes: Map<Text, Viewing> = Map(),
+}
+  claim every _, viewing in @episodes {
+    if viewing.resume is some(own) { @resume is some(newest) and own <= newest }
+  }
+
+pub HistoryV1 is Json
 
 pub Viewing is Json {
   version = 4
@@ -176,10 +215,10 @@ fn latest<T: Ordered + Copy + Owned>(known: T?, take other: T) -> T {
   if known is some(value) and other < value { value } else { other }
 }
 
-// An unwatched mark undoes all that has no later time than its own.
-fn outlasts(time: Moment?, unwatched_mark: Moment?) -> Bool {
-  marked_at = unwatched_mark else return true
-  time is some(at) and at > marked_at
+// An unwatched mark or a removal undoes all that has no later time than its own.
+fn outlasts(time: Moment?, undoing: Moment?) -> Bool {
+  undone_at = undoing else return true
+  time is some(at) and at > undone_at
 }
 
 fn session_name(playback: Playback) -> Text { "{playback.device}/{playback.session}" }
@@ -397,6 +436,7 @@ spec fn notes_stop(was: Stop?, now: Stop?, sample: Sample) -> Bool {
 
 // Takes in what a report shows, once it has been added to its session.
 fn Viewing.add(edit self, playback: Playback, arrival: Arrival) {
+  proved require @sessions.has(session_name(playback))
   claim identical(@sessions, old @sessions) and @inherited == old @inherited
   claim @watched_mark == old @watched_mark and @unwatched_mark == old @unwatched_mark
 
@@ -633,10 +673,10 @@ fn History.has(self, playback: Playback) -> Bool {
 }
 
 // Only pressing play brings a title back. A player that carries on through the removal doesn't.
-pub fn History.is_removed(self) -> Bool {
-  removed_at = @removed_at else return false
-  pressed_play_at = @pressed_play_at else return true
-  pressed_play_at <= removed_at
+pub fn History.is_removed(self) -> Bool { @removed_at is some(at) and not @has_press_after(at) }
+
+fn History.has_press_after(self, time: Moment) -> Bool {
+  outlasts(@pressed_play_at, time) or @presumed_presses.any((_, at) => at > time)
 }
 
 pub fn History.marked_watched_at(self, episode: Str) -> Moment? {
@@ -840,6 +880,55 @@ spec fn shows_play_after(sample: Sample, steps: [Step], time: Moment) -> Bool {
   }
 }
 
+spec fn History.presumes_press(self, episode: Text, name: Text, at: Moment) -> Bool {
+  @viewing_of(episode).sessions.get(name) is some(session) and session.presumes_press(at)
+}
+
+// The history has the latest of the session's presumed presses, of those since the last removal.
+spec fn History.has_presumed_press_of(self, episode: Text, name: Text) -> Bool {
+  spec kept = @presumed_presses.get((episode, name))
+  (if kept is some(last) {
+    @presumes_press(episode, name, last) and outlasts(last, @removed_at)
+  })
+    and every at: Moment {
+      if @presumes_press(episode, name, at) and outlasts(at, @removed_at) {
+        kept is some(last) and at <= last
+      }
+    }
+}
+
+// One session's presumed presses have been judged afresh, and the others' are as they were.
+spec fn judges_presses(was: History, now: History, episode: Text, name: Text) -> Bool {
+  opaque
+  now.has_presumed_press_of(episode, name) and every other: (Text, Text) {
+    other == (episode, name) or now.presumed_presses.get(other) == was.presumed_presses.get(other)
+  }
+}
+
+fn History.note_sure_presses(edit self, sample: Sample, steps: [Step]) {
+  claim identical(self, History { ..old self, pressed_play_at: @pressed_play_at })
+  claim notes_presses(old @pressed_play_at, @pressed_play_at, sample, steps)
+
+  if starts_playing(sample) { @pressed_play_at = latest(@pressed_play_at, sample.at) }
+  for done, step in steps {
+    invariant notes_presses(old @pressed_play_at, @pressed_play_at, sample, steps[..done])
+
+    if resumes_playing(step) { @pressed_play_at = latest(@pressed_play_at, step.after.at) }
+  }
+}
+
+fn History.note_presumed_press(edit self, episode: Str, name: Str) {
+  proved require @episodes.get(episode) is some(viewing) and viewing.sessions.has(name)
+  claim identical(self, History { ..old self, presumed_presses: @presumed_presses })
+  claim judges_presses(old self, self, episode, name)
+
+  if @episodes[episode].sessions[name].presumed_press() is some(at) and outlasts(at, @removed_at) {
+    @presumed_presses[(episode, name)] = at
+  } else if not @presumed_presses.is_empty() {
+    _ = @presumed_presses.swap_remove((episode, name))
+  }
+}
+
 // Returns the steps that the report completes, or none for a repeat, which changes nothing.
 pub fn History.play(edit self, playback: Playback) -> List<Step>? {
   // The resume point is never lost, and never replaced by one from earlier viewing.
@@ -893,47 +982,61 @@ pub fn History.play(edit self, playback: Playback) -> List<Step>? {
     pairs_up(old self, self, playback, session_name(playback), steps)
   }
 
-  // A removed title comes back exactly when a player went into playing after the removal.
+  // A removed title comes back exactly when a player went into playing after the removal, or is
+  // presumed to have.
   claim @removed_at == old @removed_at
   claim if (old self).is_removed() and @removed_at is some(removed_at) {
     @is_removed()
-      != (result is some(steps) and shows_play_after(playback.sample.value, steps, removed_at))
+      != (result is some(steps)
+        and (shows_play_after(playback.sample.value, steps, removed_at) or any at: Moment {
+          @presumes_press(playback.episode, session_name(playback), at) and at > removed_at
+        }))
   }
 
   claim if result is some(steps) {
     notes_presses(old @pressed_play_at, @pressed_play_at, playback.sample.value, steps)
+      and judges_presses(old self, self, playback.episode, session_name(playback))
   }
 
   if @has(playback) { return none }
 
   edit viewing = @episodes.get_or_insert(playback.episode, Viewing {})
   sample = playback.sample.value
+  name = session_name(playback)
   spec was = viewing
-  arrival = viewing.sessions.get_or_insert(session_name(playback), Session()).add(sample)
+  arrival = viewing.sessions.get_or_insert(name, Session()).add(sample)
   spec paired = viewing
   viewing.add(playback, arrival)
-  proof stretches_follow(was, paired, viewing, session_name(playback), sample, arrival)
+  proof stretches_follow(was, paired, viewing, name, sample, arrival)
   if viewing.resume is some(resume) { @resume = latest(@resume, resume) }
 
-  if starts_playing(sample) { @pressed_play_at = latest(@pressed_play_at, sample.at) }
-  for done, step in arrival.steps {
-    invariant notes_presses(old @pressed_play_at, @pressed_play_at, sample, arrival.steps[..done])
-
-    if resumes_playing(step) { @pressed_play_at = latest(@pressed_play_at, step.after.at) }
-  }
-
+  prove pairs_up(old self, self, playback, name, arrival.steps)
+  prove takes_place(old self, self, playback, name, arrival.steps)
+  proof resume_moves_by_viewing(old self, self, playback, name, arrival.steps)
+  @note_sure_presses(sample, arrival.steps)
+  @note_presumed_press(playback.episode, name)
+  proof comes_back_by_a_press(old self, self, playback.episode, name, sample, arrival.steps)
   arrival.steps
 }
 
 // Returns false if this removal or a later one is already known. What was watched is kept.
 pub fn History.remove(edit self, at: Moment) -> Bool {
   claim @is_removed()
-    == ((old self).is_removed() or not (@pressed_play_at is some(played) and played > at))
-  claim identical(self, History { ..old self, removed_at: @removed_at })
+    == ((old self).is_removed()
+      or not ((@pressed_play_at is some(played) and played > at)
+        or any _, presumed in old @presumed_presses { presumed > at }))
+  claim identical(self, History {
+    ..old self,
+    removed_at: @removed_at,
+    presumed_presses: @presumed_presses,
+  })
+
   claim @removed_at == max(old @removed_at else at, at)
+  claim if (old self).has_presumed_presses() { @has_presumed_presses() }
 
   if @removed_at is some(known) and known >= at { return false }
   @removed_at = at
+  @presumed_presses.retain((_, pressed_at) => pressed_at > at)
   true
 }
 
@@ -978,6 +1081,7 @@ pub fn History.mark(edit self, mark: Mark) -> Bool {
 
   // A mark has no bearing on whether the title is removed.
   claim @removed_at == old @removed_at and @pressed_play_at == old @pressed_play_at
+  claim identical(@presumed_presses, old @presumed_presses)
 
   if mark.episodes.all(episode => @has_mark(episode, mark.status, mark.at)) { return false }
 

@@ -254,8 +254,16 @@ test "a player that carries on, pauses or stops doesn't bring a title back" {
   expect is_gone_after([report(0, 90, 0), report(1, 110, 20), report(2, 120, 30, state)])
 }
 
-test "a gap doesn't bring a title back, whatever was pressed in it" {
-  expect is_gone_after([report(0, 90, 0, each(State.all)), report(3, 120, 30)])
+test "playing after a gap brings a title back, unless it was playing before the gap" {
+  state = each(State.all)
+  expect is_gone_after([report(0, 90, 0, state), report(3, 120, 30)]) == (state is :playing)
+}
+
+test "a late report takes a presumed press back, and leaves those of other sessions" {
+  presumed = report(5, 130, 40)
+  expect not is_gone_after([presumed]) and is_gone_after([presumed, report(0, 90, 0)])
+  other = each(report(3, 110, 0, device: "phone"), report(3, 110, 0, episode: "e2"))
+  expect not is_gone_after([other, presumed, report(0, 90, 0)])
 }
 
 test "pressing play brings a title back" {

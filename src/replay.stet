@@ -84,11 +84,13 @@ pub spec fn shows_viewing(heard: [Report], resume: Resume) -> Bool {
 // A playing report is a press of play, unless the nearest lower-numbered one that was heard of its
 // session is playing too.
 pub spec fn is_press(heard: [Report], playback: Playback) -> Bool {
-  was_heard(heard, playback) and playback.sample.value.state is :playing and every before: Playback {
-    if is_pair(heard, before, playback) or is_gap(heard, before, playback) {
-      before.sample.value.state is not :playing
+  was_heard(heard, playback)
+    and playback.sample.value.state is :playing
+    and every before: Playback {
+      if is_pair(heard, before, playback) or is_gap(heard, before, playback) {
+        before.sample.value.state is not :playing
+      }
     }
-  }
 }
 
 // No report that's still to come can take this press of play back.
@@ -99,6 +101,17 @@ spec fn shows_sure_press(heard: [Report], at: Moment) -> Bool {
     or any a: Playback, b: Playback {
       is_pair(heard, a, b) and is_press_between(a.sample.value, b.sample.value, at)
     }
+}
+
+// It's a press of play for as long as the report just before it is missing.
+spec fn session_presumes_press(heard: [Report], episode: Text, name: Text, at: Moment) -> Bool {
+  any playback: Playback {
+    is_press(heard, playback)
+      and belongs(playback, episode, name)
+      and playback.sample.value.at == at
+      and playback.sample.value.seq > 0
+      and every before: Playback { not is_pair(heard, before, playback) }
+  }
 }
 
 pub spec fn shows_removal(heard: [Report], at: Moment) -> Bool {
@@ -303,6 +316,11 @@ spec fn History.has_last_press_of(self, heard: [Report]) -> Bool {
   }
 }
 
+spec fn History.has_presumed_presses(self) -> Bool {
+  opaque
+  every episode: Text, name: Text { @has_presumed_press_of(episode, name) }
+}
+
 spec fn History.has_last_removal_of(self, heard: [Report]) -> Bool {
   (if @removed_at is some(last) { shows_removal(heard, last) }) and every at: Moment {
     if shows_removal(heard, at) { @removed_at is some(last) and at <= last }
@@ -411,6 +429,26 @@ proof fn stretches_follow(
   }
 
   claim stays_right(was, now, name)
+}
+
+proof fn resume_moves_by_viewing(
+  was: History,
+  now: History,
+  playback: Playback,
+  name: Text,
+  steps: [Step],
+) {
+  require name == session_name(playback),
+    takes_place(was, now, playback, name, steps),
+    keeps_marks(was, now)
+  claim if was.resume is some(known) and now.resume != known {
+    now.resume is some(own)
+      and own > known
+      and ((any seen: Resume { offers(playback, steps, seen) and seen.at >= known.at })
+        or (own.at == known.at
+          and known.device == playback.device
+          and known.session == playback.session))
+  }
 }
 
 proof fn totals_follow(was: History, now: History, playback: Playback, name: Text, steps: [Step]) {
@@ -559,6 +597,48 @@ proof fn presses_follow(earlier: [Report], heard: [Report], playback: Playback, 
   }
 }
 
+proof fn presumed_presses_follow(
+  was: History,
+  now: History,
+  playback: Playback,
+  name: Text,
+  steps: [Step],
+) {
+  require was.has_presumed_presses(), judges_presses(was, now, playback.episode, name)
+  require makes_progress(was, now, playback, name, steps), now.removed_at == was.removed_at
+  claim now.has_presumed_presses()
+}
+
+proof fn comes_back_by_a_press(
+  was: History,
+  now: History,
+  episode: Text,
+  name: Text,
+  sample: Sample,
+  steps: [Step],
+) {
+  require notes_presses(was.pressed_play_at, now.pressed_play_at, sample, steps)
+  require judges_presses(was, now, episode, name), now.removed_at == was.removed_at
+  claim if was.is_removed() and now.removed_at is some(removed_at) {
+    now.is_removed()
+      != (shows_play_after(sample, steps, removed_at)
+        or any at: Moment { now.presumes_press(episode, name, at) and at > removed_at })
+  }
+
+  unfold judges_presses(was, now, episode, name)
+  if was.is_removed() and now.removed_at is some(removed_at) {
+    prove outlasts(now.pressed_play_at, removed_at) == shows_play_after(sample, steps, removed_at)
+    prove now.presumed_presses.any((_, at) => at > removed_at)
+      == now.presumed_presses.has((episode, name))
+  }
+}
+
+proof fn presumed_presses_stay(was: History, now: History) {
+  require was.has_presumed_presses(), has_same_sessions(was, now)
+  require identical(now.presumed_presses, was.presumed_presses), now.removed_at == was.removed_at
+  claim now.has_presumed_presses()
+}
+
 // The history holds all that these reports show, and nothing else.
 pub spec fn History.sums_up(self, heard: [Report]) -> Bool {
   @remembers(heard)
@@ -571,6 +651,7 @@ pub spec fn History.sums_up(self, heard: [Report]) -> Bool {
     and @adds_up()
     and @resumes_newest_sessions()
     and @has_last_press_of(heard)
+    and @has_presumed_presses()
     and @has_last_removal_of(heard)
 }
 
@@ -608,6 +689,8 @@ pub fn History.after(self, report: Report) -> History {
           resume_points_follow(self, next, earlier, heard, playback, name, steps)
           stops_follow(self, next, earlier, heard, playback, name, steps)
           presses_follow(earlier, heard, playback, steps)
+          presumed_presses_follow(self, next, playback, name, steps)
+          prove next.has_last_press_of(heard)
           prove next.has_last_removal_of(heard)
         } else {
           repeat_adds_nothing(self, earlier, heard, playback, name)
@@ -673,7 +756,7 @@ proof fn removal_follows(
 ) {
   require was.sums_up(earlier), gains(earlier, heard, :remove(removal))
   require identical(now.episodes, was.episodes), now.resume == was.resume
-  require now.pressed_play_at == was.pressed_play_at
+  require now.pressed_play_at == was.pressed_play_at, now.has_presumed_presses()
   require now.removed_at == max(was.removed_at else removal.at, removal.at)
   claim now.sums_up(heard)
 
@@ -726,8 +809,10 @@ proof fn mark_follows(was: History, now: History, earlier: [Report], heard: [Rep
   require marks_only(was, now, mark.episodes, mark.status, mark.at)
   require falls_back(was, now, mark) or identical(now, was), gains_episodes(was, now, :mark(mark))
   require now.removed_at == was.removed_at, now.pressed_play_at == was.pressed_play_at
+  require identical(now.presumed_presses, was.presumed_presses)
   claim now.sums_up(heard)
 
+  presumed_presses_stay(was, now)
   same_playbacks_leave_sessions(was, now, earlier, heard)
   episodes_follow(was, now, earlier, heard, :mark(mark))
   marks_follow(was, now, earlier, heard, mark)
@@ -793,6 +878,51 @@ proof fn counts_by_its_reports(history: History, heard: [Report], episode: Text,
   claim history.counts(episode, name) == session_counts(heard, episode, name)
 }
 
+proof fn has_the_gaps_of(
+  history: History,
+  heard: [Report],
+  episode: Text,
+  name: Text,
+  session: Session,
+) {
+  require history.remembers(heard),
+    identical(history.viewing_of(episode).sessions.get(name), session)
+  claim every seq: Int {
+    session.has_seen(seq) == history.has_seen(episode, name, seq)
+  }
+
+  claim every sample: Sample {
+    session.keeps(sample) == history.keeps(episode, name, sample)
+  }
+
+  claim every a: Playback, b: Playback {
+    if was_heard(heard, a)
+        and was_heard(heard, b)
+        and belongs(a, episode, name)
+        and belongs(b, episode, name) {
+      is_gap(heard, a, b) == session.is_gap(a.sample.value, b.sample.value)
+    }
+  }
+
+  prove every a: Playback, b: Playback {
+    if belongs(a, episode, name) { in_one_session(a, b) == belongs(b, episode, name) }
+  }
+
+  prove every seq: Int {
+    session.has_seen(seq) == history.has_seen(episode, name, seq)
+  }
+
+  prove every sample: Sample {
+    session.keeps(sample) == history.keeps(episode, name, sample)
+  }
+
+  prove every other: Playback {
+    if was_heard(heard, other) and belongs(other, episode, name) {
+      session.has_seen(other.sample.value.seq)
+    }
+  }
+}
+
 proof fn bridges_by_its_reports(
   history: History,
   heard: [Report],
@@ -809,29 +939,7 @@ proof fn bridges_by_its_reports(
 
   if history.viewing_of(episode).sessions.get(name) is some(session) {
     bridges_its_gaps(session, ms)
-    prove every seq: Int {
-      session.has_seen(seq) == history.has_seen(episode, name, seq)
-    }
-
-    prove every sample: Sample {
-      session.keeps(sample) == history.keeps(episode, name, sample)
-    }
-
-    prove every other: Playback {
-      if was_heard(heard, other) and belongs(other, episode, name) {
-        session.has_seen(other.sample.value.seq)
-      }
-    }
-
-    prove every a: Playback, b: Playback {
-      if was_heard(heard, a)
-          and was_heard(heard, b)
-          and belongs(a, episode, name)
-          and belongs(b, episode, name) {
-        is_gap(heard, a, b) == session.is_gap(a.sample.value, b.sample.value)
-      }
-    }
-
+    has_the_gaps_of(history, heard, episode, name, session)
     prove every before: Sample, after: Sample {
       if session.is_gap(before, after) and played_between(before, after, ms) {
         session_bridged(heard, episode, name, ms)
@@ -844,6 +952,75 @@ proof fn bridges_by_its_reports(
       prove any b: Playback {
         was_heard(heard, b) and belongs(b, episode, name) and b.sample.value == after
       }
+    }
+  }
+}
+
+proof fn presumes_by_its_reports(
+  history: History,
+  heard: [Report],
+  episode: Text,
+  name: Text,
+  at: Moment,
+) {
+  require history.remembers(heard), history.viewing_of(episode).is_sound(name)
+  claim history.presumes_press(episode, name, at)
+    == session_presumes_press(heard, episode, name, at)
+
+  prove every a: Playback, b: Playback {
+    if belongs(b, episode, name) { in_one_session(a, b) == belongs(a, episode, name) }
+  }
+
+  if history.viewing_of(episode).sessions.get(name) is some(session) {
+    presumes_after_its_gaps(session, at)
+    has_the_gaps_of(history, heard, episode, name, session)
+    prove every b: Playback {
+      if was_heard(heard, b) and belongs(b, episode, name) {
+        session.has_seen(Int(b.sample.value.seq) - 1) == any a: Playback { is_pair(heard, a, b) }
+      }
+    }
+
+    prove every b: Playback {
+      if was_heard(heard, b)
+          and belongs(b, episode, name)
+          and b.sample.value.seq > 0
+          and not session.has_seen(Int(b.sample.value.seq) - 1) {
+        is_press(heard, b) == session.is_presumed_press(b.sample.value)
+      }
+    }
+  }
+}
+
+proof fn is_gone_by_its_reports(history: History, heard: [Report]) {
+  require is_consistent(heard), history.remembers(heard), history.adds_up()
+  require history.has_last_press_of(heard), history.has_presumed_presses()
+  claim if history.removed_at is some(removed_at) {
+    history.has_press_after(removed_at) == any playback: Playback {
+      is_press(heard, playback) and playback.sample.value.at > removed_at
+    }
+  }
+
+  prove every episode: Text, name: Text, at: Moment {
+    history.presumes_press(episode, name, at) == session_presumes_press(heard, episode, name, at)
+  } by {
+    presumes_by_its_reports(history, heard, episode, name, at)
+  }
+
+  prove every at: Moment {
+    if shows_sure_press(heard, at) {
+      any playback: Playback { is_press(heard, playback) and playback.sample.value.at == at }
+    }
+  }
+
+  prove every playback: Playback {
+    if is_press(heard, playback) {
+      shows_sure_press(heard, playback.sample.value.at)
+        or session_presumes_press(
+          heard,
+          playback.episode,
+          session_name(playback),
+          playback.sample.value.at,
+        )
     }
   }
 }
@@ -1012,6 +1189,16 @@ proof fn resume_points_agree(a: History, b: History, one: [Report], other: [Repo
   prove every episode: Text, name: Text { a.stop_in(episode, name) == b.stop_in(episode, name) }
 }
 
+proof fn removals_agree(one: [Report], other: [Report]) {
+  require is_consistent(one), every report: Report { one.has(report) == other.has(report) }
+  claim replay(one).is_removed() == replay(other).is_removed()
+
+  stays_gone_until_played(one)
+  stays_gone_until_played(other)
+  prove every playback: Playback { is_press(one, playback) == is_press(other, playback) }
+  prove every at: Moment { shows_removal(one, at) == shows_removal(other, at) }
+}
+
 // It makes no difference how late, how often or in what order the same reports arrive.
 pub proof fn arrival_does_not_matter(one: [Report], other: [Report]) {
   require is_consistent(one), every report: Report { one.has(report) == other.has(report) }
@@ -1041,6 +1228,7 @@ pub proof fn arrival_does_not_matter(one: [Report], other: [Report]) {
   marks_agree(replay(one), replay(other), one, other)
   resume_points_agree(replay(one), replay(other), one, other)
   progress_agrees(replay(one), replay(other), one, other)
+  removals_agree(one, other)
 }
 
 // The resume point is no older than this viewing, and isn't behind it if they're of one session.
@@ -1159,6 +1347,8 @@ pub proof fn stays_gone_until_played(reports: [Report]) {
       if is_press(reports, playback) { playback.sample.value.at <= removed_at }
     }
   }
+
+  is_gone_by_its_reports(replay(reports), reports)
 }
 
 // Whichever reports are lost, a viewer who plays the title in a session that began after they

@@ -184,6 +184,55 @@ pub fn Session.bridged(self, window: Span) -> List<Span> {
   found
 }
 
+pub spec fn Session.is_presumed_press(self, sample: Sample) -> Bool {
+  @keeps(sample)
+    and sample.state is :playing
+    and sample.seq > 0
+    and not @has_seen(Int(sample.seq) - 1)
+    and every before: Sample {
+      if @is_gap(before, sample) { before.state is not :playing }
+    }
+}
+
+spec fn Session.presumes_press_at(self, i: Int) -> Bool {
+  0 <= i < @loose_ends.size
+    and @loose_ends[i].state is :playing
+    and @loose_ends[i].seq > 0
+    and not @has_seen(Int(@loose_ends[i].seq) - 1)
+    and (i == 0 or @loose_ends[i - 1].state is not :playing)
+}
+
+// Some report of this time is a presumed press, in terms of the order of the loose ends.
+pub spec fn Session.presumes_press(self, at: Moment) -> Bool {
+  opaque
+  any i in 0..@loose_ends.size { @presumes_press_at(i) and @loose_ends[i].at == at }
+}
+
+// While the report just before it is missing, a playing report is presumed to be a press of play,
+// unless the nearest earlier one is playing too. Returns the latest time of such a press.
+pub fn Session.presumed_press(self) -> Moment? {
+  claim if result is some(last) { @presumes_press(last) }
+  claim every at: Moment {
+    if @presumes_press(at) { result is some(last) and at <= last }
+  }
+
+  var last: Moment? = none
+  for i, end in @loose_ends {
+    invariant if last is some(at) {
+      any done in 0..i { @presumes_press_at(done) and @loose_ends[done].at == at }
+    }
+
+    invariant every done in 0..i {
+      if @presumes_press_at(done) { last is some(at) and @loose_ends[done].at <= at }
+    }
+
+    if end.state is not :playing or (i > 0 and @loose_ends[i - 1].state is :playing) { continue }
+    if end.seq > 0 and not @seen.has(Int(end.seq) - 1) { last = max(last else end.at, end.at) }
+  }
+
+  last
+}
+
 pub spec fn Arrival.withdraws(self, ms: Int) -> Bool { @withdrawn is some(span) and span.has(ms) }
 
 spec fn is_bridged(before: Sample?, after: Sample?, ms: Int) -> Bool {

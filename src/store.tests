@@ -168,6 +168,21 @@ test "the gaps of a history from before they counted do now, in the sessions tha
   expect in_seconds(history.episodes["e1"].progress.watched) == [(0, 10)]
 }
 
+test "a title that an earlier build kept gone for a lost report is judged afresh" {
+  (removed_at, is_gone) = each(("00:00:09", false), ("00:00:10", true))
+  _ = load_first_layout()
+  removal = `"history":{"removed_at":"1970-01-01TTIME.000Z",`.replace("TIME", removed_at)
+  io.save("db/ann/harbor.json", io.read_text("db/ann/harbor.json").replace(`"history":{`, removal))
+
+  var history = test_store().load(key_of("ann"))
+  expect history.is_removed() == is_gone and history.resume?.position_ms == 20_000
+  test_store().save(key_of("ann"), history)
+  expect test_store().load(key_of("ann")) == history
+
+  _ = history.play(report(0, 0, 0))
+  expect history.is_removed()
+}
+
 test "taking back a gap's stretch leaves what an episode had before marks" {
   var history = load_second_layout()
   _ = history.play(report(0, 500, 80, device: "tablet"))
