@@ -1263,3 +1263,28 @@ test "a removed title comes back though the press of play is lost, and is judged
     ]
   })
 }
+
+test "a rewatched ending that moves the card on is urgent, and the rest of its credits isn't"
+    with scenarios {
+  with_keeper(() => {
+    rewatched = viewing("ann", "s1e1", "a", "04T20:00", 0, 1450)
+      + viewing("ann", "s1e2", "b", "05T20:00", 0, 1450)
+      + viewing("ann", "s1e1", "c", "06T20:00", 0, 1450)
+    expect saves_of(rewatched, no_credits_catalog) == [urgent_save("ann", card_at("next", "s1e2"))]
+
+    credits = session("ann", [
+      (289, "20:24:05", 1_445_000, :playing),
+      (290, "20:24:10", 1_450_000, :playing),
+      (291, "20:24:15", 1_455_000, :playing),
+    ])
+      .replace("s1e1", "s1e2")
+      .replace("03-04", "03-07")
+    first_two = credits.lines()[..2].join("\n") + "\n"
+    moved_on = urgent_save("ann", card_at("next", "s1e3"))
+    expect saves_of(first_two, no_credits_catalog) == [moved_on]
+
+    ran = keeper("run --writes-per-second 2", first_two + credits)
+    expect ran.exit_code == 0 and ran.stdout.lines() == [moved_on.replace("urgent", "routine")]
+    expect ran.stderr.contains("1 new, 4 repeated")
+  })
+}
