@@ -37,8 +37,14 @@ pub fn apply(edit history: History, report: Report, title: Title) -> Priority? {
     }
   }
 
-  claim if cards.card(history, title) is :next(_) | :caught_up {
-    cards.card(old history, title) is :next(_) | :caught_up or result == :urgent
+  // So a viewer is never left waiting to see that they're caught up, or which episode is next.
+  claim if cards.card(history, title) is :caught_up {
+    cards.card(old history, title) is :caught_up or result == :urgent
+  }
+
+  claim if cards.card(history, title) is :next(now) {
+    (cards.card(old history, title) is :next(was) and was.episode == now.episode)
+      or result == :urgent
   }
 
   match report {
