@@ -28,6 +28,7 @@
 - A session's place is the position of its highest-numbered report that shows viewing or is a stop, even if the report before that stop is missing or paused. So a seek during a pause counts once playing goes on or stops.
 - A session's time comes from its viewing alone. So a device that's left paused or frozen, or that sends its stop hours later, doesn't undo viewing elsewhere or change `viewed_at`.
 - A session that has shown no viewing has no resume point. If its viewing arrives later, its stop counts then.
+- A report is urgent if it changes the card to `caught_up` or to `next`, from anything but `next` with the same episode.
 - A late report is urgent if it makes a stop the title's resume point, or is the one just before a stop.
 - Between sessions, the devices' clocks say which viewing is newer. The order of arrival says nothing.
 - Within a session, the numbers say which viewing is newer. A session whose clock was set back keeps the latest time that it showed.

@@ -117,7 +117,7 @@ The proofs cover calls that return. They don't rule out a panic. They go by what
 - One with watched marks and no resume point gets the episode after the furthest marked one, as of that one's mark, or is caught up.
 - A next episode starts from where they left it, or from 0 if they hadn't begun it, left it in its credits or have marked it watched since.
 - A stop, a mark, finishing an episode (by a gap too), and a title's going or coming back are never ranked as routine.
-- Nor should getting to the end of a rewatched episode be. That's proved only if the card wasn't `next` or `caught_up` already. If it was, the change can be routine (see REVIEWS.md).
+- Nor is a report that changes the card to `caught_up`, or to `next` with another episode, whatever the card was before.
 
 **Saving.**
 - The backlog never hands out routine progress while an urgent change is waiting in its line. That leaves out a stop that's still in a feed, and one whose history is being written or is resting after a failed write.

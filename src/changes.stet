@@ -1,6 +1,6 @@
 // Applies a report to a history, and says how soon the change has to be saved.
 import json { Json }
-import ./cards
+import ./cards { Card }
 import ./catalog { Title }
 import ./history { History }
 import ./reports { Playback, Report }
@@ -58,7 +58,7 @@ fn play(edit history: History, playback: Playback, title: Title) -> Priority? {
   episode = title.episode(playback.episode) else panic("the report was checked against the catalog")
   was_removed = history.is_removed()
   was_finished = cards.has_finished(history, episode)
-  was_at_end = is_at_end(history, title)
+  old_card = cards.card(history, title)
   was_at_stop = history.resumed_stop()
 
   steps = try history.play(playback)
@@ -72,7 +72,7 @@ fn play(edit history: History, playback: Playback, title: Title) -> Priority? {
 
   // An episode that's being rewatched was finished already, but reaching its end is still news.
   finishes = (not was_finished and cards.has_finished(history, episode))
-    or (not was_at_end and is_at_end(history, title))
+    or moves_on(old_card, cards.card(history, title))
 
   if is_stop or moves_to_stop or finishes or history.is_removed() != was_removed {
     :urgent
@@ -81,6 +81,10 @@ fn play(edit history: History, playback: Playback, title: Title) -> Priority? {
   }
 }
 
-fn is_at_end(history: History, title: Title) -> Bool {
-  cards.card(history, title) is :next(_) | :caught_up
+fn moves_on(was: Card, now: Card) -> Bool {
+  match now {
+    :next(place) => not (was is :next(known) and known.episode == place.episode)
+    :caught_up => was is not :caught_up
+    :resume(_) | :removed | :no_place => false
+  }
 }

@@ -37,6 +37,23 @@ test "finishing is urgent when it's reported late, and when it's a rewatch" {
   expect priority_of(report(3, 100, 80), rewinding) == :urgent
 }
 
+test "going from one ending to another is urgent, and a new start for the same next episode isn't" {
+  both = ["e1", "e2"].flat_map(episode => [
+    report(0, 0, 0, episode: episode),
+    report(1, 80, 80, episode: episode),
+  ])
+  (first, second) = each(("e1", "e2"), ("e2", "e1"))
+  credits = [
+    report(0, 200, 90, device: "phone", episode: first),
+    report(5, 300, 90, device: "phone", episode: second),
+  ]
+  expect priority_of(report(6, 305, 95, device: "phone", episode: second), both + credits)
+    == :urgent
+
+  finished = [report(0, 100, 0), report(1, 180, 80)]
+  expect priority_of(report(0, 0, 30, episode: "e2"), finished) == :routine
+}
+
 test "finishing is urgent when a pause in the credits does it" {
   expect priority_of(report(5, 70, 90, :paused), [report(0, 0, 0), report(1, 60, 60)]) == :urgent
 }
