@@ -1,14 +1,13 @@
 # Notes
 
 ## Open questions about the spec
-- Is it acceptable that a gap can hide a skip? If I pause for a minute and then skip a minute, and every report of that is lost, those on either side are just what steady viewing would have sent. Rule 11 counts that minute and rule 2 doesn't, and nothing can tell the two apart. For now it counts, until a report arrives that shows the skip. A limit on a gap's length would bound the harm, but the ticket on lost reports rules one out.
-- Should a steady gap get its session past an unwatched mark? The ticket says that sessions count as before, so it doesn't. A session that has only gaps after the mark is forgotten with them, though a viewer might read rules 10 and 11 as keeping it.
+None.
 
 ## Rules that must always hold
 1. A late report of earlier viewing never replaces my newer resume point, and a late stop never replaces my newer one on another device.
-2. Seconds that I skipped never count as watched, whatever I mark.
+2. Seconds that I skipped never count as watched, whatever I mark. (Lost reports can hide a skip, as below.)
 3. Seconds that I watched twice count once, whether or not their reports were lost.
-4. A title that I removed stays gone until I play it again.
+4. A title that I removed stays gone until I play it again. (Lost reports can make playing on look like a press of play, as below.)
 5. My history comes out the same however late, how often or in what order my marks and other reports arrive.
 6. My stops and finished episodes are saved ahead of routine progress, and the store never gets more writes than it allows. (A full backlog pauses the feeds, and so can hold a stop up.)
 7. Nothing that I watched is dropped without a word, and a crash never damages what was saved.
@@ -22,8 +21,9 @@
 - Two consecutive reports show steady viewing if the position kept pace with the clock to within half a second, and went no more than twice as far as there was time for.
 - Nothing counts as watched between two reports whose positions show a seek or a stall, between reports of different sessions, or before a session's lowest-numbered report.
 - The reports on either side of a gap in a session's numbers are judged like consecutive ones, with the same leeway however long the gap is. If they show steady viewing, the stretch between them is watched like any other of that session, and a report that finishes an episode by it is urgent.
+- So a gap can hide a skip. If I pause for a minute and then skip a minute, and every report of that is lost, that minute counts until a report arrives that shows the skip.
 - A report that arrives in a gap splits it, and each side is judged afresh. So it can take back some or all of the gap's stretch, and leave an episode unfinished again (rules 2, 5 and 8). That alone doesn't make it urgent.
-- A gap's stretch isn't viewing in the rules below or in rules 9 and 10, so it gives no resume point or `viewed_at`, and doesn't get its session past an unwatched mark.
+- A gap's stretch isn't viewing in the rules below or in rules 9 and 10, so it gives no resume point or `viewed_at`, and doesn't get its session past an unwatched mark. A session that has only gaps after the mark is forgotten with them, even if they're steady.
 - Viewing is shown by a session's first report if it's playing, or by two consecutive reports between which a playing player moved.
 - A session's place is the position of its highest-numbered report that shows viewing or is a stop, even if the report before that stop is missing or paused. So a seek during a pause counts once playing goes on or stops.
 - A session's time comes from its viewing alone. So a device that's left paused or frozen, or that sends its stop hours later, doesn't undo viewing elsewhere or change `viewed_at`.

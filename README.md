@@ -78,7 +78,8 @@ The exit code is 1 if a line was refused, a feed or a history couldn't be read, 
 - The store is a folder, which one worker uses at a time. Stop the worker before you restore or delete a history, or it may take reports that the old file had for repeats.
 - Devices don't report each seek. So a skip counts as watched if buffering cancels it out between the same two reports, such as 10 s of each. So does a skip of up to half a second. A gap can hide a much longer one: a minute's pause and a minute's skip count as watched if all their reports are lost.
 - Nor do they report each press of play, which is dated by the next report. So a press just before a removal can bring the title back.
-- A television that plays on brings a removed title back while all its reports from before the removal are missing. So it does if the last of those that arrived is a pause. Otherwise it doesn't, but a new session does, even if the television starts it by itself for the next episode, and each episode's reports are a session of their own, whatever its id.
+- A television that plays on brings a removed title back while all its reports from before the removal are missing. It also does if the last of those to have arrived is a pause, and otherwise it doesn't.
+- A new session brings a removed title back, even if the television starts it by itself for the next episode. Each episode's reports are a session of their own, whatever its id.
 - If every report of a pause is lost, playing on from it isn't a press of play, and a removed title stays gone.
 - The devices' clocks say which viewing is newer. Two that differ by a minute can have their order wrong within that minute, and so can a removal and a press of play, or a mark and viewing.
 - A session counts whole or not at all. So one that goes on viewing after an unwatched mark keeps what it watched before, even on a television that was left playing. A stop alone isn't viewing, and nor is a gap. So a session is forgotten if all that it has after the mark is gaps, even steady ones.
