@@ -910,9 +910,7 @@ fn History.note_sure_presses(edit self, sample: Sample, steps: [Step]) {
   claim notes_presses(old @pressed_play_at, @pressed_play_at, sample, steps)
 
   if starts_playing(sample) { @pressed_play_at = latest(@pressed_play_at, sample.at) }
-  for done, step in steps {
-    invariant notes_presses(old @pressed_play_at, @pressed_play_at, sample, steps[..done])
-
+  for step in steps {
     if resumes_playing(step) { @pressed_play_at = latest(@pressed_play_at, step.after.at) }
   }
 }

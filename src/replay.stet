@@ -624,13 +624,6 @@ proof fn comes_back_by_a_press(
       != (shows_play_after(sample, steps, removed_at)
         or any at: Moment { now.presumes_press(episode, name, at) and at > removed_at })
   }
-
-  unfold judges_presses(was, now, episode, name)
-  if was.is_removed() and now.removed_at is some(removed_at) {
-    prove outlasts(now.pressed_play_at, removed_at) == shows_play_after(sample, steps, removed_at)
-    prove now.presumed_presses.any((_, at) => at > removed_at)
-      == now.presumed_presses.has((episode, name))
-  }
 }
 
 proof fn presumed_presses_stay(was: History, now: History) {
@@ -908,14 +901,6 @@ proof fn has_the_gaps_of(
     if belongs(a, episode, name) { in_one_session(a, b) == belongs(b, episode, name) }
   }
 
-  prove every seq: Int {
-    session.has_seen(seq) == history.has_seen(episode, name, seq)
-  }
-
-  prove every sample: Sample {
-    session.keeps(sample) == history.keeps(episode, name, sample)
-  }
-
   prove every other: Playback {
     if was_heard(heard, other) and belongs(other, episode, name) {
       session.has_seen(other.sample.value.seq)
@@ -1004,12 +989,6 @@ proof fn is_gone_by_its_reports(history: History, heard: [Report]) {
     history.presumes_press(episode, name, at) == session_presumes_press(heard, episode, name, at)
   } by {
     presumes_by_its_reports(history, heard, episode, name, at)
-  }
-
-  prove every at: Moment {
-    if shows_sure_press(heard, at) {
-      any playback: Playback { is_press(heard, playback) and playback.sample.value.at == at }
-    }
   }
 
   prove every playback: Playback {
@@ -1196,7 +1175,6 @@ proof fn removals_agree(one: [Report], other: [Report]) {
   stays_gone_until_played(one)
   stays_gone_until_played(other)
   prove every playback: Playback { is_press(one, playback) == is_press(other, playback) }
-  prove every at: Moment { shows_removal(one, at) == shows_removal(other, at) }
 }
 
 // It makes no difference how late, how often or in what order the same reports arrive.

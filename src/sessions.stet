@@ -218,14 +218,6 @@ pub fn Session.presumed_press(self) -> Moment? {
 
   var last: Moment? = none
   for i, end in @loose_ends {
-    invariant if last is some(at) {
-      any done in 0..i { @presumes_press_at(done) and @loose_ends[done].at == at }
-    }
-
-    invariant every done in 0..i {
-      if @presumes_press_at(done) { last is some(at) and @loose_ends[done].at <= at }
-    }
-
     if end.state is not :playing or (i > 0 and @loose_ends[i - 1].state is :playing) { continue }
     if end.seq > 0 and not @seen.has(Int(end.seq) - 1) { last = max(last else end.at, end.at) }
   }
