@@ -672,19 +672,7 @@ pub fn History.after(self, report: Report) -> History {
         }
       } by {
         if found is some(steps) {
-          sessions_follow(self, next, earlier, heard, playback, name, steps)
-          every_pair_is_found(self, next, earlier, heard, playback, name, steps)
-          shares_follow(self, next, earlier, heard, playback, name, steps)
-          totals_follow(self, next, playback, name, steps)
-          episodes_follow(self, next, earlier, heard, report)
-          marks_stay(self, next, earlier, heard, report)
-          viewing_follows(earlier, heard, playback, steps)
-          resume_points_follow(self, next, earlier, heard, playback, name, steps)
-          stops_follow(self, next, earlier, heard, playback, name, steps)
-          presses_follow(earlier, heard, playback, steps)
-          presumed_presses_follow(self, next, playback, name, steps)
-          prove next.has_last_press_of(heard)
-          prove next.has_last_removal_of(heard)
+          playback_follows(self, next, earlier, heard, playback, name, steps)
         } else {
           repeat_adds_nothing(self, earlier, heard, playback, name)
         }
@@ -709,6 +697,40 @@ pub fn History.after(self, report: Report) -> History {
   }
 
   next
+}
+
+proof fn playback_follows(
+  was: History,
+  now: History,
+  earlier: [Report],
+  heard: [Report],
+  playback: Playback,
+  name: Text,
+  steps: [Step],
+) {
+  require was.sums_up(earlier), gains(earlier, heard, :playback(playback))
+  require name == session_name(playback),
+    not was.has_seen(playback.episode, name, playback.sample.value.seq)
+  require pairs_up(was, now, playback, name, steps), takes_place(was, now, playback, name, steps)
+  require makes_progress(was, now, playback, name, steps), keeps_marks(was, now)
+  require gains_episodes(was, now, :playback(playback)), now.removed_at == was.removed_at
+  require notes_presses(was.pressed_play_at, now.pressed_play_at, playback.sample.value, steps)
+  require judges_presses(was, now, playback.episode, name)
+  claim now.sums_up(heard)
+
+  sessions_follow(was, now, earlier, heard, playback, name, steps)
+  every_pair_is_found(was, now, earlier, heard, playback, name, steps)
+  shares_follow(was, now, earlier, heard, playback, name, steps)
+  totals_follow(was, now, playback, name, steps)
+  episodes_follow(was, now, earlier, heard, :playback(playback))
+  marks_stay(was, now, earlier, heard, :playback(playback))
+  viewing_follows(earlier, heard, playback, steps)
+  resume_points_follow(was, now, earlier, heard, playback, name, steps)
+  stops_follow(was, now, earlier, heard, playback, name, steps)
+  presses_follow(earlier, heard, playback, steps)
+  presumed_presses_follow(was, now, playback, name, steps)
+  prove now.has_last_press_of(heard)
+  prove every at: Moment { shows_removal(heard, at) == shows_removal(earlier, at) }
 }
 
 spec fn has_same_sessions(was: History, now: History) -> Bool {
