@@ -80,7 +80,7 @@ The exit code is 1 if a line was refused, a feed or a history couldn't be read, 
 - Nor do they report each press of play, which is dated by the next report. So a press just before a removal can bring the title back.
 - A television that plays on brings a removed title back while all its reports from before the removal are missing. It also does if the last of those to have arrived is a pause, and otherwise it doesn't.
 - A new session brings a removed title back, even if the television starts it by itself for the next episode. Each episode's reports are a session of their own, whatever its id.
-- If every report of a pause is lost, playing on from it isn't a press of play, and a removed title stays gone.
+- If every report of a pause is lost, and the one before them is `playing`, going on from that pause isn't a press of play. So a removed title stays gone.
 - The devices' clocks say which viewing is newer. Two that differ by a minute can have their order wrong within that minute, and so can a removal and a press of play, or a mark and viewing.
 - A session counts whole or not at all. So one that goes on viewing after an unwatched mark keeps what it watched before, even on a television that was left playing. A stop alone isn't viewing, and nor is a gap. So a session is forgotten if all that it has after the mark is gaps, even steady ones.
 - In a history that was saved before there were marks, all that an episode had is kept or forgotten together, by its latest viewing then. Its gaps go with their own sessions.

@@ -1,4 +1,5 @@
 # Reviews
+Bugs 1 to 3 below have since been mended, and so have the owner's cases 1 and 9.
 
 ## 2027-01-09, at 2569c54
 Two bugs. Neither loses data.
