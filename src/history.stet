@@ -1,6 +1,7 @@
 // One viewer's history of one title. Each part is a union or a latest value, or is worked out from
 // those, so it doesn't depend on the order of the reports or on how often they're repeated.
-part history/layouts
+part history/removals, history/layouts
+part history/terms/removals
 part replay
 
 import json { Json }
@@ -117,10 +118,6 @@ fn stopped_at(viewed: Resume, stop: Stop) -> Resume {
 }
 
 fn starts_playing(sample: Sample) -> Bool { sample.seq == 0 and sample.state is :playing }
-
-fn resumes_playing(step: Step) -> Bool {
-  step.before.state is not :playing and step.after.state is :playing
-}
 
 // Returns the last time in the step at which someone is known to have been viewing. A player that
 // was left paused or frozen has none, so it can't undo newer viewing on another device.
@@ -533,13 +530,6 @@ fn History.has(self, playback: Playback) -> Bool {
   session.has(playback.sample.value.seq)
 }
 
-// Only pressing play brings a title back. A player that carries on through the removal doesn't.
-pub fn History.is_removed(self) -> Bool { @removed_at is some(at) and not @has_press_after(at) }
-
-fn History.has_press_after(self, time: Moment) -> Bool {
-  outlasts(@pressed_play_at, time) or @presumed_presses.any((_, at) => at > time)
-}
-
 pub fn History.marked_watched_at(self, episode: Str) -> Moment? {
   (try @episodes.get(episode)).marked_watched_at()
 }
@@ -719,75 +709,6 @@ spec fn keeps_marks(was: History, now: History) -> Bool {
     }
 }
 
-spec fn is_press_between(before: Sample, after: Sample, at: Moment) -> Bool {
-  before.state is not :playing and after.state is :playing and at == after.at
-}
-
-spec fn presses_play(sample: Sample, steps: [Step], at: Moment) -> Bool {
-  is_viewing_at_start(sample, at)
-    or any step in steps { is_press_between(step.before, step.after, at) }
-}
-
-// `now` is the latest of `was` and the times at which the report shows a press of play.
-spec fn notes_presses(was: Moment?, now: Moment?, sample: Sample, steps: [Step]) -> Bool {
-  (now == was or (now is some(last) and presses_play(sample, steps, last))) and every at: Moment {
-    if was == at or presses_play(sample, steps, at) { now is some(last) and at <= last }
-  }
-}
-
-spec fn shows_play_after(sample: Sample, steps: [Step], time: Moment) -> Bool {
-  (sample.seq == 0 and sample.state is :playing and sample.at > time) or any step in steps {
-    step.before.state is not :playing and step.after.state is :playing and step.after.at > time
-  }
-}
-
-spec fn History.presumes_press(self, episode: Text, name: Text, at: Moment) -> Bool {
-  @viewing_of(episode).sessions.get(name) is some(session) and session.presumes_press(at)
-}
-
-// The history has the latest of the session's presumed presses, of those since the last removal.
-spec fn History.has_presumed_press_of(self, episode: Text, name: Text) -> Bool {
-  spec kept = @presumed_presses.get((episode, name))
-  (if kept is some(last) {
-    @presumes_press(episode, name, last) and outlasts(last, @removed_at)
-  })
-    and every at: Moment {
-      if @presumes_press(episode, name, at) and outlasts(at, @removed_at) {
-        kept is some(last) and at <= last
-      }
-    }
-}
-
-// One session's presumed presses have been judged afresh, and the others' are as they were.
-spec fn judges_presses(was: History, now: History, episode: Text, name: Text) -> Bool {
-  opaque
-  now.has_presumed_press_of(episode, name) and every other: (Text, Text) {
-    other == (episode, name) or now.presumed_presses.get(other) == was.presumed_presses.get(other)
-  }
-}
-
-fn History.note_sure_presses(edit self, sample: Sample, steps: [Step]) {
-  claim identical(self, History { ..old self, pressed_play_at: @pressed_play_at })
-  claim notes_presses(old @pressed_play_at, @pressed_play_at, sample, steps)
-
-  if starts_playing(sample) { @pressed_play_at = latest(@pressed_play_at, sample.at) }
-  for step in steps {
-    if resumes_playing(step) { @pressed_play_at = latest(@pressed_play_at, step.after.at) }
-  }
-}
-
-fn History.note_presumed_press(edit self, episode: Str, name: Str) {
-  proved require @episodes.get(episode) is some(viewing) and viewing.sessions.has(name)
-  claim identical(self, History { ..old self, presumed_presses: @presumed_presses })
-  claim judges_presses(old self, self, episode, name)
-
-  if @episodes[episode].sessions[name].presumed_press() is some(at) and outlasts(at, @removed_at) {
-    @presumed_presses[(episode, name)] = at
-  } else if not @presumed_presses.is_empty() {
-    _ = @presumed_presses.swap_remove((episode, name))
-  }
-}
-
 // Returns the steps that the report completes, or none for a repeat, which changes nothing.
 pub fn History.play(edit self, playback: Playback) -> List<Step>? {
   // The resume point is never lost, and never replaced by one from earlier viewing.
@@ -876,27 +797,6 @@ pub fn History.play(edit self, playback: Playback) -> List<Step>? {
   @note_presumed_press(playback.episode, name)
   proof comes_back_by_a_press(old self, self, playback.episode, name, sample, arrival.steps)
   arrival.steps
-}
-
-// Returns false if this removal or a later one is already known. What was watched is kept.
-pub fn History.remove(edit self, at: Moment) -> Bool {
-  claim @is_removed()
-    == ((old self).is_removed()
-      or not ((@pressed_play_at is some(played) and played > at)
-        or any _, presumed in old @presumed_presses { presumed > at }))
-  claim identical(self, History {
-    ..old self,
-    removed_at: @removed_at,
-    presumed_presses: @presumed_presses,
-  })
-
-  claim @removed_at == max(old @removed_at else at, at)
-  claim if (old self).has_presumed_presses() { @has_presumed_presses() }
-
-  if @removed_at is some(known) and known >= at { return false }
-  @removed_at = at
-  @presumed_presses.retain((_, pressed_at) => pressed_at > at)
-  true
 }
 
 fn History.has_mark(self, episode: Str, status: Status, at: Moment) -> Bool {

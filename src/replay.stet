@@ -316,11 +316,6 @@ spec fn History.has_last_press_of(self, heard: [Report]) -> Bool {
   }
 }
 
-spec fn History.has_presumed_presses(self) -> Bool {
-  opaque
-  every episode: Text, name: Text { @has_presumed_press_of(episode, name) }
-}
-
 spec fn History.has_last_removal_of(self, heard: [Report]) -> Bool {
   (if @removed_at is some(last) { shows_removal(heard, last) }) and every at: Moment {
     if shows_removal(heard, at) { @removed_at is some(last) and at <= last }
