@@ -1,7 +1,7 @@
 // One viewer's history of one title. Each part is a union or a latest value, or is worked out from
 // those, so it doesn't depend on the order of the reports or on how often they're repeated.
-part history/removals, history/layouts
-part history/terms/removals
+part history/marks, history/removals, history/layouts
+part history/terms/marks, history/terms/removals
 part replay
 
 import json { Json }
@@ -373,22 +373,6 @@ fn Viewing.add(edit self, playback: Playback, arrival: Arrival) {
   }
 }
 
-fn Viewing.last_mark(self, status: Status) -> Moment? {
-  match status {
-    :watched => @watched_mark
-    :unwatched => @unwatched_mark
-  }
-}
-
-// Returns the time of the latest watched mark, if it stands.
-pub fn Viewing.marked_watched_at(self) -> Moment? {
-  if outlasts(@watched_mark, @unwatched_mark) { @watched_mark } else { none }
-}
-
-fn Viewing.has_mark(self, status: Status, at: Moment) -> Bool {
-  @last_mark(status) is some(known) and known >= at
-}
-
 // The total has the progress of each session that outlasts the mark, and what was inherited if that
 // does, and nothing else.
 spec fn Viewing.leaves(self, mark_at: Moment?, window: Span, total: Progress) -> Bool {
@@ -410,30 +394,6 @@ spec fn kept_of(inherited: Inherited?, mark_at: Moment?) -> Progress {
   } else {
     Progress {}
   }
-}
-
-// What a mark does to an episode. It leaves the sessions alone, and only a new unwatched one
-// changes what they add up to.
-spec fn takes_mark(was: Viewing, now: Viewing, status: Status, at: Moment) -> Bool {
-  identical(now.sessions, was.sessions)
-    and identical(now.left_off, was.left_off)
-    and identical(now.stops, was.stops)
-    and identical(now.shares, was.shares)
-    and now.inherited == was.inherited
-    and now.watched_mark
-      == (if status is :watched { max(was.watched_mark else at, at) } else { was.watched_mark })
-    and now.unwatched_mark
-      == (if status is :unwatched {
-        max(was.unwatched_mark else at, at)
-      } else {
-        was.unwatched_mark
-      })
-    and now.resume == (if outlasts(was.resume?.at, now.unwatched_mark) { was.resume } else { none })
-    and if now.unwatched_mark == was.unwatched_mark {
-      now.progress == was.progress
-    } else {
-      was.leaves(at, everywhere, now.progress)
-    }
 }
 
 // Adds up the progress that outlasts an unwatched mark, with just the stretches inside the window.
@@ -506,32 +466,10 @@ fn Viewing.recount(edit self, window: Span) {
   @progress.watched.add_within(counted.watched.spans, window)
 }
 
-fn Viewing.mark(edit self, status: Status, at: Moment) {
-  claim takes_mark(old self, self, status, at)
-  claim if (old self).has_mark(status, at) { identical(self, old self) }
-
-  if @has_mark(status, at) { return }
-
-  match status {
-    :watched => @watched_mark = at
-    :unwatched => {
-      @progress = @progress_since(at, everywhere)
-
-      // The resume point is in the newest session, so if that one doesn't count, none does.
-      if not outlasts(@resume?.at, at) { @resume = none }
-      @unwatched_mark = at
-    }
-  }
-}
-
 fn History.has(self, playback: Playback) -> Bool {
   viewing = @episodes.get(playback.episode) else return false
   session = viewing.sessions.get(session_name(playback)) else return false
   session.has(playback.sample.value.seq)
-}
-
-pub fn History.marked_watched_at(self, episode: Str) -> Moment? {
-  (try @episodes.get(episode)).marked_watched_at()
 }
 
 // If the title resumes at a stop, returns that report's episode, session and number.
@@ -572,10 +510,6 @@ spec fn History.viewing_of(self, episode: Text) -> Viewing {
 
 spec fn History.share_in(self, episode: Text, name: Text) -> Progress {
   @viewing_of(episode).share_in(name)
-}
-
-spec fn History.last_mark(self, episode: Text, status: Status) -> Moment? {
-  @viewing_of(episode).last_mark(status)
 }
 
 spec fn History.counts(self, episode: Text, name: Text) -> Bool {
@@ -700,15 +634,6 @@ spec fn leaves_other_sessions(was: Viewing, now: Viewing, name: Text) -> Bool {
   }
 }
 
-spec fn keeps_marks(was: History, now: History) -> Bool {
-  (every episode: Text, status: Status {
-    now.last_mark(episode, status) == was.last_mark(episode, status)
-  })
-    and every episode: Text {
-      now.viewing_of(episode).inherited == was.viewing_of(episode).inherited
-    }
-}
-
 // Returns the steps that the report completes, or none for a repeat, which changes nothing.
 pub fn History.play(edit self, playback: Playback) -> List<Step>? {
   // The resume point is never lost, and never replaced by one from earlier viewing.
@@ -797,62 +722,4 @@ pub fn History.play(edit self, playback: Playback) -> List<Step>? {
   @note_presumed_press(playback.episode, name)
   proof comes_back_by_a_press(old self, self, playback.episode, name, sample, arrival.steps)
   arrival.steps
-}
-
-fn History.has_mark(self, episode: Str, status: Status, at: Moment) -> Bool {
-  @episodes.get(episode) is some(viewing) and viewing.has_mark(status, at)
-}
-
-spec fn lists(episodes: [Id], episode: Text) -> Bool {
-  any id in episodes { id == episode }
-}
-
-spec fn marks_only(was: History, now: History, episodes: [Id], status: Status, at: Moment) -> Bool {
-  every episode: Text {
-    if lists(episodes, episode) {
-      now.episodes.has(episode)
-        and takes_mark(was.viewing_of(episode), now.viewing_of(episode), status, at)
-    } else {
-      identical(now.episodes.get(episode), was.episodes.get(episode))
-    }
-  }
-}
-
-// The title's resume point stays, unless an unwatched mark is at least as late. Then it's one of
-// the episodes' own, and so the newest of them.
-spec fn falls_back(was: History, now: History, mark: Mark) -> Bool {
-  if mark.status is :watched or (was.resume is some(known) and known.at > mark.at) {
-    now.resume == was.resume
-  } else {
-    now.resume is none or any episode: Text { now.resume_of(episode) == now.resume }
-  }
-}
-
-// Returns false if each of the episodes already has such a mark, or a later one.
-pub fn History.mark(edit self, mark: Mark) -> Bool {
-  claim result == any episode in mark.episodes {
-    not ((old self).last_mark(episode, mark.status) is some(known) and known >= mark.at)
-  }
-
-  claim marks_only(old self, self, mark.episodes, mark.status, mark.at)
-  claim gains_episodes(old self, self, :mark(mark))
-  claim if result { falls_back(old self, self, mark) } else { identical(self, old self) }
-
-  // A mark has no bearing on whether the title is removed.
-  claim @removed_at == old @removed_at and @pressed_play_at == old @pressed_play_at
-  claim identical(@presumed_presses, old @presumed_presses)
-
-  if mark.episodes.all(episode => @has_mark(episode, mark.status, mark.at)) { return false }
-
-  for done, episode in mark.episodes {
-    invariant marks_only(old self, self, mark.episodes[..done], mark.status, mark.at)
-
-    @episodes.get_or_insert(episode, Viewing {}).mark(mark.status, mark.at)
-  }
-
-  if mark.status is :unwatched and not outlasts(@resume?.at, mark.at) {
-    @resume = @episodes.filter_map((_, viewing) => viewing.resume).max()
-  }
-
-  true
 }
