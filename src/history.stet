@@ -1,7 +1,7 @@
 // One viewer's history of one title. Each part is a union or a latest value, or is worked out from
 // those, so it doesn't depend on the order of the reports or on how often they're repeated.
-part history/marks, history/removals, history/layouts
-part history/terms/marks, history/terms/removals
+part history/resume_points, history/marks, history/removals, history/layouts
+part history/terms/resume_points, history/terms/marks, history/terms/removals
 part replay
 
 import json { Json }
@@ -13,25 +13,6 @@ import ./sessions {
   presumes_after_its_gaps,
 }
 import ./spans { Point, Span, Spans, covers, everywhere }
-
-// Where a session was left, and when it was last viewed. The newer of two wins, and the fields
-// after `at` break a tie.
-pub data Resume {
-  at: Moment,
-  goes_on: Bool = false,  // The viewing went on from `at`, so it's newer than any that ended then.
-  device: Id,
-  session: Id,
-  seq: u32,
-  episode: Id,
-  position_ms: Point,
-}
-
-Resume is Ordered
-
-// A stop has a place but no time, since it may be sent hours after the viewing ended.
-data Stop { seq: u32, position_ms: Point }
-
-Stop is Ordered
 
 // All that an episode had when an earlier build saved it, which can't be split up by session.
 data Inherited { progress: Progress, viewed_at: Moment? }
@@ -85,142 +66,10 @@ fn outlasts(time: Moment?, undoing: Moment?) -> Bool {
 
 fn session_name(playback: Playback) -> Text { "{playback.device}/{playback.session}" }
 
-fn Resume.session_name(self) -> Text { "{@device}/{@session}" }
-
 // Two sessions never share a name, because no id has a slash in it.
 pub proof fn sessions_are_kept_apart(a: Playback, b: Playback) {
   claim (session_name(a) == session_name(b)) == (a.device == b.device and a.session == b.session)
 }
-
-fn resume_at(playback: Playback, sample: Sample, at: Moment) -> Resume {
-  Resume {
-    at,
-    goes_on: starts_playing(sample) or at < sample.at,
-    device: playback.device,
-    session: playback.session,
-    seq: sample.seq,
-    episode: playback.episode,
-    position_ms: sample.position_ms,
-  }
-}
-
-// Joins what two reports of one session show. The place goes by their numbers and not their times,
-// since the device's clock may have been set back between the two.
-fn joined(known: Resume, seen: Resume) -> Resume {
-  (at, goes_on) = max((known.at, known.goes_on), (seen.at, seen.goes_on))
-  (seq, position_ms) = max((known.seq, known.position_ms), (seen.seq, seen.position_ms))
-  Resume { ..known, at, goes_on, seq, position_ms }
-}
-
-// A stop that comes after a session's viewing gives it its place, and leaves its time alone.
-fn stopped_at(viewed: Resume, stop: Stop) -> Resume {
-  joined(viewed, Resume { ..viewed, seq: stop.seq, position_ms: stop.position_ms })
-}
-
-fn starts_playing(sample: Sample) -> Bool { sample.seq == 0 and sample.state is :playing }
-
-// Returns the last time in the step at which someone is known to have been viewing. A player that
-// was left paused or frozen has none, so it can't undo newer viewing on another device.
-fn viewed_at(step: Step) -> Moment? {
-  claim (result is not none)
-    == (step.before.state is :playing and step.before.position_ms != step.after.position_ms)
-  claim if result is some(at) { at <= step.after.at }
-  claim if kept_pace(step.before, step.after) { result == step.after.at }
-  claim if result is some(at) { is_viewing_between(step.before, step.after, at) }
-
-  if step.before.position_ms == step.after.position_ms { return none }
-  match step.motion() {
-    :steady(_) => step.after.at
-    // The later report may be from hours afterward, when a sleeping device woke up.
-    :seek | :stall => min(step.before.at, step.after.at)
-    :idle => none
-  }
-}
-
-spec fn is_from(resume: Resume, playback: Playback) -> Bool {
-  resume.episode == playback.episode
-    and resume.device == playback.device
-    and resume.session == playback.session
-}
-
-// The resume point has the episode and position of this report of the playback's session. Its
-// viewing goes on if that's the session's first report, or came after the resume point's time.
-spec fn points_to(resume: Resume, playback: Playback, sample: Sample) -> Bool {
-  is_from(resume, playback)
-    and resume.position_ms == sample.position_ms
-    and resume.seq == sample.seq
-    and resume.goes_on == (sample.seq == 0 or resume.at < sample.at)
-}
-
-// A session that starts out playing shows viewing at that time.
-spec fn is_viewing_at_start(sample: Sample, at: Moment) -> Bool {
-  sample.seq == 0 and sample.state is :playing and at == sample.at
-}
-
-// So does a playing player that moved. Unless it kept pace, only the earlier time can be trusted.
-spec fn is_viewing_between(before: Sample, after: Sample, at: Moment) -> Bool {
-  before.state is :playing
-    and before.position_ms != after.position_ms
-    and at == if kept_pace(before, after) { after.at } else { min(before.at, after.at) }
-}
-
-// The report, with the steps that it completes, shows viewing that ended at this resume point.
-spec fn offers(playback: Playback, steps: [Step], resume: Resume) -> Bool {
-  spec sample = playback.sample.value
-  (points_to(resume, playback, sample) and is_viewing_at_start(sample, resume.at))
-    or any step in steps {
-      points_to(resume, playback, step.after)
-        and is_viewing_between(step.before, step.after, resume.at)
-    }
-}
-
-spec fn is_same_session(a: Resume, b: Resume) -> Bool {
-  a.episode == b.episode and a.device == b.device and a.session == b.session
-}
-
-spec fn is_same_place(a: Resume, b: Resume) -> Bool {
-  a.seq == b.seq and a.position_ms == b.position_ms
-}
-
-spec fn is_same_time(a: Resume, b: Resume) -> Bool { a.at == b.at and a.goes_on == b.goes_on }
-
-// Neither by its time nor by its number is `seen` any later than `own`.
-spec fn is_within(seen: Resume, own: Resume) -> Bool {
-  (seen.at, seen.goes_on) <= (own.at, own.goes_on)
-    and (seen.seq, seen.position_ms) <= (own.seq, own.position_ms)
-}
-
-// Of `was` and what the report offers, `now` has the last place and the latest time.
-spec fn moves_on(was: Resume?, now: Resume?, playback: Playback, steps: [Step]) -> Bool {
-  (if now is some(own) {
-    (if was is some(known) { is_same_session(known, own) } else { is_from(own, playback) })
-      and (any seen: Resume {
-        (was == seen or offers(playback, steps, seen)) and is_same_place(seen, own)
-      })
-      and any seen: Resume {
-        (was == seen or offers(playback, steps, seen)) and is_same_time(seen, own)
-      }
-  })
-    and every seen: Resume {
-      if was == seen or offers(playback, steps, seen) { now is some(own) and is_within(seen, own) }
-    }
-}
-
-spec fn is_newest(now: Resume?, was: Resume?, other: Resume?) -> Bool {
-  now == if other is some(own) and not (was is some(known) and own < known) { other } else { was }
-}
-
-// Moves the session's viewing on, and the episode's resume point too unless that or a mark is
-// newer.
-fn Viewing.note(edit self, name: Str, seen: Resume) {
-  proved require name == seen.session_name()
-
-  own = if @left_off.get(name) is some(known) { joined(known, seen) } else { seen }
-  if outlasts(own.at, @unwatched_mark) { @resume = latest(@resume, own) }
-  @left_off[name] = own
-}
-
-spec fn Viewing.left_off_in(self, name: Text) -> Resume? { @left_off.get(name) }
 
 spec fn Viewing.share_in(self, name: Text) -> Progress { @shares.get(name) else Progress {} }
 
@@ -275,21 +124,6 @@ spec fn watches(was: Viewing, now: Viewing, name: Text, arrival: Arrival) -> Boo
         was.progress.has_watched(ms) or plays(arrival.steps, ms) or covers(arrival.bridged, ms)
       }
   }
-}
-
-fn Viewing.stop_in(self, name: Str) -> Stop? { @stops.get(name) }
-
-spec fn resume_from(viewed: Resume?, stop: Stop?) -> Resume? {
-  if viewed is some(own) and stop is some(last) { stopped_at(own, last) } else { viewed }
-}
-
-spec fn stop_of(sample: Sample) -> Stop? {
-  if sample.state is not :stopped { return none }
-  Stop { seq: sample.seq, position_ms: sample.position_ms }
-}
-
-spec fn notes_stop(was: Stop?, now: Stop?, sample: Sample) -> Bool {
-  now == if stop_of(sample) is some(stop) { max(was else stop, stop) } else { was }
 }
 
 // Takes in what a report shows, once it has been added to its session.
@@ -472,35 +306,12 @@ fn History.has(self, playback: Playback) -> Bool {
   session.has(playback.sample.value.seq)
 }
 
-// If the title resumes at a stop, returns that report's episode, session and number.
-pub fn History.resumed_stop(self) -> (Text, Text, u32)? {
-  resume = try @resume
-  name = resume.session_name()
-  stop = try (try @episodes.get(resume.episode)).stop_in(name)
-  if stop.seq == resume.seq { (resume.episode, name, stop.seq) } else { none }
-}
-
 pub spec fn History.has_watched(self, episode: Text, ms: Int) -> Bool {
   @episodes.get(episode) is some(viewing) and viewing.progress.has_watched(ms)
 }
 
 pub spec fn History.has_reached(self, episode: Text, ms: Int) -> Bool {
   @episodes.get(episode) is some(viewing) and viewing.progress.has_reached(ms)
-}
-
-pub spec fn History.resume_of(self, episode: Text) -> Resume? {
-  viewing = @episodes.get(episode) else return none
-  viewing.resume
-}
-
-spec fn History.left_off_in(self, episode: Text, name: Text) -> Resume? {
-  viewing = @episodes.get(episode) else return none
-  viewing.left_off_in(name)
-}
-
-spec fn History.stop_in(self, episode: Text, name: Text) -> Stop? {
-  viewing = @episodes.get(episode) else return none
-  viewing.stop_in(name)
 }
 
 // An episode that has had no report is as good as an empty one.
@@ -514,12 +325,6 @@ spec fn History.share_in(self, episode: Text, name: Text) -> Progress {
 
 spec fn History.counts(self, episode: Text, name: Text) -> Bool {
   outlasts(@left_off_in(episode, name)?.at, @last_mark(episode, :unwatched))
-}
-
-// A session's own resume point, if it counts.
-spec fn History.resume_in(self, episode: Text, name: Text) -> Resume? {
-  if not @counts(episode, name) { return none }
-  resume_from(@left_off_in(episode, name), @stop_in(episode, name))
 }
 
 spec fn History.has_seen(self, episode: Text, name: Text, seq: Int) -> Bool {
@@ -566,32 +371,6 @@ spec fn pairs_up(
         not now.keeps(episode, other, end)
       }
     })
-}
-
-// What a new report does to the resume points: it moves its own session's on, and the episode's and
-// the title's take that one's place if it's newer.
-spec fn takes_place(
-  was: History,
-  now: History,
-  playback: Playback,
-  name: Text,
-  steps: [Step],
-) -> Bool {
-  spec viewed = now.left_off_in(playback.episode, name)
-  spec stop = now.stop_in(playback.episode, name)
-  spec own = now.resume_in(playback.episode, name)
-  moves_on(was.left_off_in(playback.episode, name), viewed, playback, steps)
-    and notes_stop(was.stop_in(playback.episode, name), stop, playback.sample.value)
-    and is_newest(now.resume_of(playback.episode), was.resume_of(playback.episode), own)
-    and is_newest(now.resume, was.resume, own)
-    and (every episode: Text {
-      episode == playback.episode or now.resume_of(episode) == was.resume_of(episode)
-    })
-    and every episode: Text, other: Text {
-      (episode == playback.episode and other == name)
-        or (now.left_off_in(episode, other) == was.left_off_in(episode, other)
-          and now.stop_in(episode, other) == was.stop_in(episode, other))
-    }
 }
 
 // If the episode had just the stretches of its sessions that count, it still has.

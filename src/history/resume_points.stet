@@ -1,0 +1,88 @@
+// Where each session was left, and which of those places an episode resumes at.
+part of history
+
+// Where a session was left, and when it was last viewed. The newer of two wins, and the fields
+// after `at` break a tie.
+pub data Resume {
+  at: Moment,
+  goes_on: Bool = false,  // The viewing went on from `at`, so it's newer than any that ended then.
+  device: Id,
+  session: Id,
+  seq: u32,
+  episode: Id,
+  position_ms: Point,
+}
+
+Resume is Ordered
+
+// A stop has a place but no time, since it may be sent hours after the viewing ended.
+data Stop { seq: u32, position_ms: Point }
+
+Stop is Ordered
+
+fn Resume.session_name(self) -> Text { "{@device}/{@session}" }
+
+fn resume_at(playback: Playback, sample: Sample, at: Moment) -> Resume {
+  Resume {
+    at,
+    goes_on: starts_playing(sample) or at < sample.at,
+    device: playback.device,
+    session: playback.session,
+    seq: sample.seq,
+    episode: playback.episode,
+    position_ms: sample.position_ms,
+  }
+}
+
+// Joins what two reports of one session show. The place goes by their numbers and not their times,
+// since the device's clock may have been set back between the two.
+fn joined(known: Resume, seen: Resume) -> Resume {
+  (at, goes_on) = max((known.at, known.goes_on), (seen.at, seen.goes_on))
+  (seq, position_ms) = max((known.seq, known.position_ms), (seen.seq, seen.position_ms))
+  Resume { ..known, at, goes_on, seq, position_ms }
+}
+
+// A stop that comes after a session's viewing gives it its place, and leaves its time alone.
+fn stopped_at(viewed: Resume, stop: Stop) -> Resume {
+  joined(viewed, Resume { ..viewed, seq: stop.seq, position_ms: stop.position_ms })
+}
+
+fn starts_playing(sample: Sample) -> Bool { sample.seq == 0 and sample.state is :playing }
+
+// Returns the last time in the step at which someone is known to have been viewing. A player that
+// was left paused or frozen has none, so it can't undo newer viewing on another device.
+fn viewed_at(step: Step) -> Moment? {
+  claim (result is not none)
+    == (step.before.state is :playing and step.before.position_ms != step.after.position_ms)
+  claim if result is some(at) { at <= step.after.at }
+  claim if kept_pace(step.before, step.after) { result == step.after.at }
+  claim if result is some(at) { is_viewing_between(step.before, step.after, at) }
+
+  if step.before.position_ms == step.after.position_ms { return none }
+  match step.motion() {
+    :steady(_) => step.after.at
+    // The later report may be from hours afterward, when a sleeping device woke up.
+    :seek | :stall => min(step.before.at, step.after.at)
+    :idle => none
+  }
+}
+
+// Moves the session's viewing on, and the episode's resume point too unless that or a mark is
+// newer.
+fn Viewing.note(edit self, name: Str, seen: Resume) {
+  proved require name == seen.session_name()
+
+  own = if @left_off.get(name) is some(known) { joined(known, seen) } else { seen }
+  if outlasts(own.at, @unwatched_mark) { @resume = latest(@resume, own) }
+  @left_off[name] = own
+}
+
+fn Viewing.stop_in(self, name: Str) -> Stop? { @stops.get(name) }
+
+// If the title resumes at a stop, returns that report's episode, session and number.
+pub fn History.resumed_stop(self) -> (Text, Text, u32)? {
+  resume = try @resume
+  name = resume.session_name()
+  stop = try (try @episodes.get(resume.episode)).stop_in(name)
+  if stop.seq == resume.seq { (resume.episode, name, stop.seq) } else { none }
+}
