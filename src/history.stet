@@ -1,7 +1,8 @@
 // One viewer's history of one title. Each part is a union or a latest value, or is worked out from
 // those, so it doesn't depend on the order of the reports or on how often they're repeated.
-part history/resume_points, history/marks, history/removals, history/layouts
-part history/terms/resume_points, history/terms/marks, history/terms/removals
+part history/resume_points, history/stretches, history/marks, history/removals, history/layouts
+part history/terms/resume_points, history/terms/stretches
+part history/terms/marks, history/terms/removals
 part replay
 
 import json { Json }
@@ -13,9 +14,6 @@ import ./sessions {
   presumes_after_its_gaps,
 }
 import ./spans { Point, Span, Spans, covers, everywhere }
-
-// All that an episode had when an earlier build saved it, which can't be split up by session.
-data Inherited { progress: Progress, viewed_at: Moment? }
 
 // What the viewer has seen of one episode. `progress` and `resume` come from the sessions that
 // count. The others are kept too, since one of them may go on viewing. The stretches across a
@@ -69,61 +67,6 @@ fn session_name(playback: Playback) -> Text { "{playback.device}/{playback.sessi
 // Two sessions never share a name, because no id has a slash in it.
 pub proof fn sessions_are_kept_apart(a: Playback, b: Playback) {
   claim (session_name(a) == session_name(b)) == (a.device == b.device and a.session == b.session)
-}
-
-spec fn Viewing.share_in(self, name: Text) -> Progress { @shares.get(name) else Progress {} }
-
-fn Viewing.counts(self, name: Str) -> Bool { outlasts(@left_off.get(name)?.at, @unwatched_mark) }
-
-spec fn Viewing.bridges(self, name: Text, ms: Int) -> Bool {
-  @sessions.get(name) is some(session) and session.bridges(ms)
-}
-
-spec fn Viewing.is_sound(self, name: Text) -> Bool {
-  if @sessions.get(name) is some(session) { session.is_sound() } else { true }
-}
-
-// The millisecond is in the share or a gap of a session that outlasts the mark, or in what was
-// inherited if that does.
-spec fn Viewing.has_stretch(self, mark_at: Moment?, ms: Int) -> Bool {
-  kept_of(@inherited, mark_at).has_watched(ms) or any name: Text {
-    outlasts(@left_off_in(name)?.at, mark_at)
-      and (@share_in(name).has_watched(ms) or @bridges(name, ms))
-  }
-}
-
-spec fn Viewing.is_right_about(self, ms: Int) -> Bool {
-  opaque
-  @progress.has_watched(ms) == @has_stretch(@unwatched_mark, ms)
-}
-
-// An episode gets as far as its session has, if that counts.
-spec fn gets_further(was: Viewing, now: Viewing, name: Text, sample: Sample) -> Bool {
-  if not now.counts(name) {
-    now.progress == was.progress
-  } else if was.counts(name) {
-    now.progress.furthest_ms == max(was.progress.furthest_ms, sample.position_ms)
-  } else {
-    now.progress.furthest_ms == max(was.progress.furthest_ms, now.share_in(name).furthest_ms)
-  }
-}
-
-// It gains the report's stretches, or all of its session's if that has only now come to count.
-// What's withdrawn is worked out afresh.
-spec fn watches(was: Viewing, now: Viewing, name: Text, arrival: Arrival) -> Bool {
-  opaque
-  every ms: Int {
-    now.progress.has_watched(ms)
-      == if not now.counts(name) {
-        was.progress.has_watched(ms)
-      } else if not was.counts(name) {
-        was.progress.has_watched(ms) or now.share_in(name).has_watched(ms) or now.bridges(name, ms)
-      } else if arrival.withdraws(ms) {
-        now.has_stretch(now.unwatched_mark, ms)
-      } else {
-        was.progress.has_watched(ms) or plays(arrival.steps, ms) or covers(arrival.bridged, ms)
-      }
-  }
 }
 
 // Takes in what a report shows, once it has been added to its session.
@@ -207,124 +150,15 @@ fn Viewing.add(edit self, playback: Playback, arrival: Arrival) {
   }
 }
 
-// The total has the progress of each session that outlasts the mark, and what was inherited if that
-// does, and nothing else.
-spec fn Viewing.leaves(self, mark_at: Moment?, window: Span, total: Progress) -> Bool {
-  spec kept = kept_of(@inherited, mark_at)
-  (every ms: Int {
-    total.has_watched(ms) == (window.has(ms) and @has_stretch(mark_at, ms))
-  })
-    and every ms: Int {
-      total.has_reached(ms)
-        == (kept.has_reached(ms) or any name: Text {
-          outlasts(@left_off_in(name)?.at, mark_at) and @share_in(name).has_reached(ms)
-        })
-    }
-}
-
-spec fn kept_of(inherited: Inherited?, mark_at: Moment?) -> Progress {
-  if inherited is some(whole) and outlasts(whole.viewed_at, mark_at) {
-    whole.progress
-  } else {
-    Progress {}
-  }
-}
-
-// Adds up the progress that outlasts an unwatched mark, with just the stretches inside the window.
-fn Viewing.progress_since(self, mark_at: Moment?, window: Span) -> Progress {
-  claim @leaves(mark_at, window, result)
-
-  var total = Progress {}
-  if @inherited is some(whole) and outlasts(whole.viewed_at, mark_at) {
-    total.include(whole.progress, window)
-  }
-
-  for name, share in @shares {
-    invariant every ms: Int {
-      total.has_watched(ms)
-        == (window.has(ms)
-          and (kept_of(@inherited, mark_at).has_watched(ms) or any done: Text {
-            not _rest.has(done)
-              and outlasts(@left_off_in(done)?.at, mark_at)
-              and @share_in(done).has_watched(ms)
-          }))
-    }
-
-    invariant every ms: Int {
-      total.has_reached(ms)
-        == (kept_of(@inherited, mark_at).has_reached(ms) or any done: Text {
-          not _rest.has(done)
-            and outlasts(@left_off_in(done)?.at, mark_at)
-            and @share_in(done).has_reached(ms)
-        })
-    }
-
-    if outlasts(@left_off.get(name)?.at, mark_at) { total.include(share, window) }
-  }
-
-  spec shared = total
-  for name, session in @sessions {
-    invariant total.furthest_ms == shared.furthest_ms
-    invariant every ms: Int {
-      total.has_watched(ms)
-        == (shared.has_watched(ms)
-          or (window.has(ms) and any done: Text {
-            not _rest.has(done) and outlasts(@left_off_in(done)?.at, mark_at) and @bridges(done, ms)
-          }))
-    }
-
-    if outlasts(@left_off.get(name)?.at, mark_at) {
-      total.watched.add_within(session.bridged(window), window)
-    }
-  }
-
-  total
-}
-
-// Works out afresh what's watched inside the window. A stretch can't simply be taken out, since
-// some of it may have been watched at another time too.
-fn Viewing.recount(edit self, window: Span) {
-  claim identical(self, Viewing { ..old self, progress: @progress })
-  claim @progress.furthest_ms == old @progress.furthest_ms
-  claim every ms: Int {
-    @progress.has_watched(ms)
-      == if window.has(ms) {
-        @has_stretch(@unwatched_mark, ms)
-      } else {
-        (old @progress).has_watched(ms)
-      }
-  }
-
-  counted = @progress_since(@unwatched_mark, window)
-  @progress.watched.remove(window)
-  @progress.watched.add_within(counted.watched.spans, window)
-}
-
 fn History.has(self, playback: Playback) -> Bool {
   viewing = @episodes.get(playback.episode) else return false
   session = viewing.sessions.get(session_name(playback)) else return false
   session.has(playback.sample.value.seq)
 }
 
-pub spec fn History.has_watched(self, episode: Text, ms: Int) -> Bool {
-  @episodes.get(episode) is some(viewing) and viewing.progress.has_watched(ms)
-}
-
-pub spec fn History.has_reached(self, episode: Text, ms: Int) -> Bool {
-  @episodes.get(episode) is some(viewing) and viewing.progress.has_reached(ms)
-}
-
 // An episode that has had no report is as good as an empty one.
 spec fn History.viewing_of(self, episode: Text) -> Viewing {
   @episodes.get(episode) else Viewing {}
-}
-
-spec fn History.share_in(self, episode: Text, name: Text) -> Progress {
-  @viewing_of(episode).share_in(name)
-}
-
-spec fn History.counts(self, episode: Text, name: Text) -> Bool {
-  outlasts(@left_off_in(episode, name)?.at, @last_mark(episode, :unwatched))
 }
 
 spec fn History.has_seen(self, episode: Text, name: Text, seq: Int) -> Bool {
@@ -371,46 +205,6 @@ spec fn pairs_up(
         not now.keeps(episode, other, end)
       }
     })
-}
-
-// If the episode had just the stretches of its sessions that count, it still has.
-spec fn stays_right(was: Viewing, now: Viewing, name: Text) -> Bool {
-  opaque
-  if was.is_sound(name) {
-    now.is_sound(name) and every ms: Int {
-      if was.is_right_about(ms) { now.is_right_about(ms) }
-    }
-  } else {
-    true
-  }
-}
-
-// What a new report does to progress: its own session's share grows, and its episode's follows.
-spec fn makes_progress(
-  was: History,
-  now: History,
-  playback: Playback,
-  name: Text,
-  steps: [Step],
-) -> Bool {
-  spec sample = playback.sample.value
-  spec before = was.viewing_of(playback.episode)
-  spec after = now.viewing_of(playback.episode)
-  grows_by(before.share_in(name), after.share_in(name), sample, steps)
-    and gets_further(before, after, name, sample)
-    and stays_right(before, after, name)
-    and (every episode: Text {
-      episode == playback.episode or identical(now.viewing_of(episode), was.viewing_of(episode))
-    })
-    and leaves_other_sessions(before, after, name)
-}
-
-spec fn leaves_other_sessions(was: Viewing, now: Viewing, name: Text) -> Bool {
-  every other: Text {
-    other == name
-      or (now.share_in(other) == was.share_in(other)
-        and identical(now.sessions.get(other), was.sessions.get(other)))
-  }
 }
 
 // Returns the steps that the report completes, or none for a repeat, which changes nothing.
