@@ -190,14 +190,6 @@ spec fn History.remembers(self, heard: [Report]) -> Bool {
     })
 }
 
-spec fn is_about(report: Report, episode: Text) -> Bool {
-  match report {
-    :playback(playback) => playback.episode == episode
-    :mark(mark) => lists(mark.episodes, episode)
-    :remove(_) => false
-  }
-}
-
 spec fn History.has_episodes_of(self, heard: [Report]) -> Bool {
   opaque
   every episode: Text {
@@ -456,12 +448,6 @@ proof fn totals_follow(was: History, now: History, playback: Playback, name: Tex
   prove every episode: Text, other: Text {
     (episode == playback.episode and other == name)
       or now.counts(episode, other) == was.counts(episode, other)
-  }
-}
-
-spec fn gains_episodes(was: History, now: History, report: Report) -> Bool {
-  every episode: Text {
-    now.episodes.has(episode) == (was.episodes.has(episode) or is_about(report, episode))
   }
 }
 
@@ -1453,4 +1439,9 @@ pub proof fn stays_unwatched(reports: [Report], episode: Text, marked_at: Moment
   }
 
   has_the_mark_that_stands(reports, episode)
+}
+
+// Two sessions never share a name, because no id has a slash in it.
+pub proof fn sessions_are_kept_apart(a: Playback, b: Playback) {
+  claim (session_name(a) == session_name(b)) == (a.device == b.device and a.session == b.session)
 }
