@@ -38,12 +38,6 @@ pub type History {
 
 pub fn History.new() -> History { History {} }
 
-fn History.has(self, playback: Playback) -> Bool {
-  viewing = @episodes.get(playback.episode) else return false
-  session = viewing.sessions.get(session_name(playback)) else return false
-  session.has(playback.sample.value.seq)
-}
-
 // Returns the steps that the report completes, or none for a repeat, which changes nothing.
 pub fn History.play(edit self, playback: Playback) -> List<Step>? {
   // The resume point is never lost, and never replaced by one from earlier viewing.
@@ -132,6 +126,12 @@ pub fn History.play(edit self, playback: Playback) -> List<Step>? {
   @note_presumed_press(playback.episode, name)
   proof comes_back_by_a_press(old self, self, playback.episode, name, sample, arrival.steps)
   arrival.steps
+}
+
+fn History.has(self, playback: Playback) -> Bool {
+  viewing = @episodes.get(playback.episode) else return false
+  session = viewing.sessions.get(session_name(playback)) else return false
+  session.has(playback.sample.value.seq)
 }
 
 fn latest<T: Ordered + Copy + Owned>(known: T?, take other: T) -> T {

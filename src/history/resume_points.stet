@@ -67,9 +67,38 @@ fn viewed_at(step: Step) -> Moment? {
   }
 }
 
+// Notes all the viewing that a report shows, by itself or with the steps that it completes.
+fn Viewing.note_viewing(edit self, name: Str, playback: Playback, steps: [Step]) {
+  proved require name == session_name(playback)
+  claim identical(self, Viewing { ..old self, resume: @resume, left_off: @left_off })
+  claim moves_on((old self).left_off_in(name), @left_off_in(name), playback, steps)
+  claim is_newest(@resume, old @resume, if @counts(name) { @left_off_in(name) } else { none })
+  claim every other: Text {
+    other == name or @left_off_in(other) == (old self).left_off_in(other)
+  }
+
+  claim every step in steps {
+    if kept_pace(step.before, step.after) {
+      @left_off_in(name) is some(own) and own.at >= step.after.at
+    }
+  }
+
+  sample = playback.sample.value
+  if starts_playing(sample) {
+    @move_session_to(name, resume_at(playback, sample, sample.at))
+  }
+
+  for done, step in steps {
+    invariant moves_on((old self).left_off_in(name), @left_off_in(name), playback, steps[..done])
+    invariant is_newest(@resume, old @resume, if @counts(name) { @left_off_in(name) } else { none })
+
+    if viewed_at(step) is some(at) { @move_session_to(name, resume_at(playback, step.after, at)) }
+  }
+}
+
 // Moves the session's viewing on, and the episode's resume point too unless that or a mark is
 // newer.
-fn Viewing.note(edit self, name: Str, seen: Resume) {
+fn Viewing.move_session_to(edit self, name: Str, seen: Resume) {
   proved require name == seen.session_name()
 
   own = if @left_off.get(name) is some(known) { joined(known, seen) } else { seen }
@@ -78,6 +107,23 @@ fn Viewing.note(edit self, name: Str, seen: Resume) {
 }
 
 fn Viewing.stop_in(self, name: Str) -> Stop? { @stops.get(name) }
+
+fn Viewing.note_stop(edit self, name: Str, sample: Sample) {
+  if sample.state is not :stopped { return }
+
+  stop = Stop { seq: sample.seq, position_ms: sample.position_ms }
+  @stops[name] = latest(@stop_in(name), stop)
+}
+
+// Moves the episode's resume point to the stop of a session that counts, unless it's newer already.
+// The stop and the session's viewing may have come in either order.
+fn Viewing.resume_at_stop(edit self, name: Str) {
+  proved require @counts(name)
+
+  if @stops.get(name) is some(stop) and @left_off.get(name) is some(viewed) {
+    @resume = latest(@resume, stopped_at(viewed, stop))
+  }
+}
 
 // If the title resumes at a stop, returns that report's episode, session and number.
 pub fn History.resumed_stop(self) -> (Text, Text, u32)? {

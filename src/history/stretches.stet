@@ -4,7 +4,23 @@ part of history
 // All that an episode had when an earlier build saved it, which can't be split up by session.
 data Inherited { progress: Progress, viewed_at: Moment? }
 
+// Once an episode is marked unwatched, only the sessions that have later viewing count.
 fn Viewing.counts(self, name: Str) -> Bool { outlasts(@left_off.get(name)?.at, @unwatched_mark) }
+
+// Adds a new report of a session that counted already.
+fn Viewing.count_report(edit self, sample: Sample, arrival: Arrival) {
+  @progress.add(sample, arrival.steps)
+  @progress.watched.add_within(arrival.bridged, everywhere)
+  if arrival.withdrawn is some(span) { @recount(span) }
+}
+
+// A session that has just got past an unwatched mark brings along all that it watched before.
+fn Viewing.count_session(edit self, name: Str) {
+  proved require @shares.has(name) and @sessions.has(name)
+
+  @progress.include(@shares[name])
+  @progress.watched.add_within(@sessions[name].bridged(everywhere), everywhere)
+}
 
 // Works out afresh what's watched inside the window. A stretch can't simply be taken out, since
 // some of it may have been watched at another time too.

@@ -4,15 +4,20 @@ part of history
 // What the viewer has seen of one episode. `progress` and `resume` come from the sessions that
 // count. The others are kept too, since one of them may go on viewing. The stretches across a
 // session's gaps are in `progress` but not in its share, since a late report may withdraw them.
+//
+// A session is spread over four maps, each by its name, because that's how histories are saved:
+// later builds added a map for each new thing that they kept. Every session is in `sessions`, but
+// it's in `left_off` only once it has shown viewing, and in `stops` only once it has stopped. One
+// from an earlier layout may be missing from those and from `shares` too.
 pub type Viewing {
   pub readonly progress: Progress = Progress {},
   pub readonly resume: Resume? = none,
-  watched_mark: Moment? = none,    // the latest one, whether or not it stands
-  unwatched_mark: Moment? = none,  // the latest one
-  sessions: Map<Text, Session> = Map(),
-  left_off: Map<Text, Resume> = Map(),  // where each session's viewing ended
-  stops: Map<Text, Stop> = Map(),       // each session's highest-numbered stop
-  shares: Map<Text, Progress> = Map(),  // each session's own progress
+  watched_mark: Moment? = none,          // the latest one, whether or not it stands
+  unwatched_mark: Moment? = none,        // the latest one
+  sessions: Map<Text, Session> = Map(),  // which of each session's reports have arrived
+  left_off: Map<Text, Resume> = Map(),   // where each session's viewing ended
+  stops: Map<Text, Stop> = Map(),        // each session's highest-numbered stop
+  shares: Map<Text, Progress> = Map(),   // each session's own progress
   inherited: Inherited? = none,
 }
   claim every name, own in @left_off {
@@ -66,39 +71,10 @@ fn Viewing.add(edit self, playback: Playback, arrival: Arrival) {
   name = session_name(playback)
   did_count = @counts(name)
   @shares.get_or_insert(name, Progress {}).add(sample, arrival.steps)
-  if starts_playing(sample) { @note(name, resume_at(playback, sample, sample.at)) }
-
-  for done, step in arrival.steps {
-    invariant moves_on(
-      (old self).left_off_in(name),
-      @left_off_in(name),
-      playback,
-      arrival.steps[..done],
-    )
-    invariant is_newest(@resume, old @resume, if @counts(name) { @left_off_in(name) } else { none })
-
-    if viewed_at(step) is some(at) { @note(name, resume_at(playback, step.after, at)) }
-  }
-
-  if sample.state is :stopped {
-    stop = Stop { seq: sample.seq, position_ms: sample.position_ms }
-    @stops[name] = latest(@stop_in(name), stop)
-  }
-
+  @note_viewing(name, playback, arrival.steps)
+  @note_stop(name, sample)
   if not @counts(name) { return }
 
-  if did_count {
-    @progress.add(sample, arrival.steps)
-    @progress.watched.add_within(arrival.bridged, everywhere)
-    if arrival.withdrawn is some(span) { @recount(span) }
-  } else {
-    // A session that has just got past the mark brings along all that it watched before.
-    @progress.include(@shares[name])
-    @progress.watched.add_within(@sessions[name].bridged(everywhere), everywhere)
-  }
-
-  // The stop and the viewing may have come in either order.
-  if @stops.get(name) is some(stop) and @left_off.get(name) is some(viewed) {
-    @resume = latest(@resume, stopped_at(viewed, stop))
-  }
+  if did_count { @count_report(sample, arrival) } else { @count_session(name) }
+  @resume_at_stop(name)
 }
