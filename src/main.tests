@@ -18,9 +18,12 @@ const catalog_json = `{"titles":[`
 
 const places = "--catalog catalog.json --store db"
 
-fn with_keeper(scene: fn()) {
-  scenarios.run(main, autostart: false, files: [("catalog.json", catalog_json)], scene)
+// Only this module can name `main`, so the tests in scenarios/ start their machine here.
+pub fn run_main(catalog_text: Str, scene: fn()) {
+  scenarios.run(main, autostart: false, files: [("catalog.json", catalog_text)], scene)
 }
+
+fn with_keeper(scene: fn()) { run_main(catalog_json, scene) }
 
 fn keeper(arguments: Str, input: Str = "") -> CommandResult {
   run_command("{arguments} {places}", input: input)
@@ -33,88 +36,6 @@ HistoryFile is json.Json { is_saved = true }
 fn put_history(title: Str, playbacks: [Playback]) {
   file = HistoryFile { viewer: "ann", title, history: history_of(playbacks) }
   write_file("db/ann/{title}.json", json.encode(file))
-}
-
-const harbor_line = `{"title":"harbor","card":{"status":"next","episode":"e2","position_ms":0},`
-  + `"viewed_at":"1970-01-01T00:16:30.000Z"}`
-  + "\n"
-
-test "the list has the most recently viewed title first" with scenarios {
-  with_keeper(() => {
-    put_history("dune", [report(0, 0, 30)])
-    put_history("harbor", [report(0, 900, 0), report(1, 990, 90)])
-    for withdrawn in ["axed", "withdrawn"] { put_history(withdrawn, [report(0, 0, 30)]) }
-    dune_line = `{"title":"dune","card":{"status":"resume","episode":"e1","position_ms":30000},`
-      + `"viewed_at":"1970-01-01T00:00:00.000Z"}`
-      + "\n"
-    expect keeper("list ann") == CommandResult { stdout: harbor_line + dune_line }
-    expect keeper("list bob") == CommandResult {}
-  })
-}
-
-test "a title that has only been marked is listed by the time of its mark" with scenarios {
-  with_keeper(() => {
-    put_history("dune", [report(0, 0, 30)])
-    expect keeper("run", json.encode(Report.mark(mark(:watched, 990)))).exit_code == 0
-    expect keeper("list ann").stdout.starts_with(harbor_line)
-  })
-}
-
-test "a finished film leaves the list, and show still has it" with scenarios {
-  with_keeper(() => {
-    put_history("dune", [report(0, 0, 10), report(1, 80, 90)])
-    expect keeper("list ann") == CommandResult {}
-    expect keeper("show ann dune").stdout
-      == `{"episode":"e1","finished":true,"position_ms":90000,"watched_ms":80000,`
-        + `"stretches":[{"from":10000,"to":90000}]}`
-        + "\n"
-  })
-}
-
-test "show gives each episode its own position, in the catalog's order" with scenarios {
-  with_keeper(() => {
-    put_history("harbor", [report(0, 0, 70, episode: "e2"), report(0, 50, 30)])
-    expect keeper("show ann harbor").stdout.lines() == [
-      `{"episode":"e1","finished":false,"position_ms":30000,"watched_ms":0,"stretches":[]}`,
-      `{"episode":"e2","finished":false,"position_ms":70000,"watched_ms":0,"stretches":[]}`,
-    ]
-  })
-}
-
-test "show says which episodes are marked watched, even one that has had nothing else"
-    with scenarios {
-  with_keeper(() => {
-    put_history("harbor", [report(0, 50, 30)])
-    expect keeper("run", json.encode(Report.mark(mark(:watched, 60, ["e2", "e1"])))).exit_code == 0
-    expect keeper("show ann harbor").stdout.lines() == [
-      `{"episode":"e1","finished":true,"marked":true,"position_ms":30000,"watched_ms":0,"stretches":[]}`,
-      `{"episode":"e2","finished":true,"marked":true,"watched_ms":0,"stretches":[]}`,
-    ]
-  })
-}
-
-test "a damaged history doesn't hide the rest of the list" with scenarios {
-  with_keeper(() => {
-    put_history("harbor", [report(0, 900, 0), report(1, 990, 90)])
-    write_file("db/ann/dune.json", "")
-    listed = keeper("list ann")
-    expect listed.exit_code == 1 and listed.stdout == harbor_line
-    expect listed.stderr.starts_with("keeper: the history of dune for ann is damaged")
-    expect keeper("show ann dune").exit_code == 1
-  })
-}
-
-test "a wrong store, title, viewer or catalog ends with 2" with scenarios {
-  with_keeper(() => {
-    expect keeper("list ann")
-      == CommandResult { exit_code: 2, stderr: "keeper: \"db\": no such file or folder\n" }
-    put_history("dune", [])
-    expect keeper("show ann other")
-      == CommandResult { exit_code: 2, stderr: "keeper: other isn't in the catalog\n" }
-    expect keeper("list ../ann").exit_code == 2
-    write_file("catalog.json", "[]")
-    expect keeper("list ann").exit_code == 2
-  })
 }
 
 // A report as a line of a feed. Times and positions are in seconds.
