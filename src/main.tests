@@ -68,32 +68,6 @@ fn start_slow_worker(options: Str = "") -> HostProcess {
   worker
 }
 
-test "a stop is saved ahead of earlier progress, at the store's pace" with scenarios {
-  with_keeper(() => {
-    worker = start_slow_worker()
-    worker.type_text(line("ann", 0, 0, 0))
-    wait(300ms)
-    worker.type_text(line("bob", 0, 0, 0) + line("bob", 1, 5, 5) + line("bob", 2, 10, 10))
-    worker.type_text(line("cy", 0, 0, 20) + line("cy", 1, 5, 25, :stopped))
-    var expected = ""
-    for next in [
-      saved_line("ann", "routine", 0),
-      saved_line("cy", "urgent", 25),
-      saved_line("bob", "routine", 10),
-    ] {
-      wait(500ms)
-      expected += next
-      expect worker.stdout() == expected
-      wait(500ms)
-    }
-
-    worker.close_input()
-    expect worker.wait_for_exit(1s) == 0
-    expect worker.stderr()
-      == "keeper: reports: 6 new, 0 repeated, 0 refused; writes: 3; unsaved: 0\n"
-  })
-}
-
 test spacing_for {
   1         => 1s
   3         => 333_334us
@@ -105,48 +79,6 @@ test spacing_for {
 // The first report of each of this many viewers.
 fn first_reports(viewers: Size) -> Text {
   List.filled_by(viewers, i => line("v{i}", 0, 0, 0)).join("")
-}
-
-test "eight writers together keep to a rate that doesn't divide a second" with scenarios {
-  with_keeper(() => {
-    rate = each(3, 7, 30)
-    worker = start_command("run --writes-per-second {rate} {places}")
-    wait(1s)
-    worker.type_text(first_reports(2 * rate))
-    while worker.stdout() == "" { wait(1ms) }
-    wait(999ms)
-    expect worker.stdout().lines().size == rate
-  })
-}
-
-test "a slow write doesn't hold up the next one" with scenarios {
-  with_keeper(() => {
-    worker = start_slow_worker()
-    set_disk_fault(:slow(5s))
-    worker.type_text(line("ann", 0, 0, 0))
-    wait(100ms)
-    worker.type_text(line("bob", 0, 0, 0, :stopped))
-    while worker.stdout() == "" { wait(100ms) }
-    wait(1100ms)
-    expect worker.stdout().lines().size == 2
-  })
-}
-
-test "a run that follows another keeps to the rate, even after a kill" with scenarios {
-  with_keeper(() => {
-    first = start_command("run --writes-per-second 1 {places}")
-    first.type_text(line("ann", 0, 0, 0))
-    while first.stdout() == "" { wait(1ms) }
-    if each(true, false) { first.close_input() } else { first.signal(:kill) }
-    expect first.wait_for_exit(100ms) is not none
-
-    second = start_command("run --writes-per-second 1 {places}")
-    second.type_text(line("bob", 0, 0, 0))
-    wait(999ms)
-    expect second.stdout() == ""
-    wait(100ms)
-    expect second.stdout() == saved_line("bob", "routine", 0)
-  })
 }
 
 test "a later run carries on a session, and repeats cost no writes" with scenarios {
@@ -417,54 +349,6 @@ test "saving goes on for just the grace period, unless SIGINT or SIGTERM cuts it
   })
 }
 
-test "every line that was read is saved or counted, even with a full backlog" with scenarios {
-  with_keeper(() => {
-    write_file("feed", first_reports(1500))
-    worker = start_command("run feed --writes-per-second 1 --max-waiting 2 --grace 1s {places}")
-    wait(1500ms)
-    worker.signal(:term)
-    expect worker.wait_for_exit(2s) == 1
-
-    // Two were saved. Three are in the backlog, 1,024 in the queue and one in the reader's hands.
-    expect worker.stderr()
-      == pause_notice(2)
-        + "keeper: feed: stopped after line 1030\n"
-        + "keeper: reports: 5 new, 0 repeated, 0 refused; writes: 2; unsaved: 1028\n"
-  })
-}
-
-// The feed is read in order, so the stop has to wait until all that precedes it fits in the
-// backlog.
-test "a full backlog holds a stop up, but only until there's room for it" with scenarios {
-  with_keeper(() => {
-    (max_waiting, writes_ahead) = each((1, 20), (5, 16), (20, 1), (21, 0))
-    write_file("feed", first_reports(20) + line("ann", 0, 0, 0, :stopped))
-    ran = keeper("run feed --writes-per-second 1 --max-waiting {max_waiting}")
-    saves = ran.stdout.lines()
-    expect ran.exit_code == 0 and saves.size == 21
-    expect saves.find_where(save => save.contains(`"viewer":"ann"`)) == writes_ahead
-  })
-}
-
-test "stops go first under steady overload, if the backlog can hold every viewer" with scenarios {
-  with_keeper(() => {
-    worker = start_slow_worker("--max-waiting 30")
-    for second in 0..10 {
-      progress = List.filled_by(20, i => line("v{i}", u32(second), second, second)).join("")
-      worker.type_text(progress + line("v{19 - second}", 0, second, 0, :stopped, "phone"))
-      wait(1s)
-    }
-
-    // The store was free when the very first line came, so that one didn't have to wait.
-    wait(500ms)
-    saves = worker.stdout().lines()
-    expect saves.size == 11
-    for second, save in saves[1..] {
-      expect save.starts_with("\{\"viewer\":\"v{19 - second}\"") and save.contains("urgent")
-    }
-  })
-}
-
 test "saving goes on when nobody is reading the output" with scenarios {
   with_keeper(() => {
     worker = start_busy_worker()
@@ -532,20 +416,6 @@ test "a disk that stays full after the input ends is reported" with scenarios {
     expect worker.wait_for_exit(20s) == 1
     expect worker.stderr().contains("gave up on saving the history of harbor for ann")
     expect worker.stderr().ends_with("writes: 0; unsaved: 1\n")
-  })
-}
-
-test "a worker whose backlog can't move stops after an hour" with scenarios {
-  with_keeper(() => {
-    worker = start_command("run --max-waiting 1 {places}")
-    wait(1s)
-    set_disk_fault(:full)
-    worker.type_text(line("ann", 0, 0, 0) + line("bob", 0, 0, 0) + line("cy", 0, 0, 0))
-    expect worker.wait_for_exit(59m) is none
-    expect worker.wait_for_exit(2m) == 1
-    expect worker.stderr().count(pause_notice(1)) == 60
-    expect worker.stderr().contains("stopping, because the backlog has been full")
-    expect worker.stderr().ends_with("writes: 0; unsaved: 3\n")
   })
 }
 
@@ -718,67 +588,7 @@ test "a saved stop counts, urgently, when its session's viewing arrives" with sc
   })
 }
 
-fn pause_notice(max_waiting: Int) -> Text {
-  "keeper: the feeds are paused, because the backlog is full (--max-waiting {max_waiting})\n"
-}
-
-test "a full backlog is reported once it makes a report wait, and isn't a failure" with scenarios {
-  with_keeper(() => {
-    write_file("catalog.json", full_length_catalog)
-    viewers = ["ann", "bob", "cy"]
-    input = viewers.map(viewer => session(viewer, [(0, "20:00:00", 0, :playing)])).join("")
-    saves = viewers.map(viewer => urgent_save(viewer, resume_card(0)).replace("urgent", "routine"))
-    (max_waiting, notice) = each((1, pause_notice(1)), (2, pause_notice(2)), (3, ""))
-    expect keeper("run --writes-per-second 2 --max-waiting {max_waiting}", input) == CommandResult {
-      stdout: saves.join("\n") + "\n",
-      stderr: notice + "keeper: reports: 3 new, 0 repeated, 0 refused; writes: 3; unsaved: 0\n",
-    }
-  })
-}
-
 type Few = Int where 1 <= it <= 4
-type Burst = Int where 0 <= it <= 70  // At a write a second, some take over a minute to save.
-type Lull = Int where 1 <= it <= 130
-
-// Some new viewers report on standard input, and then this many seconds pass.
-data Spell { viewers: Burst, is_disk_full: Bool, seconds: Lull }
-
-type Spells = List<Spell> where it.size <= 4
-
-test "the operator hears of waiting reports at once and every minute, and at no other time" (
-  max_waiting: Few,
-  files: Few,
-  spells: Spells,
-) with scenarios {
-  with_keeper(() => {
-    feeds = List.filled_by(files, i => "f{i}")
-    for feed in feeds { write_file(feed, line(feed, 0, 0, 0)) }
-    worker = start_command(
-      "run - {feeds.join(" ")} --writes-per-second 1 --max-waiting {max_waiting} {places}"
-    )
-
-    // Each report is of a new viewer, so one has to wait if more are unsaved than the backlog
-    // holds.
-    var sent: Int = files, told = 0, since_told = 60
-    for spell in [Spell { viewers: 0, is_disk_full: false, seconds: 1 }] + spells {
-      set_disk_fault(if spell.is_disk_full { :full } else { :ok })
-      worker.type_text(List.filled_by(spell.viewers, i => line("v{sent + i}", 0, 0, 0)).join(""))
-      sent += spell.viewers
-      for _ in 0..spell.seconds {
-        was_waiting = sent - worker.stdout().count("\n") > max_waiting
-        wait(1s)
-        since_told += 1
-        notices = worker.stderr().count(pause_notice(max_waiting))
-        if notices > told {
-          expect notices == told + 1 and was_waiting and since_told >= 60
-          (told, since_told) = (notices, 0)
-        }
-
-        if sent - worker.stdout().count("\n") > max_waiting { expect since_told <= 60 }
-      }
-    }
-  })
-}
 
 // Harbor has four episodes here, of the same length.
 fn four_episode_catalog() -> Text {

@@ -39,6 +39,9 @@ pub fn start_slow_worker(options: Str = "") -> HostProcess {
   worker
 }
 
+// Values of --max-waiting that a few viewers can reach.
+pub type MaxWaiting = Int where 1 <= it <= 4
+
 pub data HistoryFile { viewer: Text, title: Text, history: History }
 
 pub HistoryFile is json.Json { is_saved = true }
