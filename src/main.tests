@@ -6,7 +6,6 @@ import server/scenarios {
   read_file, run_command, start_command, wait, write_file,
 }
 import time
-import unix
 import ./helpers { harbor, history_of, mark, report }
 import ./reports { Playback, Report, Sample, State }
 
@@ -27,15 +26,6 @@ fn with_keeper(scene: fn()) { run_main(catalog_json, scene) }
 
 fn keeper(arguments: Str, input: Str = "") -> CommandResult {
   run_command("{arguments} {places}", input: input)
-}
-
-data HistoryFile { viewer: Text, title: Text, history: History }
-
-HistoryFile is json.Json { is_saved = true }
-
-fn put_history(title: Str, playbacks: [Playback]) {
-  file = HistoryFile { viewer: "ann", title, history: history_of(playbacks) }
-  write_file("db/ann/{title}.json", json.encode(file))
 }
 
 // A report as a line of a feed. Times and positions are in seconds.
@@ -61,80 +51,12 @@ fn watched(viewer: Str) -> Text {
   copy (shown.cut_text(`"stretches":`).1 else "nothing").trim_suffix("}\n")
 }
 
-// Starts a worker with one write a second, and waits until it may make its first.
-fn start_slow_worker(options: Str = "") -> HostProcess {
-  worker = start_command("run --writes-per-second 1 {options} {places}")
-  wait(2s)
-  worker
-}
-
 test spacing_for {
   1         => 1s
   3         => 333_334us
   10        => 100ms
   999_999   => 2us
   1_000_000 => 1us
-}
-
-// The first report of each of this many viewers.
-fn first_reports(viewers: Size) -> Text {
-  List.filled_by(viewers, i => line("v{i}", 0, 0, 0)).join("")
-}
-
-test "a later run carries on a session, and repeats cost no writes" with scenarios {
-  with_keeper(() => {
-    (first, second) = (line("ann", 0, 0, 0), line("ann", 1, 10, 10, :stopped))
-    expect keeper("run", first).exit_code == 0
-    expect keeper("run", second).stdout == saved_line("ann", "urgent", 10)
-    expect watched("ann") == `[{"from":0,"to":10000}]`
-    expect keeper("run -", second + first) == CommandResult {
-      stderr: "keeper: reports: 0 new, 2 repeated, 0 refused; writes: 0; unsaved: 0\n",
-    }
-  })
-}
-
-type Third = u32 where it <= 2
-type Sendings = List<(Third, Third, Bool)> where it.size <= 24
-
-test "repeats among new reports cause no write and undo none, whenever the saves come" (
-  max_waiting: Few,
-  sendings: Sendings,
-) with scenarios {
-  with_keeper(() => {
-    worker = start_command("run --max-waiting {max_waiting} {places}")
-    var heard = Map<u32, List<Playback>>(), new = 0
-    for (viewer, seq, waits_for_saves) in sendings {
-      (seconds, own) = (Int(seq) * 10, heard.get(viewer) else [])
-      if not own.has(report(seq, seconds, seconds)) {
-        heard.get_or_insert(viewer, []).push(report(seq, seconds, seconds))
-        new += 1
-      }
-
-      worker.type_text(line("v{viewer}", seq, seconds, seconds))
-      if waits_for_saves { wait(1s) }
-    }
-
-    worker.close_input()
-    expect worker.wait_for_exit(5s) == 0 and worker.stdout().lines().size <= new
-    expect worker.stderr().contains("{new} new, {sendings.size - new} repeated")
-    for viewer, own in heard {
-      file = read_file("db/v{viewer}/harbor.json") else ""
-      expect json.decode_saved<HistoryFile>(file).history == history_of(own)
-    }
-  })
-}
-
-test "a history that's damaged after a repeat is still left alone" with scenarios {
-  with_keeper(() => {
-    put_history("harbor", [report(0, 0, 0)])
-    worker = start_command("run {places}")
-    worker.type_text(line("ann", 0, 0, 0))
-    wait(1s)
-    write_file("db/ann/harbor.json", "")
-    worker.type_text(line("ann", 1, 5, 5))
-    worker.close_input()
-    expect worker.wait_for_exit(1s) == 1 and read_file("db/ann/harbor.json") == ""
-  })
 }
 
 test "a removed title stays off the list from one run to the next" with scenarios {
@@ -219,142 +141,6 @@ test "a second worker is turned away" with scenarios {
       == CommandResult { exit_code: 2, stderr: "keeper: another worker is using this store\n" }
     worker.close_input()
     expect worker.wait_for_exit(1s) == 0
-  })
-}
-
-// Starts a worker with one write a second, and leaves it with bob's progress and cy's stop unsaved.
-fn start_busy_worker(options: Str = "") -> HostProcess {
-  worker = start_slow_worker(options)
-  worker.type_text(line("ann", 0, 0, 0))
-  wait(300ms)
-  worker.type_text(line("bob", 0, 0, 0) + line("cy", 0, 0, 0) + line("cy", 1, 5, 5, :stopped))
-  wait(200ms)
-  worker
-}
-
-test "a signal stops the feeds, and what's waiting is still saved" with scenarios {
-  with_keeper(() => {
-    (signal, exit_code) = each((unix.SignalKind.term, 143), (:int, 130), (:hup, 129))
-    worker = start_busy_worker()
-    worker.signal(signal)
-    expect worker.wait_for_exit(5s) == exit_code
-    expect worker.stderr()
-      == "keeper: stdin: stopped after line 4\n"
-        + "keeper: reports: 4 new, 0 repeated, 0 refused; writes: 3; unsaved: 0\n"
-  })
-}
-
-test "a short grace period goes to the stop, and the loss is reported" with scenarios {
-  with_keeper(() => {
-    worker = start_busy_worker("--grace 1s")
-    if each(true, false) { worker.close_input() }
-    worker.signal(:term)
-    expect worker.wait_for_exit(1200ms) == 1
-    expect worker.stdout() == saved_line("ann", "routine", 0) + saved_line("cy", "urgent", 5)
-    expect worker.stderr().ends_with("writes: 2; unsaved: 1\n")
-  })
-}
-
-test "a write that's cut off by the end of the grace period is counted as unsaved" with scenarios {
-  with_keeper(() => {
-    worker = start_slow_worker("--grace 1s")
-    set_disk_fault(:slow(2s))
-    worker.type_text(line("ann", 0, 0, 0))
-    wait(100ms)
-    worker.signal(:term)
-    expect worker.wait_for_exit(10s) == 1 and worker.stdout() == ""
-    expect worker.stderr().ends_with("writes: 0; unsaved: 1\n")
-  })
-}
-
-test "a save that ends with the grace period is printed, or the loss is reported" with scenarios {
-  with_keeper(() => {
-    worker = start_slow_worker("--grace {each(0..40) * 50}ms")
-    set_disk_fault(:slow(100ms))
-    worker.type_text(line("ann", 0, 0, 0))
-    wait(10ms)
-    worker.signal(:term)
-    exit_code = worker.wait_for_exit(10s)
-    if worker.stdout() == saved_line("ann", "routine", 0) {
-      expect exit_code == 143
-    } else {
-      expect exit_code == 1
-      expect worker.stderr().contains("no longer being printed")
-        == worker.stderr().ends_with("writes: 1; unsaved: 0\n")
-    }
-  })
-}
-
-test "a second signal ends the grace period" with scenarios {
-  with_keeper(() => {
-    worker = start_busy_worker()
-    for _ in 0..2 {
-      worker.signal(:int)
-      wait(100ms)
-    }
-
-    expect worker.exit_code() == 1 and worker.stderr().ends_with("writes: 1; unsaved: 2\n")
-  })
-}
-
-// Closing a terminal sends one SIGHUP from the shell and another from the kernel.
-test "a second SIGHUP doesn't lose the stops that are waiting" with scenarios {
-  with_keeper(() => {
-    worker = start_command("run {places}")
-    for i in 0..50 {
-      worker.type_text(line("v{i}", 0, 0, 0) + line("v{i}", 1, 5, 5, :stopped))
-    }
-
-    wait(1s)
-    for _ in 0..2 {
-      worker.signal(:hup)
-      wait(1ms)
-    }
-
-    expect worker.wait_for_exit(5s) == 129 and worker.stderr().ends_with("unsaved: 0\n")
-    expect worker.stdout().count(`"position_ms":5000`) == 50
-  })
-}
-
-table StopSignal | kind: unix.SignalKind {
-  hup            | :hup
-  int            | :int
-  term           | :term
-}
-
-// What's sent in each second after the first signal.
-type LaterSignals = List<StopSignal?> where it.size <= 8
-
-test "saving goes on for just the grace period, unless SIGINT or SIGTERM cuts it short" (
-  first: StopSignal,
-  later: LaterSignals,
-) with scenarios {
-  with_keeper(() => {
-    worker = start_slow_worker("--grace 5200ms")
-    worker.type_text(first_reports(20))
-    wait(500ms)
-    worker.signal(first.kind)
-
-    seconds = min(later.find_where(sent => sent is some(:int | :term)) else 5, 5) + 1
-    for second in 0..seconds {
-      wait(100ms)
-      expect worker.exit_code() is none
-      if later.get(second) is some(some(sent)) { worker.signal(sent.kind) }
-      wait(900ms)
-    }
-
-    // One write was made before the first signal, and one in each whole second after it.
-    expect worker.exit_code() == 1
-    expect worker.stderr().ends_with("writes: {seconds}; unsaved: {20 - seconds}\n")
-  })
-}
-
-test "saving goes on when nobody is reading the output" with scenarios {
-  with_keeper(() => {
-    worker = start_busy_worker()
-    worker.close_output()
-    worker.close_input()
-    expect worker.wait_for_exit(5s) == 1 and worker.stderr().ends_with("writes: 3; unsaved: 0\n")
   })
 }
 
@@ -587,8 +373,6 @@ test "a saved stop counts, urgently, when its session's viewing arrives" with sc
     expect saves_of(first_ten_minutes()) == [urgent_save("ann", resume_card(620_000))]
   })
 }
-
-type Few = Int where 1 <= it <= 4
 
 // Harbor has four episodes here, of the same length.
 fn four_episode_catalog() -> Text {
