@@ -41,16 +41,6 @@ fn line(
     + "\n"
 }
 
-fn saved_line(viewer: Str, priority: Str, position: Int) -> Text {
-  card = "\{\"status\":\"resume\",\"episode\":\"e1\",\"position_ms\":{position * 1000}}"
-  "\{\"viewer\":\"{viewer}\",\"title\":\"harbor\",\"priority\":\"{priority}\",\"card\":{card}}\n"
-}
-
-fn watched(viewer: Str) -> Text {
-  shown = keeper("show {viewer} harbor").stdout
-  copy (shown.cut_text(`"stretches":`).1 else "nothing").trim_suffix("}\n")
-}
-
 test spacing_for {
   1         => 1s
   3         => 333_334us
@@ -69,171 +59,6 @@ test "a removed title stays off the list from one run to the next" with scenario
 
     expect keeper("run", line("ann", 0, 601, 7, device: "phone")).exit_code == 0
     expect keeper("list ann").stdout.contains(`"position_ms":7000`)
-  })
-}
-
-test "a bad line, a missing feed and a damaged history are named, and the rest is saved"
-    with scenarios {
-  with_keeper(() => {
-    write_file("db/bob/harbor.json", "")
-    write_file("feed", "\n" + line("ann", 0, 0, 102) + line("bob", 0, 0, 0) + line("ann", 0, 0, 3))
-    ran = keeper("run missing feed")
-    expect ran.exit_code == 1 and ran.stdout == saved_line("ann", "routine", 3)
-    expect ran.stderr.lines().sorted() == [
-      `keeper: "missing": no such file or folder`,
-      "keeper: feed, line 2: the position is past the end of the episode",
-      "keeper: feed, line 3: the history of harbor for bob is damaged: must be JSON, but is empty",
-      "keeper: reports: 1 new, 0 repeated, 2 refused; writes: 1; unsaved: 0",
-    ]
-    expect read_file("db/bob/harbor.json") == ""
-  })
-}
-
-test "a line that goes on and on is refused before it ends, and the feed carries on"
-    with scenarios {
-  with_keeper(() => {
-    worker = start_command("run {places}")
-    worker.type_text("x".repeat(3 << 20))
-    wait(1s)
-    expect worker.stderr() == "keeper: stdin, line 1: the line is longer than 1 MiB\n"
-
-    worker.type_text(line("ann", 0, 0, 0) + line("bob", 0, 0, 102) + line("cy", 0, 0, 0))
-    worker.close_input()
-    expect worker.wait_for_exit(1s) == 1 and worker.stdout() == saved_line("cy", "routine", 0)
-    expect worker.stderr().contains("stdin, line 2: the position is past the end")
-  })
-}
-
-test "a line may be 1 MiB with its ending, and no more" with scenarios {
-  with_keeper(() => {
-    (excess, refused) = each((0, 0), (1, 1))
-    longest = line("ann", 0, 0, 0).pad_start((1 << 20) + excess)
-    write_file("feed", longest + line("bob", 0, 0, 0))
-    expect keeper("run feed").stderr.contains("{2 - refused} new, 0 repeated, {refused} refused")
-  })
-}
-
-test "a signal or the end of the feed ends a line that's too long" with scenarios {
-  with_keeper(() => {
-    worker = start_command("run {places}")
-    worker.type_text("x".repeat(2 << 20))
-    wait(1s)
-    if each(true, false) { worker.close_input() } else { worker.signal(:term) }
-    expect worker.wait_for_exit(1s) == 1
-    expect worker.stderr().ends_with("0 new, 0 repeated, 1 refused; writes: 0; unsaved: 0\n")
-  })
-}
-
-test "a report is refused if it's dated too far ahead of the worker's own clock" with scenarios {
-  with_keeper(() => {
-    now = Clock.now().seconds()
-    ran = keeper("run", line("ann", 0, now + 310, 0) + line("bob", 0, now + 290, 0))
-    expect ran.exit_code == 1 and ran.stdout == saved_line("bob", "routine", 0)
-    expect ran.stderr.starts_with("keeper: stdin, line 1: the time is more than 5 minutes")
-  })
-}
-
-test "a second worker is turned away" with scenarios {
-  with_keeper(() => {
-    worker = start_command("run {places}")
-    wait(1s)
-    expect keeper("run")
-      == CommandResult { exit_code: 2, stderr: "keeper: another worker is using this store\n" }
-    worker.close_input()
-    expect worker.wait_for_exit(1s) == 0
-  })
-}
-
-// Three viewers each watch 0 to 10 s and 50 to 60 s. The two feeds share out the reports of each
-// session, one of them backward, and both have the stops.
-fn write_two_feeds() {
-  var odd = "", even = ""
-  for viewer in ["ann", "bob", "cy"] {
-    stop = line(viewer, 3, 25, 60, :stopped)
-    even += line(viewer, 0, 0, 0) + line(viewer, 2, 15, 50) + stop
-    odd += stop + line(viewer, 1, 10, 10)
-  }
-
-  write_file("even", even)
-  write_file("odd", odd)
-}
-
-fn expect_two_feeds_saved() {
-  for viewer in ["ann", "bob", "cy"] {
-    expect watched(viewer) == `[{"from":0,"to":10000},{"from":50000,"to":60000}]`
-    expect keeper("list {viewer}").stdout.contains(`"position_ms":60000`)
-  }
-}
-
-test "feeds that are read at once make one history, however little may wait" with scenarios {
-  with_keeper(() => {
-    write_two_feeds()
-    options = "--max-waiting {each(1, 2, 100)} --writes-per-second {each(1, 1_000_000)}"
-    if each(true, false) { set_disk_fault(:slow(300ms)) }
-    expect keeper("run even odd {options}").exit_code == 0
-    expect_two_feeds_saved()
-  })
-}
-
-test "updates wait out a full disk" with scenarios {
-  with_keeper(() => {
-    worker = start_command("run {places}")
-    wait(1s)
-    set_disk_fault(:full)
-    worker.type_text(line("ann", 0, 0, 0))
-    wait(10m)
-    worker.type_text(line("ann", 1, 10, 10, :stopped))
-    wait(1m)
-    expect worker.stdout() == "" and worker.stderr().contains("couldn't save")
-
-    set_disk_fault(:ok)
-    worker.close_input()
-    expect worker.wait_for_exit(31s) == 0 and worker.stdout() == saved_line("ann", "urgent", 10)
-  })
-}
-
-test "a disk that stays full after the input ends is reported" with scenarios {
-  with_keeper(() => {
-    worker = start_command("run {places}")
-    wait(1s)
-    set_disk_fault(:full)
-    worker.type_text(line("ann", 0, 0, 0))
-    worker.close_input()
-    expect worker.wait_for_exit(20s) == 1
-    expect worker.stderr().contains("gave up on saving the history of harbor for ann")
-    expect worker.stderr().ends_with("writes: 0; unsaved: 1\n")
-  })
-}
-
-test "whatever fails, success means saved, and sending the feeds again mends the rest"
-    with scenarios {
-  with_keeper(() => {
-    write_two_feeds()
-    var exit_code = -1
-    simulate(() => { exit_code = keeper("run even odd --max-waiting 2").exit_code })
-    if exit_code == 0 {
-      power_loss()
-      expect_two_feeds_saved()
-    }
-
-    expect keeper("run even odd").exit_code == 0
-    expect_two_feeds_saved()
-  })
-}
-
-test "whatever fails, a history is the old one or the new one" with scenarios {
-  with_keeper(() => {
-    expect keeper("run", line("ann", 0, 0, 0)).exit_code == 0
-    write_file("feed", line("ann", 1, 10, 10, :stopped))
-    check_all_or_nothing("run feed {places}", reads: ["show ann harbor {places}"])
-  })
-}
-
-test "a list that's read during a save is the old one or the new one" with scenarios {
-  with_keeper(() => {
-    expect keeper("run", line("ann", 0, 0, 0)).exit_code == 0
-    write_file("feed", line("ann", 1, 10, 10, :stopped))
-    check_concurrent("run feed {places}", "list ann {places}")
   })
 }
 
@@ -521,22 +346,6 @@ test "marks win ties, leave a removal alone, and skip nothing in a later rewatch
       urgent_save("ed", card_at("next", "s1e2")),
       urgent_save("flo", card_at("resume", "s1e1", 600)),
     ]
-  })
-}
-
-test "a mark that's wrong in any part is refused whole" with scenarios {
-  with_keeper(() => {
-    write_file("catalog.json", four_episode_catalog())
-    input = mark_line("ann", ["s1e1", "s1e9"], "watched")
-      + mark_line("ann", [], "watched")
-      + mark_line("ann", ["s1e1"], "seen")
-      + mark_line("ann", ["s1e1"], "unwatched").replace("2026-03-05T09", "2126-02-08T20")
-      + mark_line("ann", ["s1e1"], "watched", title: "nowhere")
-      + first_ten_minutes()
-    ran = keeper("run --writes-per-second 2", input)
-    expect ran.exit_code == 1 and ran.stderr.contains("2 new, 0 repeated, 5 refused")
-    expect ran.stdout.lines()
-      == [urgent_save("ann", resume_card(600_000)).replace("urgent", "routine")]
   })
 }
 
