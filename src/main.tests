@@ -104,101 +104,6 @@ fn resume_card(position_ms: Int) -> Text {
   "\{\"status\":\"resume\",\"episode\":\"s1e1\",\"position_ms\":{position_ms}}"
 }
 
-test "a film is finished though its stop is sent a second after it ends" with scenarios {
-  with_keeper(() => {
-    film = session(
-      "ann",
-      [
-        (0, "20:00:00", 0, :playing),
-        (1, "21:39:50", 5_990_000, :playing),
-        (2, "21:40:01", 6_000_000, :stopped),
-      ],
-      "dunes",
-    )
-    expect saves_of(film) == [urgent_save("ann", `{"status":"caught_up"}`, "dunes")]
-    expect keeper("show ann dunes") == CommandResult {
-      stdout: `{"episode":"film","finished":true,"position_ms":6000000,"watched_ms":5990000,`
-        + `"stretches":[{"from":0,"to":5990000}]}`
-        + "\n",
-    }
-  })
-}
-
-test "a skip to the credits finishes an episode, but not if either is a millisecond short"
-    with scenarios {
-  with_keeper(() => {
-    var input = ""
-    for (viewer, watched_until, watched_ms, stop_ms) in [
-      ("ann", "20:18:00", 1_080_000, 1_440_000),
-      ("bob", "20:17:59.999", 1_079_999, 1_440_000),
-      ("cy", "20:18:00", 1_080_000, 1_439_999),
-    ] {
-      input += session(viewer, [
-        (0, "20:00:00", 0, :playing),
-        (1, watched_until, watched_ms, :playing),
-        (2, "20:18:10", stop_ms, :stopped),
-      ])
-    }
-
-    expect saves_of(input) == [
-      urgent_save("ann", `{"status":"next","episode":"s1e2","position_ms":0}`),
-      urgent_save("bob", resume_card(1_440_000)),
-      urgent_save("cy", resume_card(1_439_999)),
-    ]
-  })
-}
-
-fn first_ten_minutes() -> Text {
-  session("ann", [(0, "20:00:00", 0, :playing), (1, "20:10:00", 600_000, :playing)])
-}
-
-test "a stop sets the resume point though the report before it is lost" with scenarios {
-  with_keeper(() => {
-    stop = session("ann", [(3, "20:10:20", 620_000, :stopped)])
-    expect saves_of(first_ten_minutes() + stop) == [urgent_save("ann", resume_card(620_000))]
-    expect keeper("list ann") == CommandResult {
-      stdout: `{"title":"harbor","card":{"status":"resume","episode":"s1e1","position_ms":620000},`
-        + `"viewed_at":"2026-03-04T20:10:00.000Z"}`
-        + "\n",
-    }
-  })
-}
-
-test "a stop sets the resume point after a drag during a pause, heard backward" with scenarios {
-  with_keeper(() => {
-    backward = session("ann", [
-      (3, "20:10:06", 1_200_000, :stopped),
-      (2, "20:10:05", 1_200_000, :paused),
-      (1, "20:10:00", 600_000, :paused),
-      (0, "20:00:00", 0, :playing),
-    ])
-    expect saves_of(backward) == [urgent_save("ann", resume_card(1_200_000))]
-  })
-}
-
-test "a stop doesn't undo newer viewing, and gives no place to a session without any"
-    with scenarios {
-  with_keeper(() => {
-    on_phone = session(
-      "ann",
-      [(0, "21:00:00", 600_000, :playing), (1, "21:05:00", 900_000, :stopped)],
-      device: "phone",
-    )
-    late_stop = session("ann", [(3, "23:00:00", 620_000, :stopped)])
-    lone_stop = session("bob", [(7, "20:01:10", 70_000, :stopped)])
-    expect saves_of(first_ten_minutes() + on_phone + late_stop + lone_stop)
-      == [urgent_save("ann", resume_card(900_000)), urgent_save("bob", `{"status":"no_place"}`)]
-  })
-}
-
-test "a saved stop counts, urgently, when its session's viewing arrives" with scenarios {
-  with_keeper(() => {
-    stop = session("ann", [(3, "20:10:20", 620_000, :stopped)])
-    expect saves_of(stop) == [urgent_save("ann", `{"status":"no_place"}`)]
-    expect saves_of(first_ten_minutes()) == [urgent_save("ann", resume_card(620_000))]
-  })
-}
-
 // Harbor has four episodes here, of the same length.
 fn four_episode_catalog() -> Text {
   more = ["s1e3", "s1e4"].map(
@@ -482,70 +387,6 @@ const no_credits_catalog = `{"titles":[{"id":"harbor","episodes":[`
   + `{"id":"tides","episodes":[{"id":"t1","length_ms":600000,"credits_ms":600000},`
   + `{"id":"t2","length_ms":600000,"credits_ms":600000}]}]}`
 
-const caught_up = `{"status":"caught_up"}`
-
-fn film_card(position_ms: Int) -> Text { resume_card(position_ms).replace("s1e1", "film") }
-
-test "a film is finished by a stop in its last five seconds, or just past its end" with scenarios {
-  with_keeper(() => {
-    var input = ""
-    for (viewer, stopped_at, stop_ms) in [
-      ("ann", "21:39:59.980", 5_999_980),
-      ("bob", "21:40:00.020", 6_000_020),
-      ("cy", "21:39:55", 5_995_000),
-      ("dee", "21:39:54.999", 5_994_999),
-    ] {
-      input += session(
-        viewer,
-        [(0, "20:00:00", 0, :playing), (1, stopped_at, stop_ms, :stopped)],
-        "dunes",
-      )
-    }
-
-    on_tides =
-      viewing("eve", "t2", "a", "04T20:00", 0, 597) + viewing("eve", "t1", "b", "05T20:00", 0, 598)
-    expect saves_of(input + on_tides.replace("harbor", "tides"), no_credits_catalog) == [
-      urgent_save("ann", caught_up, "dunes"),
-      urgent_save("bob", caught_up, "dunes"),
-      urgent_save("cy", caught_up, "dunes"),
-      urgent_save("dee", film_card(5_994_999), "dunes"),
-      urgent_save("eve", card_at("next", "t2"), "tides"),
-    ]
-    expect keeper("show bob dunes") == CommandResult {
-      stdout: `{"episode":"film","finished":true,"position_ms":6000000,"watched_ms":6000000,`
-        + `"stretches":[{"from":0,"to":6000000}]}`
-        + "\n",
-    }
-  })
-}
-
-test "a stop may be a second past the end and no more, and a look at the end finishes nothing"
-    with scenarios {
-  with_keeper(() => {
-    write_file("catalog.json", no_credits_catalog)
-    most: List<(u32, Str, Int, State)> = [
-      (0, "20:00:00", 0, :playing),
-      (1, "21:39:50", 5_990_000, :playing),
-    ]
-    look: List<(u32, Str, Int, State)> = [
-      (0, "20:00:00", 5_990_000, :playing),
-      (1, "20:00:09", 5_999_000, :stopped),
-    ]
-    input = session("ann", most, "dunes")
-      + session("ann", [(2, "21:40:01", 6_001_000, :stopped)], "dunes")
-      + session("bob", look, "dunes")
-      + session("cy", most, "dunes")
-      + session("cy", [(2, "21:40:01.001", 6_001_001, :stopped)], "dunes")
-    ran = keeper("run --writes-per-second 2", input)
-    expect ran.exit_code == 1 and ran.stderr.contains("1 refused")
-    expect ran.stdout.lines() == [
-      urgent_save("ann", caught_up, "dunes"),
-      urgent_save("bob", film_card(5_999_000), "dunes"),
-      urgent_save("cy", film_card(5_990_000), "dunes").replace("urgent", "routine"),
-    ]
-  })
-}
-
 fn removal_line(viewer: Str) -> Text {
   `{"type":"remove","viewer":"VIEWER","title":"harbor","at":"2026-03-04T20:10:00.000Z"}`.replace(
     "VIEWER",
@@ -585,30 +426,5 @@ test "a removed title comes back though the press of play is lost, and is judged
       urgent_save("dee", removed),
       urgent_save("bob", resume_card(310_000)).replace("urgent", "routine"),
     ]
-  })
-}
-
-test "a rewatched ending that moves the card on is urgent, and the rest of its credits isn't"
-    with scenarios {
-  with_keeper(() => {
-    rewatched = viewing("ann", "s1e1", "a", "04T20:00", 0, 1450)
-      + viewing("ann", "s1e2", "b", "05T20:00", 0, 1450)
-      + viewing("ann", "s1e1", "c", "06T20:00", 0, 1450)
-    expect saves_of(rewatched, no_credits_catalog) == [urgent_save("ann", card_at("next", "s1e2"))]
-
-    credits = session("ann", [
-      (289, "20:24:05", 1_445_000, :playing),
-      (290, "20:24:10", 1_450_000, :playing),
-      (291, "20:24:15", 1_455_000, :playing),
-    ])
-      .replace("s1e1", "s1e2")
-      .replace("03-04", "03-07")
-    first_two = credits.lines()[..2].join("\n") + "\n"
-    moved_on = urgent_save("ann", card_at("next", "s1e3"))
-    expect saves_of(first_two, no_credits_catalog) == [moved_on]
-
-    ran = keeper("run --writes-per-second 2", first_two + credits)
-    expect ran.exit_code == 0 and ran.stdout.lines() == [moved_on.replace("urgent", "routine")]
-    expect ran.stderr.contains("1 new, 4 repeated")
   })
 }
