@@ -1,8 +1,8 @@
 // What `list` and `show` print, and how they fail.
 import server/scenarios { CommandResult, write_file }
-import ./inputs { Session, mark, march }
+import ./inputs { Session, catalog_of, mark, march, title }
 import ./machine { expect_shown, keeper, put_history, with_keeper }
-import ./outputs { listed, next, resume }
+import ./outputs { caught_up, listed, next, resume, routine, urgent }
 
 const harbor_line = listed("harbor", next("s1e2"), "2026-03-05T09:00:00.000Z")
 
@@ -10,8 +10,8 @@ fn put_finished_episode() {
   put_history("harbor", Session("ann", start: march(5, "08:35")).watch(0s, 25m, :playing))
 }
 
-fn put_started_film(title: Str) {
-  put_history(title, Session("ann", "film", title: title).begin(30s))
+fn put_started_film(id: Str) {
+  put_history(id, Session("ann", "film", title: id).begin(30s))
 }
 
 test "the list has the most recently viewed title first" with scenarios {
@@ -30,6 +30,37 @@ test "a title that has only been marked is listed by the time of its mark" with 
     put_started_film("dunes")
     expect keeper("run", mark("ann", ["s1e1"], "watched", march(5, "09:00"))).exit_code == 0
     expect keeper("list ann").stdout.starts_with(harbor_line)
+  })
+}
+
+test "the list follows the catalog as it gains a next episode and loses a current one"
+    with scenarios {
+  with_keeper(() => {
+    on_tv = Session("ann", "film", "a", march(5, "20:00"), "dunes").watch(0s, 30m, :playing)
+      + Session("ann", "s1e1", "a", march(6, "20:00")).watch(0s, 5m)
+      + Session("ann", "t2", "a", march(7, "20:00"), "tides").watch(0s, 580s)
+    write_file("tv", on_tv)
+    write_file("phone", Session("ann", start: march(1, "08:00"), device: "phone").watch(10m, 20m))
+    ran = keeper("run tv phone --writes-per-second 2")
+    expect ran.exit_code == 0
+    expect ran.stdout
+      == urgent("ann", resume("s1e1", 5m))
+        + urgent("ann", caught_up, "tides")
+        + routine("ann", resume("film", 30m), "dunes")
+
+    dunes_line = listed("dunes", resume("film", 30m), "2026-03-05T20:30:00.000Z")
+    expect keeper("list ann") == CommandResult {
+      stdout: listed("harbor", resume("s1e1", 5m), "2026-03-06T20:05:00.000Z") + dunes_line,
+    }
+
+    write_file("catalog.json", catalog_of([
+      title("harbor", ["s1e2"], length: 25m, credits: 24m),
+      title("dunes", ["film"], length: 100m, credits: 95m),
+      title("tides", ["t1", "t2", "t3"], length: 10m, credits: 570s),
+    ]))
+    expect keeper("list ann") == CommandResult {
+      stdout: listed("tides", next("t3"), "2026-03-07T20:09:40.000Z") + dunes_line,
+    }
   })
 }
 

@@ -2,7 +2,7 @@
 import server/scenarios { CommandResult }
 import ./inputs { Session, march }
 import ./machine { keeper, saves_of, with_keeper }
-import ./outputs { listed, no_place, resume, urgent }
+import ./outputs { listed, no_place, resume, routine, urgent }
 
 fn first_ten_minutes() -> Text { Session("ann").watch(0s, 10m, :playing) }
 
@@ -42,5 +42,22 @@ test "a saved stop counts, urgently, when its session's viewing arrives" with sc
   with_keeper(() => {
     expect saves_of(Session("ann").line(3, 620s, 620s, :stopped)) == [urgent("ann", no_place)]
     expect saves_of(first_ten_minutes()) == [urgent("ann", resume("s1e1", 620s))]
+  })
+}
+
+test "neither a television left paused nor a clock set back undoes newer viewing" with scenarios {
+  with_keeper(() => {
+    left_paused = Session("bob").watch(0s, 10m, :paused)
+      + Session("bob", start: march(4, "21:00"), device: "phone").watch(10m, 15m, :playing)
+      + Session("bob").line(2, 3h, 10m, :paused)
+
+    // Ann's clock goes back an hour after report 1, and her reports are heard backward.
+    tv = Session("ann")
+    set_back = tv.line(3, 1205s - 1h, 1205s)
+      + tv.line(2, 605s - 1h, 605s)
+      + tv.line(1, 10m, 10m)
+      + tv.begin()
+    expect saves_of(left_paused + set_back)
+      == [routine("bob", resume("s1e1", 15m)), routine("ann", resume("s1e1", 1205s))]
   })
 }
