@@ -10,7 +10,7 @@ part history/terms/sessions, history/terms/resume_points, history/terms/stretche
 part history/terms/marks, history/terms/removals
 
 // What's proved of any run of reports.
-part replay
+part replay, replay/terms, replay/summary
 
 import json { Json }
 import ./ids { Id }

@@ -2,318 +2,6 @@
 // induction. None of the terms can see the order of those reports, or how often each one came.
 part of history
 
-pub spec fn was_heard(heard: [Report], playback: Playback) -> Bool {
-  heard.has(:playback(playback))
-}
-
-pub spec fn in_one_session(a: Playback, b: Playback) -> Bool {
-  a.episode == b.episode and a.device == b.device and a.session == b.session
-}
-
-// No two different reports have the same number in the same session. If two did, the first to
-// arrive would stand.
-pub spec fn is_consistent(heard: [Report]) -> Bool {
-  every a: Playback, b: Playback {
-    if was_heard(heard, a)
-        and was_heard(heard, b)
-        and in_one_session(a, b)
-        and a.sample.value.seq == b.sample.value.seq {
-      a == b
-    }
-  }
-}
-
-pub spec fn is_pair(heard: [Report], a: Playback, b: Playback) -> Bool {
-  was_heard(heard, a)
-    and was_heard(heard, b)
-    and in_one_session(a, b)
-    and Int(a.sample.value.seq) + 1 == b.sample.value.seq
-}
-
-// The two have a gap between them: one or more numbers, of which none has been heard.
-pub spec fn is_gap(heard: [Report], a: Playback, b: Playback) -> Bool {
-  was_heard(heard, a)
-    and was_heard(heard, b)
-    and in_one_session(a, b)
-    and Int(a.sample.value.seq) + 1 < b.sample.value.seq
-    and every other: Playback {
-      if was_heard(heard, other) and in_one_session(a, other) {
-        not (a.sample.value.seq < other.sample.value.seq < b.sample.value.seq)
-      }
-    }
-}
-
-spec fn session_bridged(heard: [Report], episode: Text, name: Text, ms: Int) -> Bool {
-  any a: Playback, b: Playback {
-    is_gap(heard, a, b)
-      and belongs(a, episode, name)
-      and played_between(a.sample.value, b.sample.value, ms)
-  }
-}
-
-spec fn session_watched(heard: [Report], episode: Text, name: Text, ms: Int) -> Bool {
-  any a: Playback, b: Playback {
-    is_pair(heard, a, b)
-      and belongs(a, episode, name)
-      and kept_pace(a.sample.value, b.sample.value)
-      and a.sample.value.position_ms <= ms < b.sample.value.position_ms
-  }
-}
-
-spec fn session_reached(heard: [Report], episode: Text, name: Text, ms: Int) -> Bool {
-  any playback: Playback {
-    was_heard(heard, playback)
-      and belongs(playback, episode, name)
-      and 0 < ms <= playback.sample.value.position_ms
-  }
-}
-
-pub spec fn shows_viewing(heard: [Report], resume: Resume) -> Bool {
-  (any first: Playback {
-    was_heard(heard, first)
-      and points_to(resume, first, first.sample.value)
-      and is_viewing_at_start(first.sample.value, resume.at)
-  })
-    or any a: Playback, b: Playback {
-      is_pair(heard, a, b)
-        and points_to(resume, b, b.sample.value)
-        and is_viewing_between(a.sample.value, b.sample.value, resume.at)
-    }
-}
-
-// A playing report is a press of play, unless the nearest lower-numbered one that was heard of its
-// session is playing too.
-pub spec fn is_press(heard: [Report], playback: Playback) -> Bool {
-  was_heard(heard, playback)
-    and playback.sample.value.state is :playing
-    and every before: Playback {
-      if is_pair(heard, before, playback) or is_gap(heard, before, playback) {
-        before.sample.value.state is not :playing
-      }
-    }
-}
-
-// No report that's still to come can take this press of play back.
-spec fn shows_sure_press(heard: [Report], at: Moment) -> Bool {
-  (any first: Playback {
-    was_heard(heard, first) and is_viewing_at_start(first.sample.value, at)
-  })
-    or any a: Playback, b: Playback {
-      is_pair(heard, a, b) and is_press_between(a.sample.value, b.sample.value, at)
-    }
-}
-
-// It's a press of play for as long as the report just before it is missing.
-spec fn session_presumes_press(heard: [Report], episode: Text, name: Text, at: Moment) -> Bool {
-  any playback: Playback {
-    is_press(heard, playback)
-      and belongs(playback, episode, name)
-      and playback.sample.value.at == at
-      and playback.sample.value.seq > 0
-      and every before: Playback { not is_pair(heard, before, playback) }
-  }
-}
-
-pub spec fn shows_removal(heard: [Report], at: Moment) -> Bool {
-  any report in heard { report is :remove(removal) and removal.at == at }
-}
-
-pub spec fn shows_mark(heard: [Report], episode: Text, status: Status, at: Moment) -> Bool {
-  any report in heard {
-    report is :mark(mark)
-      and lists(mark.episodes, episode)
-      and mark.status == status
-      and mark.at == at
-  }
-}
-
-// A watched mark stands unless its episode has an unwatched one that's at least as late.
-pub spec fn shows_standing_mark(heard: [Report], episode: Text, at: Moment) -> Bool {
-  shows_mark(heard, episode, :watched, at) and every other: Moment {
-    if shows_mark(heard, episode, :unwatched, other) { other < at }
-  }
-}
-
-// A session counts if it has viewing that's later than each of its episode's unwatched marks.
-spec fn session_counts(heard: [Report], episode: Text, name: Text) -> Bool {
-  every at: Moment {
-    if shows_mark(heard, episode, :unwatched, at) {
-      any seen: Resume {
-        shows_viewing(heard, seen) and seen.is_in(episode, name) and seen.at > at
-      }
-    }
-  }
-}
-
-pub spec fn shows_watched(heard: [Report], episode: Text, ms: Int) -> Bool {
-  any name: Text {
-    session_counts(heard, episode, name)
-      and (session_watched(heard, episode, name, ms) or session_bridged(heard, episode, name, ms))
-  }
-}
-
-pub spec fn shows_reaching(heard: [Report], episode: Text, ms: Int) -> Bool {
-  any name: Text {
-    session_counts(heard, episode, name) and session_reached(heard, episode, name, ms)
-  }
-}
-
-spec fn belongs(playback: Playback, episode: Text, name: Text) -> Bool {
-  playback.episode == episode and session_name(playback) == name
-}
-
-// The sessions know the number of each report that was heard and of no other, and still have each
-// report that awaits a neighbor.
-spec fn History.remembers(self, heard: [Report]) -> Bool {
-  (every episode: Text, name: Text, seq: Int {
-    @has_seen(episode, name, seq) == any playback: Playback {
-      was_heard(heard, playback)
-        and belongs(playback, episode, name)
-        and playback.sample.value.seq == seq
-    }
-  })
-    and (every episode: Text, name: Text, sample: Sample {
-      if @keeps(episode, name, sample) {
-        any playback: Playback {
-          was_heard(heard, playback)
-            and belongs(playback, episode, name)
-            and playback.sample.value == sample
-        }
-      }
-    })
-    and (every episode: Text, name: Text, playback: Playback {
-      if was_heard(heard, playback)
-          and belongs(playback, episode, name)
-          and @awaits_neighbor(episode, name, playback.sample.value.seq) {
-        @keeps(episode, name, playback.sample.value)
-      }
-    })
-}
-
-spec fn History.has_episodes_of(self, heard: [Report]) -> Bool {
-  opaque
-  every episode: Text {
-    @episodes.has(episode) == any report in heard { is_about(report, episode) }
-  }
-}
-
-spec fn History.has_stretches_of(self, heard: [Report]) -> Bool {
-  every episode: Text, name: Text, ms: Int {
-    @share_in(episode, name).has_watched(ms) == session_watched(heard, episode, name, ms)
-  }
-}
-
-spec fn History.has_got_as_far_as(self, heard: [Report]) -> Bool {
-  every episode: Text, name: Text, ms: Int {
-    @share_in(episode, name).has_reached(ms) == session_reached(heard, episode, name, ms)
-  }
-}
-
-// Each episode has the progress of its sessions that count, and no other.
-spec fn History.adds_up(self) -> Bool {
-  opaque
-  (every episode: Text { @viewing_of(episode).inherited is none })
-    and (every episode: Text, name: Text { @viewing_of(episode).is_sound(name) })
-    and (every episode: Text, ms: Int { @viewing_of(episode).is_right_about(ms) })
-    and every episode: Text, ms: Int {
-      @has_reached(episode, ms) == any name: Text {
-        @counts(episode, name) and @share_in(episode, name).has_reached(ms)
-      }
-    }
-}
-
-spec fn History.has_last_marks_of(self, heard: [Report]) -> Bool {
-  (every episode: Text, status: Status {
-    if @last_mark(episode, status) is some(last) { shows_mark(heard, episode, status, last) }
-  })
-    and every episode: Text, status: Status, at: Moment {
-      if shows_mark(heard, episode, status, at) {
-        @last_mark(episode, status) is some(last) and at <= last
-      }
-    }
-}
-
-spec fn Resume.is_in(self, episode: Text, name: Text) -> Bool {
-  @episode == episode and @session_name() == name
-}
-
-// The session is left at the place of its last viewing, and at the latest time of any.
-spec fn is_left_at(heard: [Report], episode: Text, name: Text, left: Resume?) -> Bool {
-  opaque
-  (if left is some(own) {
-    own.is_in(episode, name)
-      and (any seen: Resume {
-        shows_viewing(heard, seen) and seen.is_in(episode, name) and is_same_place(seen, own)
-      })
-      and any seen: Resume {
-        shows_viewing(heard, seen) and seen.is_in(episode, name) and is_same_time(seen, own)
-      }
-  })
-    and every seen: Resume {
-      if shows_viewing(heard, seen) and seen.is_in(episode, name) {
-        left is some(own) and is_within(seen, own)
-      }
-    }
-}
-
-spec fn History.has_sessions_left_by(self, heard: [Report]) -> Bool {
-  every episode: Text, name: Text {
-    is_left_at(heard, episode, name, @left_off_in(episode, name))
-  }
-}
-
-// The session has the highest-numbered of its stops.
-spec fn is_last_stop(heard: [Report], episode: Text, name: Text, last: Stop?) -> Bool {
-  (if last is not none {
-    any playback: Playback {
-      was_heard(heard, playback)
-        and belongs(playback, episode, name)
-        and stop_of(playback.sample.value) == last
-    }
-  })
-    and every playback: Playback {
-      if was_heard(heard, playback)
-          and belongs(playback, episode, name)
-          and stop_of(playback.sample.value) is some(stop) {
-        last is some(known) and stop <= known
-      }
-    }
-}
-
-spec fn History.has_stops_of(self, heard: [Report]) -> Bool {
-  every episode: Text, name: Text { is_last_stop(heard, episode, name, @stop_in(episode, name)) }
-}
-
-// The title and each episode resume where the newest of their sessions that count was left.
-spec fn History.resumes_newest_sessions(self) -> Bool {
-  (if @resume is some(newest) { @resume_in(newest.episode, newest.session_name()) == newest })
-    and (every episode: Text {
-      if @resume_of(episode) is some(newest) {
-        @resume_in(episode, newest.session_name()) == newest
-      }
-    })
-    and every episode: Text, name: Text {
-      if @resume_in(episode, name) is some(own) {
-        @resume is some(newest)
-          and own <= newest
-          and @resume_of(episode) is some(last)
-          and own <= last
-      }
-    }
-}
-
-spec fn History.has_last_press_of(self, heard: [Report]) -> Bool {
-  (if @pressed_play_at is some(last) { shows_sure_press(heard, last) }) and every at: Moment {
-    if shows_sure_press(heard, at) { @pressed_play_at is some(last) and at <= last }
-  }
-}
-
-spec fn History.has_last_removal_of(self, heard: [Report]) -> Bool {
-  (if @removed_at is some(last) { shows_removal(heard, last) }) and every at: Moment {
-    if shows_removal(heard, at) { @removed_at is some(last) and at <= last }
-  }
-}
-
 spec fn adds(was: [Report], now: [Report], playback: Playback) -> Bool {
   every other: Playback {
     was_heard(now, other) == (was_heard(was, other) or other == playback)
@@ -611,22 +299,6 @@ proof fn presumed_presses_stay(was: History, now: History) {
   require was.has_presumed_presses(), has_same_sessions(was, now)
   require identical(now.presumed_presses, was.presumed_presses), now.removed_at == was.removed_at
   claim now.has_presumed_presses()
-}
-
-// The history holds all that these reports show, and nothing else.
-pub spec fn History.sums_up(self, heard: [Report]) -> Bool {
-  @remembers(heard)
-    and @has_episodes_of(heard)
-    and @has_stretches_of(heard)
-    and @has_got_as_far_as(heard)
-    and @has_sessions_left_by(heard)
-    and @has_stops_of(heard)
-    and @has_last_marks_of(heard)
-    and @adds_up()
-    and @resumes_newest_sessions()
-    and @has_last_press_of(heard)
-    and @has_presumed_presses()
-    and @has_last_removal_of(heard)
 }
 
 spec fn gains(earlier: [Report], heard: [Report], report: Report) -> Bool {
@@ -1212,13 +884,6 @@ pub proof fn arrival_does_not_matter(one: [Report], other: [Report]) {
   removals_agree(one, other)
 }
 
-// The resume point is no older than this viewing, and isn't behind it if they're of one session.
-spec fn keeps_up(resume: Resume?, seen: Resume) -> Bool {
-  resume is some(newest)
-    and (seen.at, seen.goes_on) <= (newest.at, newest.goes_on)
-    and if is_same_session(seen, newest) { seen.seq <= newest.seq }
-}
-
 // Whatever a device's clock does, no resume point is behind later viewing in a session that counts.
 pub proof fn never_lags_its_session(reports: [Report], seen: Resume) {
   require is_consistent(reports), shows_viewing(reports, seen)
@@ -1229,34 +894,6 @@ pub proof fn never_lags_its_session(reports: [Report], seen: Resume) {
   counts_by_its_reports(replay(reports), reports, seen.episode, seen.session_name())
   spec left = replay(reports).left_off_in(seen.episode, seen.session_name())
   prove left is some(own) and is_within(seen, own)
-}
-
-// The report was heard, and is a stop or shows viewing.
-spec fn gives_place(heard: [Report], playback: Playback) -> Bool {
-  was_heard(heard, playback)
-    and (playback.sample.value.state is :stopped or any seen: Resume {
-      shows_viewing(heard, seen) and points_to(seen, playback, playback.sample.value)
-    })
-}
-
-// Its session counts. It has the position of that one's highest-numbered such report, and the time
-// of some viewing.
-spec fn is_where_it_was_left(heard: [Report], resume: Resume) -> Bool {
-  session_counts(heard, resume.episode, resume.session_name())
-    and (any last: Playback {
-      gives_place(heard, last)
-        and is_from(resume, last)
-        and resume.seq == last.sample.value.seq
-        and resume.position_ms == last.sample.value.position_ms
-    })
-    and (every other: Playback {
-      if gives_place(heard, other) and is_from(resume, other) {
-        other.sample.value.seq <= resume.seq
-      }
-    })
-    and any seen: Resume {
-      shows_viewing(heard, seen) and is_same_session(seen, resume) and is_same_time(seen, resume)
-    }
 }
 
 proof fn session_resumes_where_it_was_left(
