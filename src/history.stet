@@ -5,12 +5,12 @@
 part history/viewing, history/resume_points, history/stretches, history/marks, history/removals
 part history/layouts
 
-// The spec functions that its claims use.
+// The spec functions and the lemmas that its claims use.
 part history/terms/sessions, history/terms/resume_points, history/terms/stretches
-part history/terms/marks, history/terms/removals
+part history/terms/marks, history/terms/removals, history/lemmas
 
 // What's proved of any run of reports.
-part replay, replay/terms, replay/summary
+part replay, replay/terms, replay/summary, replay/after_playback
 
 import json { Json }
 import ./ids { Id }

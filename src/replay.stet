@@ -2,143 +2,6 @@
 // induction. None of the terms can see the order of those reports, or how often each one came.
 part of history
 
-spec fn adds(was: [Report], now: [Report], playback: Playback) -> Bool {
-  every other: Playback {
-    was_heard(now, other) == (was_heard(was, other) or other == playback)
-  }
-}
-
-// The steps are exactly the pairs that this report is a part of.
-spec fn finds_pairs(heard: [Report], playback: Playback, steps: [Step]) -> Bool {
-  (every a: Playback, b: Playback {
-    if is_pair(heard, a, b) and (a == playback or b == playback) {
-      any step in steps {
-        step.before == a.sample.value and step.after == b.sample.value
-      }
-    }
-  })
-    and every step in steps {
-      any a: Playback, b: Playback {
-        is_pair(heard, a, b)
-          and in_one_session(a, playback)
-          and step.before == a.sample.value
-          and step.after == b.sample.value
-      }
-    }
-}
-
-proof fn sessions_follow(
-  was: History,
-  now: History,
-  earlier: [Report],
-  heard: [Report],
-  playback: Playback,
-  name: Text,
-  steps: [Step],
-) {
-  require was.remembers(earlier), adds(earlier, heard, playback), name == session_name(playback)
-  require pairs_up(was, now, playback, name, steps)
-  claim now.remembers(heard)
-}
-
-proof fn every_pair_is_found(
-  was: History,
-  now: History,
-  earlier: [Report],
-  heard: [Report],
-  playback: Playback,
-  name: Text,
-  steps: [Step],
-) {
-  require was.remembers(earlier), adds(earlier, heard, playback), name == session_name(playback)
-  require not was.has_seen(playback.episode, name, playback.sample.value.seq)
-  require pairs_up(was, now, playback, name, steps)
-  claim finds_pairs(heard, playback, steps)
-
-  prove every a: Playback, b: Playback {
-    if is_pair(heard, a, b) and (a == playback or b == playback) {
-      steps.has(Step { before: a.sample.value, after: b.sample.value })
-    }
-  }
-}
-
-proof fn shares_follow(
-  was: History,
-  now: History,
-  earlier: [Report],
-  heard: [Report],
-  playback: Playback,
-  name: Text,
-  steps: [Step],
-) {
-  require was.has_stretches_of(earlier), was.has_got_as_far_as(earlier)
-  require adds(earlier, heard, playback), finds_pairs(heard, playback, steps)
-  require name == session_name(playback), makes_progress(was, now, playback, name, steps)
-  claim now.has_stretches_of(heard)
-  claim now.has_got_as_far_as(heard)
-}
-
-// `paired` is the episode once the report is in its session, and `now` once it has been taken in.
-proof fn stretches_follow(
-  was: Viewing,
-  paired: Viewing,
-  now: Viewing,
-  name: Text,
-  sample: Sample,
-  arrival: Arrival,
-) {
-  require paired.progress == was.progress, paired.counts(name) == was.counts(name)
-  require now.inherited == was.inherited, now.unwatched_mark == was.unwatched_mark
-  require leaves_other_sessions(was, now, name), if was.counts(name) { now.counts(name) }
-  require every other: Text {
-    other == name or now.left_off_in(other) == was.left_off_in(other)
-  }
-
-  require grows_by(was.share_in(name), now.share_in(name), sample, arrival.steps)
-  require watches(paired, now, name, arrival)
-  require if was.is_sound(name) {
-    now.is_sound(name) and now.sessions.get(name) is some(session) and any earlier: Session {
-      accounts_for(earlier, session, arrival)
-        and every ms: Int { earlier.bridges(ms) == was.bridges(name, ms) }
-    }
-  }
-
-  claim stays_right(was, now, name)
-}
-
-proof fn resume_moves_by_viewing(
-  was: History,
-  now: History,
-  playback: Playback,
-  name: Text,
-  steps: [Step],
-) {
-  require name == session_name(playback),
-    takes_place(was, now, playback, name, steps),
-    keeps_marks(was, now)
-  claim if was.resume is some(known) and now.resume != known {
-    now.resume is some(own)
-      and own > known
-      and ((any seen: Resume { offers(playback, steps, seen) and seen.at >= known.at })
-        or (own.at == known.at
-          and known.device == playback.device
-          and known.session == playback.session))
-  }
-}
-
-proof fn totals_follow(was: History, now: History, playback: Playback, name: Text, steps: [Step]) {
-  require was.adds_up(), keeps_marks(was, now)
-  require takes_place(was, now, playback, name, steps),
-    makes_progress(was, now, playback, name, steps)
-  claim now.adds_up()
-
-  prove if was.counts(playback.episode, name) { now.counts(playback.episode, name) }
-  prove every episode: Text, other: Text {
-    (episode == playback.episode and other == name)
-      or now.counts(episode, other) == was.counts(episode, other)
-  }
-}
-
 proof fn episodes_follow(
   was: History,
   now: History,
@@ -162,137 +25,6 @@ proof fn marks_stay(
   require was.has_last_marks_of(earlier), keeps_marks(was, now)
   require gains(earlier, heard, report), report is not :mark(_)
   claim now.has_last_marks_of(heard)
-}
-
-proof fn viewing_follows(earlier: [Report], heard: [Report], playback: Playback, steps: [Step]) {
-  require adds(earlier, heard, playback), finds_pairs(heard, playback, steps)
-  claim gains_viewing(earlier, heard, playback, steps)
-}
-
-spec fn gains_viewing(
-  earlier: [Report],
-  heard: [Report],
-  playback: Playback,
-  steps: [Step],
-) -> Bool {
-  every resume: Resume {
-    shows_viewing(heard, resume)
-      == (shows_viewing(earlier, resume) or offers(playback, steps, resume))
-  }
-}
-
-proof fn one_session_follows(
-  was: Resume?,
-  now: Resume?,
-  earlier: [Report],
-  heard: [Report],
-  playback: Playback,
-  steps: [Step],
-  episode: Text,
-  name: Text,
-) {
-  require is_left_at(earlier, episode, name, was), gains_viewing(earlier, heard, playback, steps)
-  require if belongs(playback, episode, name) {
-    moves_on(was, now, playback, steps)
-  } else {
-    now == was
-  }
-
-  claim is_left_at(heard, episode, name, now)
-
-  prove every seen: Resume {
-    if offers(playback, steps, seen) {
-      seen.is_in(episode, name) == belongs(playback, episode, name)
-    }
-  }
-}
-
-proof fn resume_points_follow(
-  was: History,
-  now: History,
-  earlier: [Report],
-  heard: [Report],
-  playback: Playback,
-  name: Text,
-  steps: [Step],
-) {
-  require was.has_sessions_left_by(earlier), was.resumes_newest_sessions()
-  require name == session_name(playback), takes_place(was, now, playback, name, steps)
-  require gains_viewing(earlier, heard, playback, steps), keeps_marks(was, now)
-  claim now.has_sessions_left_by(heard)
-  claim now.resumes_newest_sessions()
-
-  prove every episode: Text, other: Text {
-    is_left_at(heard, episode, other, now.left_off_in(episode, other))
-  } by {
-    one_session_follows(
-      was.left_off_in(episode, other),
-      now.left_off_in(episode, other),
-      earlier,
-      heard,
-      playback,
-      steps,
-      episode,
-      other,
-    )
-  }
-
-  prove if was.resume_in(playback.episode, name) is some(known) {
-    now.resume_in(playback.episode, name) is some(own) and known <= own
-  }
-
-  prove if now.resume_in(playback.episode, name) is some(own) { own.is_in(playback.episode, name) }
-}
-
-proof fn stops_follow(
-  was: History,
-  now: History,
-  earlier: [Report],
-  heard: [Report],
-  playback: Playback,
-  name: Text,
-  steps: [Step],
-) {
-  require was.has_stops_of(earlier), adds(earlier, heard, playback)
-  require name == session_name(playback), takes_place(was, now, playback, name, steps)
-  claim now.has_stops_of(heard)
-}
-
-proof fn presses_follow(earlier: [Report], heard: [Report], playback: Playback, steps: [Step]) {
-  require adds(earlier, heard, playback), finds_pairs(heard, playback, steps)
-  claim every at: Moment {
-    shows_sure_press(heard, at)
-      == (shows_sure_press(earlier, at) or presses_play(playback.sample.value, steps, at))
-  }
-}
-
-proof fn presumed_presses_follow(
-  was: History,
-  now: History,
-  playback: Playback,
-  name: Text,
-  steps: [Step],
-) {
-  require was.has_presumed_presses(), judges_presses(was, now, playback.episode, name)
-  require makes_progress(was, now, playback, name, steps), now.removed_at == was.removed_at
-  claim now.has_presumed_presses()
-}
-
-proof fn comes_back_by_a_press(
-  was: History,
-  now: History,
-  episode: Text,
-  name: Text,
-  sample: Sample,
-  steps: [Step],
-) {
-  require notes_presses(was.pressed_play_at, now.pressed_play_at, sample, steps)
-  require judges_presses(was, now, episode, name), now.removed_at == was.removed_at
-  claim if was.is_removed() and now.removed_at is some(removed_at) {
-    now.is_removed()
-      != (shows_play_after(sample, steps, removed_at)
-        or any at: Moment { now.presumes_press(episode, name, at) and at > removed_at })
-  }
 }
 
 proof fn presumed_presses_stay(was: History, now: History) {
@@ -350,40 +82,6 @@ pub fn History.after(self, report: Report) -> History {
   }
 
   next
-}
-
-proof fn playback_follows(
-  was: History,
-  now: History,
-  earlier: [Report],
-  heard: [Report],
-  playback: Playback,
-  name: Text,
-  steps: [Step],
-) {
-  require was.sums_up(earlier), gains(earlier, heard, :playback(playback))
-  require name == session_name(playback),
-    not was.has_seen(playback.episode, name, playback.sample.value.seq)
-  require pairs_up(was, now, playback, name, steps), takes_place(was, now, playback, name, steps)
-  require makes_progress(was, now, playback, name, steps), keeps_marks(was, now)
-  require gains_episodes(was, now, :playback(playback)), now.removed_at == was.removed_at
-  require notes_presses(was.pressed_play_at, now.pressed_play_at, playback.sample.value, steps)
-  require judges_presses(was, now, playback.episode, name)
-  claim now.sums_up(heard)
-
-  sessions_follow(was, now, earlier, heard, playback, name, steps)
-  every_pair_is_found(was, now, earlier, heard, playback, name, steps)
-  shares_follow(was, now, earlier, heard, playback, name, steps)
-  totals_follow(was, now, playback, name, steps)
-  episodes_follow(was, now, earlier, heard, :playback(playback))
-  marks_stay(was, now, earlier, heard, :playback(playback))
-  viewing_follows(earlier, heard, playback, steps)
-  resume_points_follow(was, now, earlier, heard, playback, name, steps)
-  stops_follow(was, now, earlier, heard, playback, name, steps)
-  presses_follow(earlier, heard, playback, steps)
-  presumed_presses_follow(was, now, playback, name, steps)
-  prove now.has_last_press_of(heard)
-  prove every at: Moment { shows_removal(heard, at) == shows_removal(earlier, at) }
 }
 
 spec fn has_same_sessions(was: History, now: History) -> Bool {
