@@ -10,7 +10,8 @@ part history/terms/sessions, history/terms/resume_points, history/terms/stretche
 part history/terms/marks, history/terms/removals, history/lemmas
 
 // What's proved of any run of reports.
-part replay, replay/terms, replay/summary, replay/after_playback
+part replay, replay/terms, replay/summary
+part replay/induction, replay/after_playback, replay/after_others
 
 import json { Json }
 import ./ids { Id }

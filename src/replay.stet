@@ -2,243 +2,6 @@
 // induction. None of the terms can see the order of those reports, or how often each one came.
 part of history
 
-proof fn episodes_follow(
-  was: History,
-  now: History,
-  earlier: [Report],
-  heard: [Report],
-  report: Report,
-) {
-  require was.has_episodes_of(earlier),
-    gains(earlier, heard, report),
-    gains_episodes(was, now, report)
-  claim now.has_episodes_of(heard)
-}
-
-proof fn marks_stay(
-  was: History,
-  now: History,
-  earlier: [Report],
-  heard: [Report],
-  report: Report,
-) {
-  require was.has_last_marks_of(earlier), keeps_marks(was, now)
-  require gains(earlier, heard, report), report is not :mark(_)
-  claim now.has_last_marks_of(heard)
-}
-
-proof fn presumed_presses_stay(was: History, now: History) {
-  require was.has_presumed_presses(), has_same_sessions(was, now)
-  require identical(now.presumed_presses, was.presumed_presses), now.removed_at == was.removed_at
-  claim now.has_presumed_presses()
-}
-
-spec fn gains(earlier: [Report], heard: [Report], report: Report) -> Bool {
-  every other: Report { heard.has(other) == (earlier.has(other) or other == report) }
-}
-
-// The history with one more report in it. Only claims call this: `changes.apply` claims to match
-// it.
-pub fn History.after(self, report: Report) -> History {
-  claim every earlier: [Report], heard: [Report] {
-    if @sums_up(earlier) and gains(earlier, heard, report) and is_consistent(heard) {
-      result.sums_up(heard)
-    }
-  }
-
-  var next = copy self
-  match report {
-    :playback(playback) => {
-      found = next.play(playback)
-      spec name = session_name(playback)
-      prove every earlier: [Report], heard: [Report] {
-        if @sums_up(earlier) and gains(earlier, heard, report) and is_consistent(heard) {
-          next.sums_up(heard)
-        }
-      } by {
-        if found is some(steps) {
-          playback_follows(self, next, earlier, heard, playback, name, steps)
-        } else {
-          repeat_adds_nothing(self, earlier, heard, playback, name)
-        }
-      }
-    }
-    :remove(removal) => {
-      _ = next.remove(removal.at)
-      prove every earlier: [Report], heard: [Report] {
-        if @sums_up(earlier) and gains(earlier, heard, report) { next.sums_up(heard) }
-      } by {
-        removal_follows(self, next, earlier, heard, removal)
-      }
-    }
-    :mark(mark) => {
-      _ = next.mark(mark)
-      prove every earlier: [Report], heard: [Report] {
-        if @sums_up(earlier) and gains(earlier, heard, report) { next.sums_up(heard) }
-      } by {
-        mark_follows(self, next, earlier, heard, mark)
-      }
-    }
-  }
-
-  next
-}
-
-spec fn has_same_sessions(was: History, now: History) -> Bool {
-  every episode: Text {
-    identical(now.viewing_of(episode).sessions, was.viewing_of(episode).sessions)
-      and identical(now.viewing_of(episode).left_off, was.viewing_of(episode).left_off)
-      and identical(now.viewing_of(episode).stops, was.viewing_of(episode).stops)
-      and identical(now.viewing_of(episode).shares, was.viewing_of(episode).shares)
-  }
-}
-
-proof fn same_playbacks_leave_sessions(
-  was: History,
-  now: History,
-  earlier: [Report],
-  heard: [Report],
-) {
-  require was.sums_up(earlier),
-    has_same_sessions(was, now),
-    now.pressed_play_at == was.pressed_play_at
-  require every playback: Playback { was_heard(heard, playback) == was_heard(earlier, playback) }
-  claim now.remembers(heard)
-  claim now.has_stretches_of(heard)
-  claim now.has_got_as_far_as(heard)
-  claim now.has_sessions_left_by(heard)
-  claim now.has_stops_of(heard)
-  claim now.has_last_press_of(heard)
-
-  prove every seen: Resume { shows_viewing(heard, seen) == shows_viewing(earlier, seen) }
-}
-
-proof fn removal_follows(
-  was: History,
-  now: History,
-  earlier: [Report],
-  heard: [Report],
-  removal: Removal,
-) {
-  require was.sums_up(earlier), gains(earlier, heard, :remove(removal))
-  require identical(now.episodes, was.episodes), now.resume == was.resume
-  require now.pressed_play_at == was.pressed_play_at, now.has_presumed_presses()
-  require now.removed_at == max(was.removed_at else removal.at, removal.at)
-  claim now.sums_up(heard)
-
-  same_playbacks_leave_sessions(was, now, earlier, heard)
-  episodes_follow(was, now, earlier, heard, :remove(removal))
-  marks_stay(was, now, earlier, heard, :remove(removal))
-}
-
-proof fn marks_follow(was: History, now: History, earlier: [Report], heard: [Report], mark: Mark) {
-  require was.has_last_marks_of(earlier), gains(earlier, heard, :mark(mark))
-  require marks_only(was, now, mark.episodes, mark.status, mark.at)
-  claim now.has_last_marks_of(heard)
-
-  prove every episode: Text, status: Status, at: Moment {
-    shows_mark(heard, episode, status, at)
-      == (shows_mark(earlier, episode, status, at)
-        or (lists(mark.episodes, episode) and status == mark.status and at == mark.at))
-  }
-}
-
-proof fn totals_follow_a_mark(was: History, now: History, mark: Mark) {
-  require was.adds_up(), marks_only(was, now, mark.episodes, mark.status, mark.at)
-  claim now.adds_up()
-}
-
-proof fn resume_points_follow_a_mark(was: History, now: History, earlier: [Report], mark: Mark) {
-  require was.resumes_newest_sessions(), was.has_sessions_left_by(earlier)
-  require marks_only(was, now, mark.episodes, mark.status, mark.at), falls_back(was, now, mark)
-  claim now.resumes_newest_sessions()
-
-  prove every episode: Text, name: Text {
-    if was.resume_in(episode, name) is some(own) { own.episode == episode }
-  } by {
-    prove is_left_at(earlier, episode, name, was.left_off_in(episode, name))
-  }
-
-  prove every episode: Text, name: Text {
-    now.resume_in(episode, name)
-      == if was.resume_in(episode, name) is some(own)
-          and outlasts(own.at, now.last_mark(episode, :unwatched)) {
-            was.resume_in(episode, name)
-          } else {
-            none
-          }
-  }
-}
-
-proof fn mark_follows(was: History, now: History, earlier: [Report], heard: [Report], mark: Mark) {
-  require was.sums_up(earlier), gains(earlier, heard, :mark(mark))
-  require marks_only(was, now, mark.episodes, mark.status, mark.at)
-  require falls_back(was, now, mark) or identical(now, was), gains_episodes(was, now, :mark(mark))
-  require now.removed_at == was.removed_at, now.pressed_play_at == was.pressed_play_at
-  require identical(now.presumed_presses, was.presumed_presses)
-  claim now.sums_up(heard)
-
-  presumed_presses_stay(was, now)
-  same_playbacks_leave_sessions(was, now, earlier, heard)
-  episodes_follow(was, now, earlier, heard, :mark(mark))
-  marks_follow(was, now, earlier, heard, mark)
-  totals_follow_a_mark(was, now, mark)
-  if falls_back(was, now, mark) { resume_points_follow_a_mark(was, now, earlier, mark) }
-}
-
-proof fn repeat_was_heard(
-  history: History,
-  earlier: [Report],
-  heard: [Report],
-  playback: Playback,
-  name: Text,
-) {
-  require history.remembers(earlier), adds(earlier, heard, playback), is_consistent(heard)
-  require name == session_name(playback),
-    history.has_seen(playback.episode, name, playback.sample.value.seq)
-  claim was_heard(earlier, playback)
-
-  prove every other: Playback {
-    if session_name(other) == name {
-      other.device == playback.device and other.session == playback.session
-    }
-  }
-}
-
-proof fn repeat_adds_nothing(
-  history: History,
-  earlier: [Report],
-  heard: [Report],
-  playback: Playback,
-  name: Text,
-) {
-  require history.sums_up(earlier), gains(earlier, heard, :playback(playback)), is_consistent(heard)
-  require name == session_name(playback),
-    history.has_seen(playback.episode, name, playback.sample.value.seq)
-  claim history.sums_up(heard)
-
-  repeat_was_heard(history, earlier, heard, playback, name)
-  same_playbacks_leave_sessions(history, history, earlier, heard)
-  prove every at: Moment { shows_removal(heard, at) == shows_removal(earlier, at) }
-  episodes_follow(history, history, earlier, heard, :playback(playback))
-  marks_stay(history, history, earlier, heard, :playback(playback))
-}
-
-// The history after a whole run of reports, for the rules below.
-pub fn replay(reports: [Report]) -> History {
-  claim if is_consistent(reports) { result.sums_up(reports) }
-
-  var history = History()
-  for done, report in reports {
-    invariant if is_consistent(reports) { history.sums_up(reports[..done]) }
-
-    prove if is_consistent(reports) { is_consistent(reports[..done + 1]) }
-    history = history.after(report)
-  }
-
-  history
-}
-
 proof fn counts_by_its_reports(history: History, heard: [Report], episode: Text, name: Text) {
   require history.has_sessions_left_by(heard), history.has_last_marks_of(heard)
   claim history.counts(episode, name) == session_counts(heard, episode, name)
