@@ -12,6 +12,7 @@ part history/terms/marks, history/terms/removals, history/lemmas
 // What's proved of any run of reports.
 part replay, replay/terms, replay/summary
 part replay/induction, replay/after_playback, replay/after_others
+part replay/by_reports, replay/any_order
 
 import json { Json }
 import ./ids { Id }
