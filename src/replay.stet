@@ -54,9 +54,9 @@ pub proof fn has_what_counts(reports: [Report], episode: Text) {
   if replay(reports) returns history { adds_up_by_its_reports(history, reports, episode) }
 }
 
-// Whatever the marks, a millisecond is only watched if two reports show it played at the clock's
-// pace, and none between them has been heard that could say otherwise.
-pub proof fn no_mark_counts_a_skip(reports: [Report], episode: Text, ms: Int) {
+// A millisecond is only watched if two reports show it played at the clock's pace, and none between
+// them has been heard that could say otherwise.
+pub proof fn no_skip_counts(reports: [Report], episode: Text, ms: Int) {
   require is_consistent(reports), replay(reports).has_watched(episode, ms)
   claim any a: Playback, b: Playback {
     (is_pair(reports, a, b) or is_gap(reports, a, b))
@@ -83,7 +83,7 @@ pub proof fn no_gap_covers_a_known_skip(reports: [Report], a: Playback, b: Playb
 
   claim not replay(reports).has_watched(a.episode, ms)
 
-  if replay(reports).has_watched(a.episode, ms) { no_mark_counts_a_skip(reports, a.episode, ms) }
+  if replay(reports).has_watched(a.episode, ms) { no_skip_counts(reports, a.episode, ms) }
 }
 
 // However many reports are lost between two that kept pace, and whatever else is heard, the viewer

@@ -106,7 +106,9 @@ proof fn repeat_was_heard(
   playback: Playback,
   name: Text,
 ) {
-  require history.remembers(earlier), adds(earlier, heard, playback), is_consistent(heard)
+  require history.remembers(earlier),
+    gains(earlier, heard, :playback(playback)),
+    is_consistent(heard)
   require name == session_name(playback),
     history.has_seen(playback.episode, name, playback.sample.value.seq)
   claim was_heard(earlier, playback)

@@ -35,12 +35,6 @@ proof fn playback_follows(
   prove every at: Moment { shows_removal(heard, at) == shows_removal(earlier, at) }
 }
 
-spec fn adds(was: [Report], now: [Report], playback: Playback) -> Bool {
-  every other: Playback {
-    was_heard(now, other) == (was_heard(was, other) or other == playback)
-  }
-}
-
 // The steps are exactly the pairs that this report is a part of.
 spec fn finds_pairs(heard: [Report], playback: Playback, steps: [Step]) -> Bool {
   (every a: Playback, b: Playback {
@@ -69,7 +63,9 @@ proof fn sessions_follow(
   name: Text,
   steps: [Step],
 ) {
-  require was.remembers(earlier), adds(earlier, heard, playback), name == session_name(playback)
+  require was.remembers(earlier),
+    gains(earlier, heard, :playback(playback)),
+    name == session_name(playback)
   require pairs_up(was, now, playback, name, steps)
   claim now.remembers(heard)
 }
@@ -83,7 +79,9 @@ proof fn every_pair_is_found(
   name: Text,
   steps: [Step],
 ) {
-  require was.remembers(earlier), adds(earlier, heard, playback), name == session_name(playback)
+  require was.remembers(earlier),
+    gains(earlier, heard, :playback(playback)),
+    name == session_name(playback)
   require not was.has_seen(playback.episode, name, playback.sample.value.seq)
   require pairs_up(was, now, playback, name, steps)
   claim finds_pairs(heard, playback, steps)
@@ -105,7 +103,7 @@ proof fn shares_follow(
   steps: [Step],
 ) {
   require was.has_stretches_of(earlier), was.has_got_as_far_as(earlier)
-  require adds(earlier, heard, playback), finds_pairs(heard, playback, steps)
+  require gains(earlier, heard, :playback(playback)), finds_pairs(heard, playback, steps)
   require name == session_name(playback), makes_progress(was, now, playback, name, steps)
   claim now.has_stretches_of(heard)
   claim now.has_got_as_far_as(heard)
@@ -137,7 +135,7 @@ spec fn gains_viewing(
 }
 
 proof fn viewing_follows(earlier: [Report], heard: [Report], playback: Playback, steps: [Step]) {
-  require adds(earlier, heard, playback), finds_pairs(heard, playback, steps)
+  require gains(earlier, heard, :playback(playback)), finds_pairs(heard, playback, steps)
   claim gains_viewing(earlier, heard, playback, steps)
 }
 
@@ -213,13 +211,13 @@ proof fn stops_follow(
   name: Text,
   steps: [Step],
 ) {
-  require was.has_stops_of(earlier), adds(earlier, heard, playback)
+  require was.has_stops_of(earlier), gains(earlier, heard, :playback(playback))
   require name == session_name(playback), takes_place(was, now, playback, name, steps)
   claim now.has_stops_of(heard)
 }
 
 proof fn presses_follow(earlier: [Report], heard: [Report], playback: Playback, steps: [Step]) {
-  require adds(earlier, heard, playback), finds_pairs(heard, playback, steps)
+  require gains(earlier, heard, :playback(playback)), finds_pairs(heard, playback, steps)
   claim every at: Moment {
     shows_sure_press(heard, at)
       == (shows_sure_press(earlier, at) or presses_play(playback.sample.value, steps, at))

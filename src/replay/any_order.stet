@@ -19,10 +19,6 @@ proof fn marks_agree(a: History, b: History, one: [Report], other: [Report]) {
   }
 }
 
-proof fn names_tell_sessions_apart(a: Resume, b: Resume) {
-  claim (a.session_name() == b.session_name()) == (a.device == b.device and a.session == b.session)
-}
-
 proof fn is_left_at_one_place(
   one: [Report],
   other: [Report],
@@ -34,8 +30,6 @@ proof fn is_left_at_one_place(
   require is_left_at(one, episode, name, left), is_left_at(other, episode, name, other_left)
   require every seen: Resume { shows_viewing(one, seen) == shows_viewing(other, seen) }
   claim left == other_left
-
-  if left is some(a) and other_left is some(b) { names_tell_sessions_apart(a, b) }
 }
 
 proof fn resume_points_agree(a: History, b: History, one: [Report], other: [Report]) {

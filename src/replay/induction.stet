@@ -16,6 +16,7 @@ pub fn replay(reports: [Report]) -> History {
   history
 }
 
+// `heard` has the earlier reports and this one, and no other.
 spec fn gains(earlier: [Report], heard: [Report], report: Report) -> Bool {
   every other: Report { heard.has(other) == (earlier.has(other) or other == report) }
 }
