@@ -24,12 +24,10 @@ import ./sessions {
 }
 import ./spans { Point, Span, Spans, covers, everywhere }
 
-// A press of play is sure once no report that's still to come could take it back. The others are
-// kept by episode and session: the latest of each, unless there has been a removal since.
 pub type History {
   pub readonly resume: Resume? = none,
-  pressed_play_at: Moment? = none,  // the latest sure press
-  presumed_presses: Map<(Text, Text), Moment> = Map(),
+  sure_press_at: Moment? = none,  // the latest one (see history/removals.stet)
+  presumed_presses: Map<(Text, Text), Moment> = Map(),  // by episode and session
   removed_at: Moment? = none,
   pub readonly episodes: Map<Text, Viewing> = Map(),
 }
@@ -98,15 +96,16 @@ pub fn History.play(edit self, playback: Playback) -> List<Step>? {
   claim @removed_at == old @removed_at
   claim if (old self).is_removed() and @removed_at is some(removed_at) {
     @is_removed()
-      != (result is some(steps)
-        and (shows_play_after(playback.sample.value, steps, removed_at) or any at: Moment {
-          @presumes_press(playback.episode, session_name(playback), at) and at > removed_at
-        }))
+      != (result is some(steps) and any at: Moment {
+        at > removed_at
+          and (is_sure_press(playback.sample.value, steps, at)
+            or @presumes_press(playback.episode, session_name(playback), at))
+      })
   }
 
   claim if result is some(steps) {
-    notes_presses(old @pressed_play_at, @pressed_play_at, playback.sample.value, steps)
-      and judges_presses(old self, self, playback.episode, session_name(playback))
+    notes_sure_presses(old @sure_press_at, @sure_press_at, playback.sample.value, steps)
+      and judges_presumed_presses(old self, self, playback.episode, session_name(playback))
   }
 
   if @has(playback) { return none }

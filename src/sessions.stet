@@ -1,6 +1,6 @@
 // Pairs up the reports of one playback session, in whatever order they arrive, and says what the
 // player did between two that are consecutive or have a gap between them.
-part bridging
+part sessions/gap_proofs, sessions/press_proofs
 
 import json { Json }
 import ./reports { Sample }

@@ -3,6 +3,7 @@ part of history
 
 pub History is Json {
   version = 2
+  sure_press_at as "pressed_play_at"
 
   fn upgrade(take old: HistoryV1) -> History {
     // Every build has kept the reports that lack a neighbor, so their presses can be judged now.
@@ -17,7 +18,7 @@ pub History is Json {
 
     History {
       resume: old.resume,
-      pressed_play_at: old.pressed_play_at,
+      sure_press_at: old.pressed_play_at,
       presumed_presses,
       removed_at: old.removed_at,
       episodes: old.episodes,

@@ -57,11 +57,12 @@ proof fn comes_back_by_a_press(
   sample: Sample,
   steps: [Step],
 ) {
-  require notes_presses(was.pressed_play_at, now.pressed_play_at, sample, steps)
-  require judges_presses(was, now, episode, name), now.removed_at == was.removed_at
+  require notes_sure_presses(was.sure_press_at, now.sure_press_at, sample, steps)
+  require judges_presumed_presses(was, now, episode, name), now.removed_at == was.removed_at
   claim if was.is_removed() and now.removed_at is some(removed_at) {
-    now.is_removed()
-      != (shows_play_after(sample, steps, removed_at)
-        or any at: Moment { now.presumes_press(episode, name, at) and at > removed_at })
+    now.is_removed() != any at: Moment {
+      at > removed_at
+        and (is_sure_press(sample, steps, at) or now.presumes_press(episode, name, at))
+    }
   }
 }

@@ -12,7 +12,7 @@ pub fn History.mark(edit self, mark: Mark) -> Bool {
   claim if result { falls_back(old self, self, mark) } else { identical(self, old self) }
 
   // A mark has no bearing on whether the title is removed.
-  claim @removed_at == old @removed_at and @pressed_play_at == old @pressed_play_at
+  claim @removed_at == old @removed_at and @sure_press_at == old @sure_press_at
   claim identical(@presumed_presses, old @presumed_presses)
 
   if mark.episodes.all(episode => @has_mark(episode, mark.status, mark.at)) { return false }

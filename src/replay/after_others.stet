@@ -5,7 +5,7 @@ proof fn mark_follows(was: History, now: History, earlier: [Report], heard: [Rep
   require was.sums_up(earlier), gains(earlier, heard, :mark(mark))
   require marks_only(was, now, mark.episodes, mark.status, mark.at)
   require falls_back(was, now, mark) or identical(now, was), gains_episodes(was, now, :mark(mark))
-  require now.removed_at == was.removed_at, now.pressed_play_at == was.pressed_play_at
+  require now.removed_at == was.removed_at, now.sure_press_at == was.sure_press_at
   require identical(now.presumed_presses, was.presumed_presses)
   claim now.sums_up(heard)
 
@@ -71,7 +71,7 @@ proof fn removal_follows(
 ) {
   require was.sums_up(earlier), gains(earlier, heard, :remove(removal))
   require identical(now.episodes, was.episodes), now.resume == was.resume
-  require now.pressed_play_at == was.pressed_play_at, now.has_presumed_presses()
+  require now.sure_press_at == was.sure_press_at, now.has_presumed_presses()
   require now.removed_at == max(was.removed_at else removal.at, removal.at)
   claim now.sums_up(heard)
 
@@ -135,16 +135,14 @@ proof fn same_playbacks_leave_sessions(
   earlier: [Report],
   heard: [Report],
 ) {
-  require was.sums_up(earlier),
-    has_same_sessions(was, now),
-    now.pressed_play_at == was.pressed_play_at
+  require was.sums_up(earlier), has_same_sessions(was, now), now.sure_press_at == was.sure_press_at
   require every playback: Playback { was_heard(heard, playback) == was_heard(earlier, playback) }
   claim now.remembers(heard)
   claim now.has_stretches_of(heard)
   claim now.has_got_as_far_as(heard)
   claim now.has_sessions_left_by(heard)
   claim now.has_stops_of(heard)
-  claim now.has_last_press_of(heard)
+  claim now.has_last_sure_press_of(heard)
 
   prove every seen: Resume { shows_viewing(heard, seen) == shows_viewing(earlier, seen) }
 }

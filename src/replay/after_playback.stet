@@ -16,8 +16,8 @@ proof fn playback_follows(
   require pairs_up(was, now, playback, name, steps), takes_place(was, now, playback, name, steps)
   require makes_progress(was, now, playback, name, steps), keeps_marks(was, now)
   require gains_episodes(was, now, :playback(playback)), now.removed_at == was.removed_at
-  require notes_presses(was.pressed_play_at, now.pressed_play_at, playback.sample.value, steps)
-  require judges_presses(was, now, playback.episode, name)
+  require notes_sure_presses(was.sure_press_at, now.sure_press_at, playback.sample.value, steps)
+  require judges_presumed_presses(was, now, playback.episode, name)
   claim now.sums_up(heard)
 
   sessions_follow(was, now, earlier, heard, playback, name, steps)
@@ -29,9 +29,9 @@ proof fn playback_follows(
   viewing_follows(earlier, heard, playback, steps)
   resume_points_follow(was, now, earlier, heard, playback, name, steps)
   stops_follow(was, now, earlier, heard, playback, name, steps)
-  presses_follow(earlier, heard, playback, steps)
+  sure_presses_follow(earlier, heard, playback, steps)
   presumed_presses_follow(was, now, playback, name, steps)
-  prove now.has_last_press_of(heard)
+  prove now.has_last_sure_press_of(heard)
   prove every at: Moment { shows_removal(heard, at) == shows_removal(earlier, at) }
 }
 
@@ -216,11 +216,16 @@ proof fn stops_follow(
   claim now.has_stops_of(heard)
 }
 
-proof fn presses_follow(earlier: [Report], heard: [Report], playback: Playback, steps: [Step]) {
+proof fn sure_presses_follow(
+  earlier: [Report],
+  heard: [Report],
+  playback: Playback,
+  steps: [Step],
+) {
   require gains(earlier, heard, :playback(playback)), finds_pairs(heard, playback, steps)
   claim every at: Moment {
     shows_sure_press(heard, at)
-      == (shows_sure_press(earlier, at) or presses_play(playback.sample.value, steps, at))
+      == (shows_sure_press(earlier, at) or is_sure_press(playback.sample.value, steps, at))
   }
 }
 
@@ -231,7 +236,7 @@ proof fn presumed_presses_follow(
   name: Text,
   steps: [Step],
 ) {
-  require was.has_presumed_presses(), judges_presses(was, now, playback.episode, name)
+  require was.has_presumed_presses(), judges_presumed_presses(was, now, playback.episode, name)
   require makes_progress(was, now, playback, name, steps), now.removed_at == was.removed_at
   claim now.has_presumed_presses()
 }

@@ -167,7 +167,7 @@ proof fn presumes_by_its_reports(
 
 proof fn is_gone_by_its_reports(history: History, heard: [Report]) {
   require is_consistent(heard), history.remembers(heard), history.adds_up()
-  require history.has_last_press_of(heard), history.has_presumed_presses()
+  require history.has_last_sure_press_of(heard), history.has_presumed_presses()
   claim if history.removed_at is some(removed_at) {
     history.has_press_after(removed_at) == any playback: Playback {
       is_press(heard, playback) and playback.sample.value.at > removed_at

@@ -12,7 +12,7 @@ pub spec fn History.sums_up(self, heard: [Report]) -> Bool {
     and @has_last_marks_of(heard)
     and @adds_up()
     and @resumes_newest_sessions()
-    and @has_last_press_of(heard)
+    and @has_last_sure_press_of(heard)
     and @has_presumed_presses()
     and @has_last_removal_of(heard)
 }
@@ -153,9 +153,9 @@ spec fn History.resumes_newest_sessions(self) -> Bool {
     }
 }
 
-spec fn History.has_last_press_of(self, heard: [Report]) -> Bool {
-  (if @pressed_play_at is some(last) { shows_sure_press(heard, last) }) and every at: Moment {
-    if shows_sure_press(heard, at) { @pressed_play_at is some(last) and at <= last }
+spec fn History.has_last_sure_press_of(self, heard: [Report]) -> Bool {
+  (if @sure_press_at is some(last) { shows_sure_press(heard, last) }) and every at: Moment {
+    if shows_sure_press(heard, at) { @sure_press_at is some(last) and at <= last }
   }
 }
 

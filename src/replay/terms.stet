@@ -183,7 +183,7 @@ pub spec fn is_press(heard: [Report], playback: Playback) -> Bool {
 // No report that's still to come can take this press of play back.
 spec fn shows_sure_press(heard: [Report], at: Moment) -> Bool {
   (any first: Playback {
-    was_heard(heard, first) and is_viewing_at_start(first.sample.value, at)
+    was_heard(heard, first) and is_press_at_start(first.sample.value, at)
   })
     or any a: Playback, b: Playback {
       is_pair(heard, a, b) and is_press_between(a.sample.value, b.sample.value, at)

@@ -1,5 +1,5 @@
-// Proves that a session's loose ends show all of its gaps and presumed presses of play, and that a
-// new report changes only the gap that it arrives in.
+// Proves that a session's loose ends show all of its gaps, and that a new report changes only the
+// gap that it arrives in.
 part of sessions
 
 // On the way from a number that's missing to one that isn't, there's a loose end.
@@ -25,27 +25,6 @@ pub proof fn bridges_its_gaps(session: Session, ms: Int) {
     } by {
       if session.has_seen(seq) { has_end_between(session, Int(ends[i - 1].seq) + 1, seq) }
     }
-  }
-}
-
-pub proof fn presumes_after_its_gaps(session: Session, at: Moment) {
-  require session.is_sound()
-  claim session.presumes_press(at)
-    == any sample: Sample { session.is_presumed_press(sample) and sample.at == at }
-
-  spec ends = session.loose_ends
-  prove every i in 1..ends.size {
-    if not session.has_seen(Int(ends[i].seq) - 1) { session.is_gap(ends[i - 1], ends[i]) }
-  } by {
-    prove every seq: Int {
-      if ends[i - 1].seq < seq < ends[i].seq { not session.has_seen(seq) }
-    } by {
-      if session.has_seen(seq) { has_end_between(session, Int(ends[i].seq) - 1, seq) }
-    }
-  }
-
-  prove every i in 0..ends.size {
-    session.presumes_press_at(i) == session.is_presumed_press(ends[i])
   }
 }
 
