@@ -164,7 +164,7 @@ spec fn comes_next(
         }
 }
 
-spec fn moves_on(given: Card, history: History, title: Title, resume: Resume) -> Bool {
+spec fn has_what_comes_next(given: Card, history: History, title: Title, resume: Resume) -> Bool {
   any from: Int, to: Int {
     comes_next(history, title.episodes, resume, from, to) and goes_to(given, history, title, to)
   }
@@ -202,7 +202,7 @@ pub fn card(history: History, title: Title) -> Card {
 
   // Only a new mark passes over any episode, and never over one that's unfinished.
   claim if result is :next(_) | :caught_up and history.resume is some(resume) {
-    moves_on(result, history, title, resume)
+    has_what_comes_next(result, history, title, resume)
   }
 
   claim if result is :next(_) | :caught_up and history.resume is none {

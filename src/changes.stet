@@ -70,18 +70,20 @@ fn play(edit history: History, playback: Playback, title: Title) -> Priority? {
   // A stop that was saved earlier becomes the title's resume point if its viewing arrives late.
   moves_to_stop = history.resumed_stop() is some(stop) and was_at_stop != stop
 
-  // An episode that's being rewatched was finished already, but reaching its end is still news.
-  finishes = (not was_finished and cards.has_finished(history, episode))
-    or moves_on(old_card, cards.card(history, title))
+  finishes = not was_finished and cards.has_finished(history, episode)
 
-  if is_stop or moves_to_stop or finishes or history.is_removed() != was_removed {
+  // An episode that's being rewatched was finished already, but reaching its end is still news.
+  changes_next = has_new_next(old_card, cards.card(history, title))
+
+  if is_stop or moves_to_stop or finishes or changes_next or history.is_removed() != was_removed {
     :urgent
   } else {
     :routine
   }
 }
 
-fn moves_on(was: Card, now: Card) -> Bool {
+// The card has come to show another next episode, or that there's none.
+fn has_new_next(was: Card, now: Card) -> Bool {
   match now {
     :next(place) => not (was is :next(known) and known.episode == place.episode)
     :caught_up => was is not :caught_up

@@ -134,7 +134,9 @@ pub proof fn tells_a_stop_from_viewing(reports: [Report], resume: Resume, last: 
   require was_heard(reports, last), is_from(resume, last), resume.seq == last.sample.value.seq
   claim (replay(reports).resumed_stop() is not none) == (last.sample.value.state is :stopped)
   claim if replay(reports).resumed_stop() is some(stop) {
-    stop.0 == last.episode and stop.1 == session_name(last) and stop.2 == resume.seq
+    stop.episode == last.episode
+      and stop.session_name == session_name(last)
+      and stop.seq == resume.seq
   }
 
   spec history = replay(reports)

@@ -51,7 +51,7 @@ fn starts_playing(sample: Sample) -> Bool { sample.seq == 0 and sample.state is 
 
 // Returns the last time in the step at which someone is known to have been viewing. A player that
 // was left paused or frozen has none, so it can't undo newer viewing on another device.
-fn viewed_at(step: Step) -> Moment? {
+fn last_viewing_in(step: Step) -> Moment? {
   claim (result is not none)
     == (step.before.state is :playing and step.before.position_ms != step.after.position_ms)
   claim if result is some(at) { at <= step.after.at }
@@ -71,7 +71,7 @@ fn viewed_at(step: Step) -> Moment? {
 fn Viewing.note_viewing(edit self, name: Str, playback: Playback, steps: [Step]) {
   proved require name == session_name(playback)
   claim identical(self, Viewing { ..old self, resume: @resume, left_off: @left_off })
-  claim moves_on((old self).left_off_in(name), @left_off_in(name), playback, steps)
+  claim advances_session((old self).left_off_in(name), @left_off_in(name), playback, steps)
   claim is_newest(@resume, old @resume, if @counts(name) { @left_off_in(name) } else { none })
   claim every other: Text {
     other == name or @left_off_in(other) == (old self).left_off_in(other)
@@ -89,10 +89,17 @@ fn Viewing.note_viewing(edit self, name: Str, playback: Playback, steps: [Step])
   }
 
   for done, step in steps {
-    invariant moves_on((old self).left_off_in(name), @left_off_in(name), playback, steps[..done])
+    invariant advances_session(
+      (old self).left_off_in(name),
+      @left_off_in(name),
+      playback,
+      steps[..done],
+    )
     invariant is_newest(@resume, old @resume, if @counts(name) { @left_off_in(name) } else { none })
 
-    if viewed_at(step) is some(at) { @move_session_to(name, resume_at(playback, step.after, at)) }
+    if last_viewing_in(step) is some(at) {
+      @move_session_to(name, resume_at(playback, step.after, at))
+    }
   }
 }
 
@@ -125,10 +132,14 @@ fn Viewing.resume_at_stop(edit self, name: Str) {
   }
 }
 
-// If the title resumes at a stop, returns that report's episode, session and number.
-pub fn History.resumed_stop(self) -> (Text, Text, u32)? {
+// Tells one of a history's playback reports from all the others.
+pub data ReportId { episode: Text, session_name: Text, seq: u32 }
+
+// If the title resumes at a stop, returns which report that was.
+pub fn History.resumed_stop(self) -> ReportId? {
   resume = try @resume
   name = resume.session_name()
   stop = try (try @episodes.get(resume.episode)).stop_in(name)
-  if stop.seq == resume.seq { (resume.episode, name, stop.seq) } else { none }
+  if stop.seq != resume.seq { return none }
+  ReportId { episode: resume.episode, session_name: name, seq: stop.seq }
 }

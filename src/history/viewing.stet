@@ -42,7 +42,12 @@ fn Viewing.add(edit self, playback: Playback, arrival: Arrival) {
   )
   claim gets_further(old self, self, own_name, playback.sample.value)
   claim watches(old self, self, own_name, arrival)
-  claim moves_on((old self).left_off_in(own_name), @left_off_in(own_name), playback, arrival.steps)
+  claim advances_session(
+    (old self).left_off_in(own_name),
+    @left_off_in(own_name),
+    playback,
+    arrival.steps,
+  )
   claim notes_stop((old self).stop_in(own_name), @stop_in(own_name), playback.sample.value)
   claim is_newest(
     @resume,

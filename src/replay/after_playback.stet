@@ -151,7 +151,7 @@ proof fn one_session_follows(
 ) {
   require is_left_at(earlier, episode, name, was), gains_viewing(earlier, heard, playback, steps)
   require if belongs(playback, episode, name) {
-    moves_on(was, now, playback, steps)
+    advances_session(was, now, playback, steps)
   } else {
     now == was
   }

@@ -82,7 +82,7 @@ spec fn is_within(seen: Resume, own: Resume) -> Bool {
 }
 
 // Of `was` and what the report offers, `now` has the last place and the latest time.
-spec fn moves_on(was: Resume?, now: Resume?, playback: Playback, steps: [Step]) -> Bool {
+spec fn advances_session(was: Resume?, now: Resume?, playback: Playback, steps: [Step]) -> Bool {
   (if now is some(own) {
     (if was is some(known) { is_same_session(known, own) } else { is_from(own, playback) })
       and (any seen: Resume {
@@ -122,7 +122,7 @@ spec fn takes_place(
   spec viewed = now.left_off_in(playback.episode, name)
   spec stop = now.stop_in(playback.episode, name)
   spec own = now.resume_in(playback.episode, name)
-  moves_on(was.left_off_in(playback.episode, name), viewed, playback, steps)
+  advances_session(was.left_off_in(playback.episode, name), viewed, playback, steps)
     and notes_stop(was.stop_in(playback.episode, name), stop, playback.sample.value)
     and is_newest(now.resume_of(playback.episode), was.resume_of(playback.episode), own)
     and is_newest(now.resume, was.resume, own)
