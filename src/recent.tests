@@ -7,7 +7,7 @@ fn sent_by(viewer: Int, seq: u32 = 0) -> Report {
 
 // Takes a repeat as the worker does.
 fn Recent.hear_again(edit self, viewer: Int) {
-  if not @is_repeat(sent_by(viewer), harbor()) {
+  if @apply(sent_by(viewer), harbor()) is not :repeat {
     @keep(sent_by(viewer).key(), history_of([report(0, 0, 0)]))
   }
 }
@@ -35,6 +35,8 @@ test "nothing is kept of more histories than the limit" (viewers: List<u8>) {
 test "a new report isn't taken for a repeat, however often it's asked about" {
   var recent = Recent(3)
   recent.hear_again(0)
-  expect recent.is_repeat(sent_by(0), harbor()) and not recent.is_repeat(sent_by(1), harbor())
-  for _ in 0..2 { expect not recent.is_repeat(sent_by(0, seq: 1), harbor()) }
+  expect recent.apply(sent_by(0), harbor()) == :repeat
+  expect recent.apply(sent_by(1), harbor()) == :missing
+  expect recent.apply(sent_by(0, seq: 1), harbor()) == :dropped
+  expect recent.apply(sent_by(0, seq: 1), harbor()) == :missing
 }

@@ -213,7 +213,7 @@ fn Worker.fold(
   key = report.key()
   title = @titles.title(key.title) else panic("the report was checked against the catalog")
   if Unsaved.has(key) { return Unsaved.fold(report, title) }
-  if recent.is_repeat(report, title) { return false }
+  if recent.apply(report, title) is :repeat { return false }
 
   var history = @store.load(key)
   priority = changes.apply(edit history, report, title) else {
