@@ -43,11 +43,12 @@ pub fn is_finished(viewing: Viewing, episode: Episode) -> Bool {
 }
 
 pub fn has_finished(history: History, episode: Episode) -> Bool {
+  // It takes no report to reach position 0, which is in the credits of a very short episode.
   claim result
     == (history.marked_watched_at(episode.id) is not none
-      or ((history.has_reached(episode.id, episode.credits_ms)
-          or history.has_reached(episode.id, episode.length_ms - 5000)
-          or episode.length_ms <= 5000)
+      or ((any ms: Int {
+        is_in_credits(ms, episode) and (ms == 0 or history.has_reached(episode.id, ms))
+      })
         and range_list(0, episode.credits_ms).count(ms => history.has_watched(episode.id, ms)) * 4
           >= episode.credits_ms * 3))
 
@@ -60,9 +61,9 @@ pub proof fn is_finished_by_its_reports(heard: [Report], episode: Episode) {
   require is_consistent(heard)
   claim has_finished(replay(heard), episode)
     == ((any at: Moment { shows_standing_mark(heard, episode.id, at) })
-      or ((shows_reaching(heard, episode.id, episode.credits_ms)
-          or shows_reaching(heard, episode.id, episode.length_ms - 5000)
-          or episode.length_ms <= 5000)
+      or ((any ms: Int {
+        is_in_credits(ms, episode) and (ms == 0 or shows_reaching(heard, episode.id, ms))
+      })
         and range_list(0, episode.credits_ms).count(ms => shows_watched(heard, episode.id, ms)) * 4
           >= episode.credits_ms * 3))
 
