@@ -2,11 +2,12 @@
 // in any order. After each one, what's watched has to match a slow model that judges all of them
 // afresh.
 import format
-import json
 import random
 import ./cards
-import ./changes
-import ./helpers { harbor, history_of, mark, playbacks_in, report, steady_stretches }
+import ./helpers {
+  fold, fold_with, harbor, history_of, mark, playbacks_in, read_back, report, shuffled_with_repeats,
+  steady_stretches,
+}
 import ./history { History }
 import ./reports { Playback, Report, Sample, State }
 
@@ -78,22 +79,16 @@ fn expect_matches(folded: History, heard: [Report]) -> Bool {
 }
 
 test "what's watched follows the reports that have arrived, whichever are missing" (seed: u32) {
-  var rng = random.new(seed), in_order = History()
+  var rng = random.new(seed), was_finished = false
   sent = pick_reports(edit rng)
-  for arrival in sent { _ = changes.apply(edit in_order, arrival, harbor()) }
+  arrivals = shuffled_with_repeats(sent, edit rng, one_in: 6)
+  at_the_end = fold_with(arrivals, harbor(), (edit folded, heard, priority) => {
+    if rng.below(4) == 0 { folded = read_back(folded) }
 
-  var arrivals = sent + sent.filter(_ => rng.below(6) == 0)
-  var folded = History()
-  var was_finished = false
-  rng.shuffle(edit arrivals)
-  for i, arrival in arrivals {
-    priority = changes.apply(edit folded, arrival, harbor())
-    if rng.below(4) == 0 { folded = json.decode<History>(json.encode(folded)) }
-
-    is_finished = expect_matches(folded, arrivals[..i + 1])
+    is_finished = expect_matches(folded, heard)
     if is_finished and not was_finished { expect priority == :urgent }
     was_finished = is_finished
-  }
+  })
 
-  expect folded == in_order
+  expect at_the_end == fold(sent, harbor())
 }

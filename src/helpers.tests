@@ -1,6 +1,9 @@
-// Short ways to write reports in tests. Times and positions are in seconds here.
+// Short ways to write reports in tests, and to deliver them. Times and positions are in seconds.
 import format
+import json
+import random
 import ./catalog { Episode, Title }
+import ./changes { Priority }
 import ./history { History }
 import ./reports { Mark, Playback, Report, Sample, State, Status }
 import ./spans { Spans }
@@ -22,6 +25,13 @@ pub fn mark(status: Status, at: Int, take episodes: reports.Episodes = ["e1"]) -
   Mark { viewer: "ann", title: "harbor", episodes, status, at: Moment.from_seconds(at) }
 }
 
+// Three sessions, in the order that settles a tie.
+pub table Player | device: Str | episode: Str {
+  phone          | "phone"     | "e1"
+  tv_first       | "tv"        | "e1"
+  tv_second      | "tv"        | "e2"
+}
+
 pub fn in_seconds(set: Spans) -> List<(Int, Int)> {
   set.spans.map(span => (span.from / 1000, span.to / 1000))
 }
@@ -37,6 +47,35 @@ pub fn history_of(playbacks: [Playback]) -> History {
   for playback in playbacks { _ = folded.play(playback) }
   folded
 }
+
+// About one report in `one_in` arrives twice.
+pub fn shuffled_with_repeats(sent: [Report], edit rng: random.Rng, one_in: Int) -> List<Report> {
+  var arrivals = sent + sent.filter(_ => rng.below(one_in) == 0)
+  rng.shuffle(edit arrivals)
+  arrivals
+}
+
+pub fn fold(arrivals: [Report], title: Title) -> History {
+  fold_with(arrivals, title, (edit _folded, _, _) => {})
+}
+
+// After each report, `then` gets the history, the reports so far and the last one's priority.
+pub fn fold_with(
+  arrivals: [Report],
+  title: Title,
+  then: fn(edit History, [Report], Priority?),
+) -> History {
+  var folded = History()
+  for i, arrival in arrivals {
+    priority = changes.apply(edit folded, arrival, title)
+    then(edit folded, arrivals[..i + 1], priority)
+  }
+
+  folded
+}
+
+// A history has to pass its own checks when it's read back.
+pub fn read_back(history: History) -> History { json.decode<History>(json.encode(history)) }
 
 pub fn playbacks_in(heard: [Report]) -> List<Playback> {
   heard.filter_map(sent => if sent is :playback(playback) { playback } else { none })

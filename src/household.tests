@@ -5,8 +5,7 @@ import format
 import random
 import system { FakeDisk }
 import ./cards { Card, Place }
-import ./changes
-import ./helpers { harbor, playbacks_in, steady_stretches }
+import ./helpers { fold_with, harbor, playbacks_in, shuffled_with_repeats, steady_stretches }
 import ./history { History }
 import ./reports { Key, Playback, Removal, Report, Sample, State }
 import ./store { Store }
@@ -205,25 +204,15 @@ fn Household.card(self) -> Card {
 }
 
 // Folds the reports as a worker does. After some of them, the history is saved and leaves memory.
-fn fold(arrivals: [Report], edit rng: random.Rng) -> History {
+fn fold_and_save(arrivals: [Report], edit rng: random.Rng) -> History {
   saved = Store { folder: "db{rng.below(1 << 40)}" }
   key = Key { viewer: "ann", title: "harbor" }
-  var folded = History()
-  for arrival in arrivals {
-    _ = changes.apply(edit folded, arrival, harbor())
+  fold_with(arrivals, harbor(), (edit folded, _, _) => {
     if rng.below(4) == 0 {
       saved.save(key, folded)
       folded = saved.load(key)
     }
-  }
-
-  folded
-}
-
-fn shuffled_with_repeats(sent: [Report], edit rng: random.Rng) -> List<Report> {
-  var arrivals = sent + sent.filter(_ => rng.below(3) == 0)
-  rng.shuffle(edit arrivals)
-  arrivals
+  })
 }
 
 fn acted_out(acts: [(Device, Act)]) -> Household {
@@ -234,8 +223,8 @@ fn acted_out(acts: [(Device, Act)]) -> Household {
 
 fn expect_history_matches(household: Household, seed: u32) {
   var rng = random.new(seed)
-  folded = fold(shuffled_with_repeats(household.reports, edit rng), edit rng)
-  expect folded == fold(household.reports, edit rng)
+  folded = fold_and_save(shuffled_with_repeats(household.reports, edit rng, one_in: 3), edit rng)
+  expect folded == fold_and_save(household.reports, edit rng)
   expect cards.card(folded, harbor()) == household.card()
   for episode in Episode.all {
     viewing = folded.episodes.get(episode.name)
@@ -284,8 +273,8 @@ test "with reports missing, the order still doesn't matter and only a steady gap
     household.stretches.push((episode, gap.from_ms, gap.to_ms))
   }
 
-  folded = fold(shuffled_with_repeats(delivered, edit rng), edit rng)
-  expect folded == fold(delivered, edit rng)
+  folded = fold_and_save(shuffled_with_repeats(delivered, edit rng, one_in: 3), edit rng)
+  expect folded == fold_and_save(delivered, edit rng)
   for episode in Episode.all {
     viewing = folded.episodes.get(episode.name) else continue
     for span in viewing.progress.watched.spans {

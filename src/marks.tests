@@ -6,7 +6,7 @@ import random
 import ./cards { Card, Place }
 import ./catalog { Title }
 import ./changes
-import ./helpers { mark, playbacks_in, report }
+import ./helpers { fold, fold_with, mark, playbacks_in, read_back, report, shuffled_with_repeats }
 import ./history { History }
 import ./reports { Playback, Report, State, Status }
 import ./spans { Span }
@@ -167,26 +167,22 @@ fn expect_matches(folded: History, heard: [Report]) {
 }
 
 test "the list and the episodes follow the marks, however they and the reports arrive" (seed: u32) {
-  var rng = random.new(seed), in_order = History()
+  var rng = random.new(seed)
   sent = pick_reports(edit rng)
-  for arrival in sent { _ = changes.apply(edit in_order, arrival, series()) }
-
-  var arrivals = sent + sent.filter(_ => rng.below(4) == 0), folded = History()
-  rng.shuffle(edit arrivals)
-  for i, arrival in arrivals {
-    priority = changes.apply(edit folded, arrival, series())
-    if arrival is :mark(made) {
+  arrivals = shuffled_with_repeats(sent, edit rng, one_in: 4)
+  at_the_end = fold_with(arrivals, series(), (edit folded, heard, priority) => {
+    if heard.last() is some(:mark(made)) {
+      earlier = heard[..heard.size - 1]
       is_repeat = made.episodes.all(episode => {
-        last_mark(arrivals[..i], episode, made.status) is some(at) and at >= made.at.seconds()
+        last_mark(earlier, episode, made.status) is some(at) and at >= made.at.seconds()
       })
 
       expect priority == if is_repeat { none } else { changes.Priority.urgent }
     }
 
-    // A history has to pass its own checks when it's read back.
-    folded = json.decode<History>(json.encode(folded))
-    expect_matches(folded, arrivals[..i + 1])
-  }
+    folded = read_back(folded)
+    expect_matches(folded, heard)
+  })
 
-  expect folded == in_order
+  expect at_the_end == fold(sent, series())
 }

@@ -1,16 +1,9 @@
 // Draws removals and any reports of three sessions, with gaps, repeats, ties and clocks that go
 // back. After each one, the title has to be gone just when a slow model of all of them says so.
-import json
 import ./changes
-import ./helpers { harbor, report }
+import ./helpers { Player, harbor, read_back, report }
 import ./history { History }
 import ./reports { Removal, Report, State }
-
-table Player | device: Str | episode: Str {
-  phone      | "phone"     | "e1"
-  tv_first   | "tv"        | "e1"
-  tv_second  | "tv"        | "e2"
-}
 
 type Seq = u32 where it <= 5
 type Seconds = Int where 0 <= it <= 5
@@ -50,7 +43,7 @@ test "a title is gone just until a press of play, and its going or coming back i
     }
 
     priority = changes.apply(edit folded, arrival.report(), harbor())
-    folded = json.decode<History>(json.encode(folded))
+    folded = read_back(folded)
     is_gone = removals.any(at => not heard.any(sent => sent.at > at and is_press(heard, sent)))
     expect folded.is_removed() == is_gone
     if is_gone != was_gone { expect priority == :urgent }

@@ -1,16 +1,9 @@
 // Draws any reports of three sessions, with gaps, repeats and clocks that go back. After each one,
 // the resume points and the priority have to match a slow model that looks at all of them afresh.
 import ./changes { Priority }
-import ./helpers { harbor, report }
+import ./helpers { Player, harbor, report }
 import ./history { History }
 import ./reports { State }
-
-// These are in the order that settles a tie.
-table Player | device: Str | episode: Str {
-  phone      | "phone"     | "e1"
-  tv_first   | "tv"        | "e1"
-  tv_second  | "tv"        | "e2"
-}
 
 type Seq = u32 where it <= 4
 type Seconds = Int where 0 <= it <= 5  // Nobody gets near the credits.

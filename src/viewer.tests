@@ -2,9 +2,7 @@
 // then shuffled and repeated, and the history has to match the notes.
 import random
 import ./cards
-import ./changes
-import ./helpers { harbor, playbacks_in, report, steady_stretches }
-import ./history { History }
+import ./helpers { fold, harbor, playbacks_in, report, shuffled_with_repeats, steady_stretches }
 import ./reports { Removal, Report, State }
 
 type Seconds = Int where 1 <= it <= 40
@@ -88,12 +86,6 @@ fn Evening.card(self) -> cards.Card {
   }
 }
 
-fn fold(arrivals: [Report]) -> History {
-  var folded = History()
-  for arrival in arrivals { _ = changes.apply(edit folded, arrival, harbor()) }
-  folded
-}
-
 test "the history is what really happened, however the reports arrive" (
   acts: List<Act>,
   seed: u32,
@@ -102,14 +94,9 @@ test "the history is what really happened, however the reports arrive" (
   evening.send(:playing)
   for act in acts { evening.act(act) }
 
-  var rng = random.new(seed), arrivals = copy evening.reports
-  for sent in evening.reports {
-    if rng.below(3) == 0 { arrivals.push(sent) }
-  }
-
-  rng.shuffle(edit arrivals)
-  folded = fold(arrivals)
-  expect folded == fold(evening.reports)
+  var rng = random.new(seed)
+  folded = fold(shuffled_with_repeats(evening.reports, edit rng, one_in: 3), harbor())
+  expect folded == fold(evening.reports, harbor())
   expect cards.card(folded, harbor()) == evening.card()
 
   watched = folded.episodes["e1"].progress.watched
@@ -130,7 +117,7 @@ test "no skipped second counts, unless lost reports hide it between two that kep
   var rng = random.new(seed)
   delivered = evening.reports.filter(_ => rng.below(3) > 0)
   gaps = steady_stretches(playbacks_in(delivered)).filter(stretch => stretch.spans_gap)
-  folded = fold(delivered)
+  folded = fold(delivered, harbor())
   viewing = folded.episodes.get("e1") else return
   for second in 0..100 {
     is_watched = viewing.progress.watched.has(second * 1000)
