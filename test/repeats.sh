@@ -2,25 +2,17 @@
 # Sends long histories' reports again, which should take about as long as it did the first time:
 # one viewer's 200 episodes, and then 100 viewers' 20 with their lines mixed.
 set -eu
+. "$(dirname "$0")/helpers.sh"
 
-awk 'BEGIN {
-  printf "{\"titles\":[{\"id\":\"harbor\",\"episodes\":["
-  for (e = 0; e < 200; e++)
-    printf "%s{\"id\":\"e%d\",\"length_ms\":1500000,\"credits_ms\":1440000}", (e ? "," : ""), e
-  print "]}]}"
-}' > catalog.json
+write_catalog 200 1500000 1440000
 
-# Each viewer watches each episode, with a report every 5 s, of which one in seven is lost.
-reports() {
-  awk -v viewers="$1" -v episodes="$2" 'BEGIN {
-    for (e = 0; e < episodes; e++) for (seq = 0; seq <= 300; seq++) if (seq % 7 != 3)
-      for (viewer = 0; viewer < viewers; viewer++)
-        printf "{\"type\":\"playback\",\"viewer\":\"v%d\",\"title\":\"harbor\",\"episode\":\"e%d\"," \
-          "\"device\":\"phone\",\"session\":\"s\",\"seq\":%d,\"at\":\"2026-%02d-%02dT20:%02d:%02dZ\"," \
-          "\"position_ms\":%d,\"state\":\"%s\"}\n",
-          viewer, e, seq, 1 + e / 25, 1 + e % 25, seq / 12, seq % 12 * 5, seq * 5000,
-          (seq == 300 ? "stopped" : "playing")
-  }'
+# Each of $1 viewers watches $2 episodes, one a day, with a report every 5 s. One in seven is lost.
+long_histories() {
+  reports '
+    for (e = 0; e < '"$2"'; e++) for (seq = 0; seq <= 300; seq++) if (seq % 7 != 3)
+      for (viewer = 0; viewer < '"$1"'; viewer++)
+        playback("v" viewer, e, "s", seq, e * 86400 + seq * 5, seq * 5000,
+          seq == 300 ? "stopped" : "playing")'
 }
 
 # Runs a worker on the feed and the store, for up to this many seconds.
@@ -36,7 +28,7 @@ send_twice() {
   grep -qF "0 new, $(wc -l < "$1") repeated, 0 refused; writes: 0" err
 }
 
-reports 1 200 > alone
+long_histories 1 200 > alone
 send_twice alone
 
 # Another viewer's stop isn't held up by them.
@@ -44,5 +36,5 @@ send_twice alone
 run behind alone.db 4
 grep -qF '"viewer":"bob","title":"harbor","priority":"urgent"' out
 
-reports 100 20 > mixed
+long_histories 100 20 > mixed
 send_twice mixed

@@ -1,6 +1,7 @@
 #!/bin/sh
 # Tests the output and exit codes of the built program, $PROGRAM. It runs in an empty folder.
 set -eu
+. "$(dirname "$0")/helpers.sh"
 
 # Runs a command, saves what it prints in the files out and err, and checks its exit code.
 expect_exit() {
@@ -26,21 +27,20 @@ expect_exit 0 "$PROGRAM" --help
 expect_text out usage
 
 # A silent pipe mustn't hold up another feed or the writes, and a signal must end the wait for it.
-echo '{"titles":[{"id":"dune","episodes":[{"id":"e1","length_ms":9000,"credits_ms":8000}]}]}' \
-  > catalog.json
+write_catalog 1 9000 8000
 mkfifo unopened silent busy
 rm out err  # Or the wait below could take the last command's output for the worker's.
 "$PROGRAM" run unopened silent busy --catalog catalog.json --store db > out 2> err &
 worker=$!
 trap 'kill -9 $worker 2> /dev/null || true' EXIT
 exec 3<> silent 4<> busy
-echo '{"type":"remove","viewer":"ann","title":"dune","at":"2026-03-01T20:00:00Z"}' >&4
+reports 'removal("ann", 0)' >&4
 
 for _ in $(seq 200); do
   if [ -s out ]; then break; fi
   sleep 0.1
 done
-expect_text out '{"viewer":"ann","title":"dune","priority":"urgent","card":{"status":"removed"}}'
+expect_text out '{"viewer":"ann","title":"harbor","priority":"urgent","card":{"status":"removed"}}'
 
 kill -TERM $worker
 code=0

@@ -1,13 +1,11 @@
 #!/bin/sh
 # Saves far more than a pipe can hold the lines for, while nobody reads that pipe.
 set -eu
+. "$(dirname "$0")/helpers.sh"
 viewers=500
 
-echo '{"titles":[{"id":"dune","episodes":[{"id":"e1","length_ms":9000,"credits_ms":8000}]}]}' \
-  > catalog.json
-for viewer in $(seq $viewers); do
-  printf '{"type":"remove","viewer":"%0200d","title":"dune","at":"2026-03-01T20:00:00Z"}\n' "$viewer"
-done > feed
+write_catalog 1 9000 8000
+reports 'for (i = 1; i <= '$viewers'; i++) removal(sprintf("%0200d", i), 0)' > feed
 
 mkfifo output
 "$PROGRAM" run feed --catalog catalog.json --store db --writes-per-second 1000 > output &
@@ -16,7 +14,7 @@ trap 'kill -9 $worker 2> /dev/null || true' EXIT
 exec 3< output
 
 for _ in $(seq 200); do
-  saved=$(ls db/*/dune.json 2> /dev/null | wc -l)
+  saved=$(ls db/*/harbor.json 2> /dev/null | wc -l)
   if [ "$saved" -eq $viewers ]; then break; fi
   sleep 0.2
 done
