@@ -56,7 +56,7 @@ fn History.note_presumed_press(edit self, episode: Str, name: Str) {
   if @episodes[episode].sessions[name].presumed_press() is some(at) and outlasts(at, @removed_at) {
     @presumed_presses[(episode, name)] = at
   } else if not @presumed_presses.is_empty() {
-    // Most histories have none, and the test saves each of their reports from building a key.
+    // The check is only for speed. Most histories have none, and a key copies both names.
     _ = @presumed_presses.swap_remove((episode, name))
   }
 }
